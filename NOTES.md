@@ -1,0 +1,28 @@
+# Notes
+
+## Open questions
+The brief is silent on these. Each has the answer that the app gives today.
+
+- **Who pays what?** A run's cost is split in proportion to the cards ordered, so extra cards are free. Splitting it by spaces would charge a handler for extras that they never asked for.
+- **What happens to spaces that no order needs?** They're printed too, since the paper is paid for. Each goes to the dog with the fewest spaces for the size of its order, and in a tie to the earlier order.
+- **Can a closed run be reopened?** No, not even by a coordinator, since its sheet may be at the printer's. A late order goes in the next run.
+- **Who counts as a handler?** Anyone who joins with a confirmed email address. A coordinator can remove their order and disable them. To let in only those who are invited, set `anyone_may_join` to false in share/joining.stet.
+- **Which currency?** US dollars.
+
+## Rules that always hold
+The sheet
+- Every dog gets at least the cards that were ordered for it.
+- No way of sharing the spaces fills every order on fewer sheets.
+- Every sheet in a run is the same, and never holds more cards than it has spaces.
+- A run never has more dogs than its sheet has spaces, and a dog has at most one order in a run.
+- Once a run is closed, nothing changes its orders, its cards, its layout or its costs.
+- The handlers' shares add up to the printer's bill, to the cent.
+
+Who may see and do what
+- A visitor can only join, sign in or reset a password.
+- A handler adds, edits and removes their own dogs, and nobody else's.
+- A handler orders only for their own dogs, and changes or withdraws only their own orders.
+- A handler sees every run's sheet, with each dog's card, order and spaces. They don't see who handles another dog, or whether anyone else has paid.
+- A coordinator is a handler who also opens, edits, closes and deletes runs. They can remove anyone's order from an open run, but can't place or change it.
+- Only a coordinator records who has paid and who has their cards, and only for a closed run.
+- A coordinator invites and disables handlers. An admin is a coordinator who also gives out roles.
