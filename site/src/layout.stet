@@ -25,7 +25,7 @@ pub view Lobby(children: view()) in Layout { <main class="flow narrow">children(
 
 // Goes around the screens that do.
 pub view Shell(children: view()) in Layout {
-  live is_staff = await Server.account.is_staff()
+  live is_coordinator = await Server.account.is_coordinator()
   live section = router.segments().first() else ""
 
   // Shows what the rest of the team does meanwhile.
@@ -38,7 +38,7 @@ pub view Shell(children: view()) in Layout {
         <a href="/" aria-current={if @section == "" { "page" }}>
           <Icon name={icons.dog}/>"My dogs"
         </a>
-        if @is_staff {
+        if @is_coordinator {
           <a href="/people" aria-current={if @section == "people" { "page" }}>
             <Icon name={icons.users}/>
             "People"
