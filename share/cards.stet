@@ -8,7 +8,7 @@ pub type DogName = Text
 pub type Breed = Text where it.char_count() <= 32, "Keep the breed to 32 characters."
 pub type Motto = Text where it.char_count() <= 60, "Keep this to 60 characters."
 
-pub type Color = teal | sky | violet | rose | tomato | sunflower | leaf | slate
+pub type Color = teal | sky | violet | rose | tomato | honey | leaf | slate
 pub type Coat = golden | cream | red | chocolate | gray | black | white
 pub type Ears = floppy | pointed | folded | curly
 pub type Marking = plain | blaze | patch | spots

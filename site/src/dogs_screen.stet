@@ -1,5 +1,6 @@
 // A handler's own dogs.
 import ../../src/dogs
+import ./dog_card { DogCard }
 import ./layout { Shell }
 
 view DogsScreen() at "/" in Shell {
@@ -7,7 +8,7 @@ view DogsScreen() at "/" in Shell {
 
   <title>"My dogs"</title>
   <h1>"My dogs"</h1>
-  <ul class="list">
-    for dog in @my_dogs { <li>{dog.card.name}</li> }
+  <ul class="dogs">
+    for dog in @my_dogs { <li><DogCard card={dog.card}/></li> }
   </ul>
 }
