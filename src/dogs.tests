@@ -1,7 +1,7 @@
 import test_tabs { css }
 import server/scenarios { TestClient, anonymous }
 import ../share/cards { DogName }
-import ./account { joined }
+import ./account { joined, signed_in }
 import ./main { play }
 
 with scenarios
@@ -27,5 +27,50 @@ test "a card shows the dog's name, breed and motto, in its own colors" with test
     tab = ann.open_tab("/")
     expect tab.texts(css(".dog-card :is(.name, .breed, .motto)")) == ["Rex", "Collie", "Loves naps"]
     expect tab.count(css(".dog-card.color-rose .portrait.coat-black")) == 1
+  })
+}
+
+test "a handler designs a card, edits it, and removes the dog" with test_tabs {
+  play(() => {
+    ann = joined("ann")
+    tab = ann.open_tab("/")
+    tab.click("Add a dog")
+    tab.type("Name", "Rex")
+    for choice in ["black", "pointed", "blaze", "rose"] { tab.click(choice) }
+    expect tab.texts(css(".dog-card.color-rose .name")) == ["Rex"]
+    tab.click("Add dog")
+    designed = Card { name: "Rex", color: :rose, coat: :black, ears: :pointed, marking: :blaze }
+    expect ann.send(Server.dogs.mine())[0].card == designed
+
+    tab.click("Edit Rex's card")
+    tab.type("Motto", "Loves naps")
+    tab.click("Save card")
+    expect ann.send(Server.dogs.mine())[0].card == Card { ..designed, motto: "Loves naps" }
+
+    tab.click("Remove Rex")
+    tab.click("Remove")
+    expect tab.has_text(css(".empty"), "You haven't added a dog yet.")
+  })
+}
+
+test "a name that's blank or too long for a card is explained" with test_tabs {
+  play(() => {
+    tab = joined("ann").open_tab("/dogs/new")
+    tab.type("Name", each("\u{3000}", "Sir Waffles the Magnificent"))
+    tab.click("Add dog")
+    expect tab.is_visible("Enter a name of up to 24 characters.")
+  })
+}
+
+test "nobody else can open, edit or remove a dog, not even an admin" {
+  play(() => {
+    id = add_dog(joined("ann"), "Rex")
+    rex = OwnDog { id, card: Card { name: "Rex" } }
+    renaming = Server.dogs.change(id, Edit.of(rex.card, Card { name: "Mud" }))
+    for other in [joined("bo"), signed_in("admin")] {
+      expect other.send(Server.dogs.one(id)) fails e and e.kind is :not_found
+      expect other.send(renaming) fails e and e.kind is :not_found
+      expect other.send(Server.dogs.remove(Seen.of(rex))) fails e and e.kind is :not_found
+    }
   })
 }
