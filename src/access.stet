@@ -2,7 +2,9 @@
 // test the user themselves.
 import calls
 import server/backend { User }
-import ./state { Dog, State }
+import ./state { Dog, Run, State }
+
+// ## Dogs
 
 // The user's dogs with their ids, in the order that they were added.
 pub fn own_dogs(db: State, user: User) -> List<(Text, Dog)> {
@@ -15,3 +17,12 @@ pub fn own_dog(db: State, user: User, id: Str) -> Dog {
   if db.dogs.get(id) is some(dog) and dog.handler_id == user.id { return dog }
   fail calls.not_found("That dog isn't on your list.")
 }
+
+// ## Runs
+// Everyone on the team may see every run. An export that changes one takes `Staff`.
+
+pub fn run(db: State, id: Str) -> Run {
+  db.runs.get(id) else fail calls.not_found("There's no such run. It may have been deleted.")
+}
+
+pub fn runs_newest_first(db: State) -> List<(Text, Run)> { db.runs.all().reversed().to_list() }

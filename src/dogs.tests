@@ -14,7 +14,7 @@ test "a handler's list has only their own dogs" with test_tabs {
   play(() => {
     (ann, bo) = (joined("ann"), joined("bo"))
     _ = (add_dog(ann, "Rex"), add_dog(bo, "Pip"), add_dog(ann, "Ada"))
-    expect ann.open_tab("/").texts(css(".dog-card .name")) == ["Rex", "Ada"]
+    expect ann.open_tab("/dogs").texts(css(".dog-card .name")) == ["Rex", "Ada"]
     expect anonymous().send(Server.dogs.mine()) fails e and e.kind is :signed_out
   })
 }
@@ -24,7 +24,7 @@ test "a card shows the dog's name, breed and motto, in its own colors" with test
     ann = joined("ann")
     card = Card { name: "Rex", breed: "Collie", motto: "Loves naps", color: :rose, coat: :black }
     _ = ann.send(Server.dogs.add(card))
-    tab = ann.open_tab("/")
+    tab = ann.open_tab("/dogs")
     expect tab.texts(css(".dog-card :is(.name, .breed, .motto)")) == ["Rex", "Collie", "Loves naps"]
     expect tab.count(css(".dog-card.color-rose .portrait.coat-black")) == 1
   })
@@ -33,7 +33,7 @@ test "a card shows the dog's name, breed and motto, in its own colors" with test
 test "a handler designs a card, edits it, and removes the dog" with test_tabs {
   play(() => {
     ann = joined("ann")
-    tab = ann.open_tab("/")
+    tab = ann.open_tab("/dogs")
     tab.click("Add a dog")
     tab.type("Name", "Rex")
     for choice in ["black", "pointed", "blaze", "rose"] { tab.click(choice) }

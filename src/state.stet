@@ -4,6 +4,7 @@ import server/members
 import server/saved_state
 import server/store
 import ../share/cards { Card }
+import ../share/run_details { RunDetails }
 import ./roles { Role }
 
 // A form shows the message that follows each `where`.
@@ -18,10 +19,13 @@ pub DogIndexes is store.Indexes<Text, Dog> {
   fn add_keys(edit self, _id: Text, dog: Dog) { @handler.add(dog.handler_id) }
 }
 
+pub data Run { details: RunDetails }
+
 pub type State {
   // By user id. Show these to others, and not email addresses.
   pub names: store.Table<Text, UserName> = store.Table(),
   pub dogs: store.Table<Text, Dog, store.InMemory, DogIndexes> = store.Table(),  // by id
+  pub runs: store.Table<Text, Run> = store.Table(),  // by id, which puts the oldest first
 }
 
 pub State is store.Tables
@@ -47,17 +51,25 @@ pub State is saved_state.Stored {
   // This runs after every change, whichever mutation, job or sign-up made it. If a rule is broken,
   // nothing is saved. state.tests breaks each one on purpose.
   fn rules(before: State, after: State, edit tx: saved_state.Tx) {
-    State { names, dogs } = after
+    State { names, dogs, runs } = after
+    is_coordinator = tx.role >= Role.coordinator.rank()
 
     only_own_name = names.all_changes(before.names, (member_id, _, _) => member_id == tx.user_id)
-    tx.guard_rule(
-      "only a coordinator can set someone else's name",
-      only_own_name or tx.role >= Role.coordinator.rank(),
-    )
+    tx.guard_rule("only a coordinator can set someone else's name", only_own_name or is_coordinator)
 
     only_own_dogs = dogs.all_old_rows(before.dogs, dog => dog.handler_id == tx.user_id)
       and dogs.all_new_values(before.dogs, dog => dog.handler_id, id => id == tx.user_id)
     kept_own_dogs = tx.keeps_rule("only its handler can add, edit or remove a dog", only_own_dogs)
     proved require kept_own_dogs
+
+    same_terms = runs.all_changes(before.runs, (_, old_run, new_run) => {
+      old_run?.details == new_run?.details
+    })
+
+    kept_terms = tx.keeps_rule(
+      "only a coordinator can open, edit or delete a run",
+      same_terms or is_coordinator,
+    )
+    proved require kept_terms
   }
 }

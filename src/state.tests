@@ -3,10 +3,11 @@
 import ../share/cards { DogName }
 
 // Returns whether the rules let `user_id` make this edit, starting from a State in which Ann has
-// one dog.
+// one dog, and there's a run.
 fn is_allowed(user_id: Str, role: Int = 0, make_edit: fn(edit State)) -> Bool {
   var before = State {}
   before.dogs.insert("rex", dog_of("ann", "Rex"))
+  before.runs.insert("spring", spring())
   var after = copy before, tx = saved_state.fake_tx(user_id, Moment.epoch(), role)
   make_edit(edit after)
   saved_state.run_rules(before, after, edit tx)
@@ -29,3 +30,16 @@ test "only its handler can add, edit or remove a dog" {
 }
 
 fn dog_of(handler_id: Str, name: DogName) -> Dog { Dog { handler_id, card: Card { name } } }
+
+fn spring() -> Run {
+  Run { details: RunDetails { title: "Spring", capacity: 2, price: 3 } }
+}
+
+test "only a coordinator can open, edit or delete a run" {
+  role = each(Role.handler, Role.coordinator)
+  (rank, may) = (role.rank(), role is :coordinator)
+  var cheaper = spring()
+  cheaper.details.price = 1
+  expect is_allowed("ann", rank, current => current.runs.put(each("spring", "new"), cheaper)) == may
+  expect is_allowed("ann", rank, current => current.runs.remove("spring")) == may
+}

@@ -7,6 +7,9 @@ import ./dog_editor
 import ./dogs_screen
 import ./people_screen
 import ./reset_screens
+import ./run_editor
+import ./run_screen
+import ./runs_screen
 import ./sign_in { SignInForm }
 
 // The page's settings, which an ordinary app leaves as they are.
@@ -20,6 +23,6 @@ view ErrorPage(error: CallError) at else in Lobby {
     <SignInForm/>
   } else {
     <h1>{error.message}</h1>
-    <a href="/">"Go to the start"</a>
+    <a href="/">"Go to the print runs"</a>
   }
 }

@@ -17,7 +17,7 @@ view NewDogScreen() at "/dogs/new" in Shell {
     key={1}
     on.submit={
       _ = await Server.dogs.add(form)
-      router.push("/")
+      router.push("/dogs")
     }
   >
     <CardFields card={edit @draft} save_label="Add dog"/>
@@ -35,7 +35,7 @@ view EditDogScreen(id: Text) at "/dogs/{id}" in Shell {
     key={id}
     on.submit={
       await Server.dogs.change(id, form)
-      router.push("/")
+      router.push("/dogs")
     }
   >
     <CardFields card={edit @draft} save_label="Save card"/>
@@ -102,7 +102,7 @@ view CardFields(edit card: Draft<Card>, save_label: Str) {
       </Choices>
       <div class="row">
         <button class="primary">{save_label}</button>
-        <button type="button" on.click={router.push("/")}>"Cancel"</button>
+        <button type="button" on.click={router.push("/dogs")}>"Cancel"</button>
       </div>
     </div>
   </div>

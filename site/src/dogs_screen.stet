@@ -6,7 +6,7 @@ import ../../src/dogs { OwnDog }
 import ./dog_card { DogCard }
 import ./layout { Shell }
 
-view DogsScreen() at "/" in Shell {
+view DogsScreen() at "/dogs" in Shell {
   live my_dogs = await Server.dogs.mine()
 
   <title>"My dogs"</title>

@@ -35,7 +35,11 @@ pub view Shell(children: view()) in Layout {
     <header>
       <a class="brand" href="/"><Icon name={icons.paw_print}/>"Card Run"</a>
       <nav>
-        <a href="/" aria-current={if @section == "" { "page" }}>
+        <a href="/" aria-current={if @section is "" | "runs" { "page" }}>
+          <Icon name={icons.layout_grid}/>
+          "Print runs"
+        </a>
+        <a href="/dogs" aria-current={if @section == "dogs" { "page" }}>
           <Icon name={icons.dog}/>"My dogs"
         </a>
         if @is_coordinator {

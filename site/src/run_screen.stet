@@ -1,0 +1,38 @@
+// One print run.
+import calls { Seen }
+import router
+import widgets/dialog
+import ../../src/account
+import ../../src/runs { ShownRun }
+import ./layout { Shell }
+import ./run_status { RunStatus }
+import ./wording
+
+view RunScreen(id: Text) at "/runs/{id}" in Shell {
+  live run = await Server.runs.one(id)
+  live is_coordinator = await Server.account.is_coordinator()
+
+  <title>{@run.details.title}</title>
+  <header>
+    <hgroup>
+      <h1>{@run.details.title}</h1>
+      <p class="row">
+        <RunStatus details={@run.details}/> <span>{wording.terms(@run.details)}</span>
+      </p>
+    </hgroup>
+    if @is_coordinator { <CoordinatorButtons run={@run}/> }
+  </header>
+  if not @run.details.note.is_blank() { <p class="alert note">{@run.details.note}</p> }
+}
+
+view CoordinatorButtons(run: ShownRun) {
+  <a class="button" href="/runs/{run.id}/edit">"Edit run"</a>
+  <button on.click={await delete(run)}>"Delete run"</button>
+}
+
+fn delete(take run: ShownRun) {
+  if await dialog.confirm("Delete {run.details.title}?", accept: "Delete", is_destructive: true) {
+    await Server.runs.delete(run.id, Seen.of(run.details))
+    router.replace("/")
+  }
+}

@@ -1,0 +1,16 @@
+// How figures are put into words, wherever they're shown.
+import locale
+import ../../share/costs { Money, currency }
+import ../../share/run_details { RunDetails }
+
+pub fn money(amount: Money) -> Text { locale.money(amount, currency) }
+
+pub fn cards(count: Int) -> Text { counted(count, "card", "cards") }
+
+fn counted(count: Int, one: Str, many: Str) -> Text {
+  "{count.with_commas()} {if count == 1 { one } else { many }}"
+}
+
+pub fn terms(details: RunDetails) -> Text {
+  "{cards(details.capacity)} to a sheet, at {money(details.price)} a sheet"
+}
