@@ -2,7 +2,10 @@
 // test the user themselves.
 import calls
 import server/backend { User }
-import ./state { Dog, Run, State }
+import ./roles { Role }
+import ./state { Dog, Order, Run, State }
+
+pub fn is_coordinator(user: User) -> Bool { user.role >= Role.coordinator.rank() }
 
 // ## Dogs
 
@@ -26,3 +29,22 @@ pub fn run(db: State, id: Str) -> Run {
 }
 
 pub fn runs_newest_first(db: State) -> List<(Text, Run)> { db.runs.all().reversed().to_list() }
+
+// ## Orders
+// Everyone sees each order's card and quantity, since those decide the sheet that they all share.
+
+pub fn is_own(user: User, order: Order) -> Bool { order.handler_id == user.id }
+
+// Only a coordinator is told whose dog is whose.
+pub fn handler_name(db: State, user: User, order: Order) -> Text? {
+  if is_coordinator(user) { db.names.get(order.handler_id) } else { none }
+}
+
+pub type OrderAction = change | withdraw
+
+// Returns the position of a dog's order in the run, if the user may do `action` to it.
+pub fn order_position(run: Run, user: User, dog_id: Str, action: OrderAction) -> Size {
+  at = run.position_of(dog_id) else fail calls.not_found("That order has been withdrawn.")
+  if is_own(user, run.orders[at]) or (action is :withdraw and is_coordinator(user)) { return at }
+  fail calls.forbidden("That's another handler's order.")
+}

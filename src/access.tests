@@ -1,9 +1,14 @@
+import calls { Edit, Seen }
 import server/access_test { Customer }
 import server/scenarios { anonymous }
 import server/two_worlds
+import ../share/cards { Card, DogName }
 import ./account { joined, signed_in }
+import ./dogs { OwnDog, add_dog }
 import ./main { play }
+import ./orders { order_for }
 import ./people { invited }
+import ./runs { open_run }
 
 // This fails if a user can see or change what's another's, or use what's only for staff. It finds
 // each export by itself. The list has what the team is meant to share.
@@ -14,6 +19,7 @@ test "each route keeps users apart" with scenarios {
     :shared("/_calls/reset/*"),
     :shared("/_calls/runs/list"),
     :shared("/_calls/runs/one"),
+    :shared_input("/_calls/orders/*", "run_id"),
   ])
 }
 
@@ -45,6 +51,12 @@ fn set_up_users(name: Str) -> Customer {
   expect signed_out.post("/_calls/sign_out", "").status() == 204
   ((clerk, _), (leaver, leaver_id)) =
     (invited("clerk-{name}", :coordinator), invited("left-{name}", :coordinator))
+  run = open_run(admin, 4)
+  dog = order_for(user, run, DogName("{name}'s dog"), 10)
+  _ = user.send(Server.orders.change(run, dog, Edit.of(10, 20)))
+  user.send(Server.orders.withdraw(run, order_for(user, run, "Pip", 5), Seen.of(5)))
+  spare = OwnDog { id: add_dog(user, "Ada"), card: Card { name: "Ada" } }
+  user.send(Server.dogs.remove(Seen.of(spare)))
   Customer {
     people: [user],
     staff: [copy admin, copy clerk],  // They may see every user's data.

@@ -25,11 +25,26 @@ export mutation change(user: User, edit db: State, id: Text, card: Edit<Card>) -
   var dog = access.own_dog(db, user, id)
   dog.card = card.over(dog.card)
   db.dogs.put(id, dog)
+  for run_id in db.runs.all().keys() { update_order(edit db, user, run_id, id, dog.card) }
   dog.card
+}
+
+fn update_order(edit db: State, user: User, run_id: Str, dog_id: Str, card: Card) {
+  var run = db.runs.get(run_id) else return
+  at = run.position_of(dog_id) else return
+  if not access.is_own(user, run.orders[at]) { panic("a dog never changes hands") }
+  run.orders[at].card = card
+  db.runs.put(run_id, run)
 }
 
 export mutation remove(user: User, edit db: State, seen: Seen<OwnDog>) {
   id = seen.value.id
   seen.check_unchanged(OwnDog { id, card: access.own_dog(db, user, id).card })
+  for (_, run) in access.runs_newest_first(db) {
+    if run.position_of(id) is not none {
+      fail calls.invalid("Withdraw {seen.value.card.name}'s order from {run.details.title} first.")
+    }
+  }
+
   db.dogs.remove(id)
 }

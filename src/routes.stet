@@ -4,6 +4,7 @@ import server/http
 import ./account
 import ./account_mail
 import ./dogs
+import ./orders
 import ./people
 import ./reset
 import ./runs
@@ -20,6 +21,7 @@ pub fn config() -> http.Config {
 pub fn add(edit router: backend.Router) {
   account.add_routes(edit router)
   dogs.add_routes(edit router)
+  orders.add_routes(edit router)
   people.add_routes(edit router)
   reset.add_routes(edit router)
   runs.add_routes(edit router)

@@ -3,17 +3,16 @@ import calls { Edit, Seen }
 import server/backend { Staff, Tx, User }
 import ../share/run_details { RunDetails }
 import ./access
+import ./shown_run { ShownRun }
 import ./state { Run, State }
 
-pub data ShownRun { key id: Text, details: RunDetails }
-
-fn shown(id: Str, run: Run) -> ShownRun { ShownRun { id, details: run.details } }
-
-export query list(_: User, db: State) -> List<ShownRun> {
-  access.runs_newest_first(db).map(((id, run)) => shown(id, run))
+export query list(user: User, db: State) -> List<ShownRun> {
+  access.runs_newest_first(db).map(((id, run)) => ShownRun(db, user, id, run))
 }
 
-export query one(_: User, db: State, id: Text) -> ShownRun { shown(id, access.run(db, id)) }
+export query one(user: User, db: State, id: Text) -> ShownRun {
+  ShownRun(db, user, id, access.run(db, id))
+}
 
 export mutation open(_: Staff, edit db: State, edit tx: Tx, details: RunDetails) -> Text {
   id = tx.new_id()
@@ -28,12 +27,25 @@ export mutation change(
   details: Edit<RunDetails>,
 ) -> RunDetails {
   var run = access.run(db, id)
-  run.details = details.over(run.details)
+  new_details = details.over(run.details)
+  if new_details.capacity < run.orders.size {
+    fail calls.invalid(
+      "{run.orders.size} dogs have orders, and each needs a space.",
+      field: "details.capacity",
+    )
+  }
+
+  run.details = new_details
   db.runs.put(id, run)
   run.details
 }
 
 export mutation delete(_: Staff, edit db: State, id: Text, seen: Seen<RunDetails>) {
-  seen.check_unchanged(access.run(db, id).details)
+  run = access.run(db, id)
+  seen.check_unchanged(run.details)
+  if not run.orders.is_empty() {
+    fail calls.invalid("This run has orders, so it can't be deleted.")
+  }
+
   db.runs.remove(id)
 }

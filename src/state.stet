@@ -4,6 +4,7 @@ import server/members
 import server/saved_state
 import server/store
 import ../share/cards { Card }
+import ../share/planning { Quantity }
 import ../share/run_details { RunDetails }
 import ./roles { Role }
 
@@ -19,7 +20,17 @@ pub DogIndexes is store.Indexes<Text, Dog> {
   fn add_keys(edit self, _id: Text, dog: Dog) { @handler.add(dog.handler_id) }
 }
 
-pub data Run { details: RunDetails }
+// An order has its own copy of the dog's card, so that a run's row holds all that's printed.
+pub data Order { dog_id: Text, handler_id: Text, card: Card, quantity: Quantity }
+
+// The orders are in the order that they were placed.
+pub data Run { details: RunDetails, orders: List<Order> = [] } where orders.size <= details.capacity
+
+pub fn Run.quantities(self) -> List<Quantity> { @orders.map(order => order.quantity) }
+
+pub fn Run.position_of(self, dog_id: Str) -> Size? {
+  @orders.find_where(order => order.dog_id == dog_id)
+}
 
 pub type State {
   // By user id. Show these to others, and not email addresses.
@@ -71,5 +82,36 @@ pub State is saved_state.Stored {
       same_terms or is_coordinator,
     )
     proved require kept_terms
+
+    only_own_orders = runs.all_changes(before.runs, (_, old_run, new_run) => {
+      orders_in(new_run).all(order => {
+        orders_in(old_run).has(order)
+          or (order.handler_id == tx.user_id and dogs.get(order.dog_id)?.handler_id == tx.user_id)
+      })
+    })
+
+    kept_own_orders =
+      tx.keeps_rule("only a dog's handler can place or change its order", only_own_orders)
+    proved require kept_own_orders
+
+    others_stay = runs.all_changes(before.runs, (_, old_run, new_run) => {
+      orders_in(old_run)
+        .all(order => order.handler_id == tx.user_id or orders_in(new_run).has(order))
+    })
+
+    kept_others = tx.keeps_rule(
+      "only a coordinator can remove someone else's order",
+      others_stay or is_coordinator,
+    )
+    proved require kept_others
+
+    one_order_each = runs.all_changes(before.runs, (_, _, new_run) => {
+      orders = orders_in(new_run)
+      Set.of(orders.map(order => order.dog_id)).size == orders.size
+    })
+
+    tx.guard_rule("a dog has at most one order in a run", one_order_each)
   }
 }
+
+fn orders_in(run: Run?) -> List<Order> { run?.orders else [] }

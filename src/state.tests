@@ -3,7 +3,7 @@
 import ../share/cards { DogName }
 
 // Returns whether the rules let `user_id` make this edit, starting from a State in which Ann has
-// one dog, and there's a run.
+// one dog, with an order in a run.
 fn is_allowed(user_id: Str, role: Int = 0, make_edit: fn(edit State)) -> Bool {
   var before = State {}
   before.dogs.insert("rex", dog_of("ann", "Rex"))
@@ -32,7 +32,21 @@ test "only its handler can add, edit or remove a dog" {
 fn dog_of(handler_id: Str, name: DogName) -> Dog { Dog { handler_id, card: Card { name } } }
 
 fn spring() -> Run {
-  Run { details: RunDetails { title: "Spring", capacity: 2, price: 3 } }
+  Run {
+    details: RunDetails { title: "Spring", capacity: 2, price: 3 },
+    orders: [order_of("ann", "rex")],
+  }
+}
+
+fn order_of(handler_id: Str, dog_id: Str, quantity: Quantity = 10) -> Order {
+  Order { dog_id, handler_id, card: Card { name: "Rex" }, quantity }
+}
+
+fn may_set_orders(user_id: Str, role: Role, orders: List<Order>) -> Bool {
+  is_allowed(user_id, role.rank(), current => current.runs.put("spring", Run {
+    ..spring(),
+    orders,
+  }))
 }
 
 test "only a coordinator can open, edit or delete a run" {
@@ -42,4 +56,24 @@ test "only a coordinator can open, edit or delete a run" {
   cheaper.details.price = 1
   expect is_allowed("ann", rank, current => current.runs.put(each("spring", "new"), cheaper)) == may
   expect is_allowed("ann", rank, current => current.runs.remove("spring")) == may
+}
+
+test "only a dog's handler can place or change its order" {
+  more = order_of("ann", "rex", quantity: 99)
+  expect may_set_orders("ann", :handler, [copy more])
+  expect not may_set_orders("bo", each(Role.handler, Role.admin), [more])
+  expect not may_set_orders("bo", :admin, [order_of("bo", "rex")])
+  expect not may_set_orders("ann", :handler, [order_of("bo", "rex")])
+}
+
+test "only a coordinator can remove someone else's order" {
+  expect may_set_orders("ann", :handler, []) and may_set_orders("bo", :coordinator, [])
+  expect not may_set_orders("bo", :handler, [])
+}
+
+test "a dog has at most one order in a run" {
+  expect not may_set_orders("ann", :handler, [
+    order_of("ann", "rex"),
+    order_of("ann", "rex", quantity: 5),
+  ])
 }

@@ -1,9 +1,10 @@
 // One print run.
-import calls { Seen }
+import calls
 import router
 import widgets/dialog
 import ../../src/account
-import ../../src/runs { ShownRun }
+import ../../src/runs
+import ../../src/shown_run { ShownRun }
 import ./layout { Shell }
 import ./run_status { RunStatus }
 import ./wording
@@ -27,12 +28,24 @@ view RunScreen(id: Text) at "/runs/{id}" in Shell {
 
 view CoordinatorButtons(run: ShownRun) {
   <a class="button" href="/runs/{run.id}/edit">"Edit run"</a>
-  <button on.click={await delete(run)}>"Delete run"</button>
+  if run.lines.is_empty() { <DeleteButton run={run}/> }
 }
 
-fn delete(take run: ShownRun) {
-  if await dialog.confirm("Delete {run.details.title}?", accept: "Delete", is_destructive: true) {
-    await Server.runs.delete(run.id, Seen.of(run.details))
-    router.replace("/")
-  }
+view DeleteButton(run: ShownRun) {
+  live decision = calls.deciding_on(run.details)
+
+  <button
+    on.click={
+      if await dialog.confirm(
+        "Delete {run.details.title}?",
+        accept: "Delete",
+        is_destructive: true,
+      ) {
+        await Server.runs.delete(run.id, @decision.seen)
+        router.replace("/")
+      }
+    }
+  >
+    "Delete run"
+  </button>
 }

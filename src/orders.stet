@@ -1,0 +1,61 @@
+// Placing, changing and withdrawing a dog's order in a run.
+import calls { Edit, Seen }
+import server/backend { User }
+import ../share/planning { Quantity }
+import ./access
+import ./state { Order, Run, State }
+
+export mutation place(user: User, edit db: State, run_id: Text, dog_id: Text, quantity: Quantity) {
+  dog = access.own_dog(db, user, dog_id)
+  var run = access.run(db, run_id)
+  add_order(edit run, Order { dog_id, handler_id: user.id, card: dog.card, quantity })
+  db.runs.put(run_id, run)
+}
+
+// The rules would all hold if every order were refused, so this claims just when one is accepted.
+fn add_order(edit run: Run, order: Order) {
+  spec is_new = every other in old run.orders { other.dog_id != order.dog_id }
+  claim succeeds == (is_new and old run.orders.size < run.details.capacity)
+  claim if succeeds { run.orders == old run.orders + [order] }
+
+  name = order.card.name
+  if run.position_of(order.dog_id) is not none {
+    fail calls.invalid("{name} already has an order in this run. You can change that one.")
+  }
+
+  if run.orders.size == run.details.capacity {
+    fail calls.invalid("Every space on this sheet is taken, so there's no room for {name}.")
+  }
+
+  run.orders.push(order)
+}
+
+export mutation change(
+  user: User,
+  edit db: State,
+  run_id: Text,
+  dog_id: Text,
+  quantity: Edit<Quantity>,
+) -> Quantity {
+  _ = access.own_dog(db, user, dog_id)
+  var run = access.run(db, run_id)
+  at = access.order_position(run, user, dog_id, :change)
+  new_quantity = quantity.over(run.orders[at].quantity)
+  run.orders[at].quantity = new_quantity
+  db.runs.put(run_id, run)
+  new_quantity
+}
+
+export mutation withdraw(
+  user: User,
+  edit db: State,
+  run_id: Text,
+  dog_id: Text,
+  seen_quantity: Seen<Quantity>,
+) {
+  var run = access.run(db, run_id)
+  at = access.order_position(run, user, dog_id, :withdraw)
+  seen_quantity.check_unchanged(run.orders[at].quantity)
+  _ = run.orders.remove(at)
+  db.runs.put(run_id, run)
+}
