@@ -27,3 +27,5 @@
 .sign-in-again > .row { order: -1 }
 .sign-in-again::backdrop { background: var(--background) }
 fieldset[name=code] { display: contents }
+
+.dog-name { display: inline-flex; align-items: center; gap: 0.625rem; vertical-align: middle }

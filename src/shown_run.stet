@@ -1,4 +1,5 @@
 // A run as one person sees it, with its plan and its costs worked out.
+import fields
 import server/backend { User }
 import ../share/cards { Card }
 import ../share/costs { Money }
@@ -19,6 +20,8 @@ pub data Line {
   extra: Int,
   cost: Money,
 }
+
+pub Line is fields.Fields
 
 pub data ShownRun {
   key id: Text,

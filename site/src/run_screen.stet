@@ -1,12 +1,16 @@
 // One print run.
 import calls
 import router
+import extra/zoomable { Zoomable }
 import widgets/dialog
 import ../../src/account
 import ../../src/runs
 import ../../src/shown_run { ShownRun }
 import ./layout { Shell }
+import ./lines_table { LinesTable }
+import ./run_figures { RunFigures, why_this_many }
 import ./run_status { RunStatus }
+import ./sheet { Sheet }
 import ./wording
 
 view RunScreen(id: Text) at "/runs/{id}" in Shell {
@@ -24,6 +28,18 @@ view RunScreen(id: Text) at "/runs/{id}" in Shell {
     if @is_coordinator { <CoordinatorButtons run={@run}/> }
   </header>
   if not @run.details.note.is_blank() { <p class="alert note">{@run.details.note}</p> }
+  <RunFigures run={@run}/>
+  <section class="stack">
+    <h2>"The sheet"</h2>
+    <figure>
+      <div class="paper"><Zoomable label="The sheet"><Sheet run={@run}/></Zoomable></div>
+      <figcaption class="muted">{why_this_many(@run)}</figcaption>
+    </figure>
+  </section>
+  <section>
+    <h2>"Every dog's order"</h2>
+    <LinesTable run={@run} is_coordinator={@is_coordinator}/>
+  </section>
 }
 
 view CoordinatorButtons(run: ShownRun) {

@@ -7,10 +7,16 @@ pub fn money(amount: Money) -> Text { locale.money(amount, currency) }
 
 pub fn cards(count: Int) -> Text { counted(count, "card", "cards") }
 
+pub fn sheets(count: Int) -> Text { counted(count, "sheet", "sheets") }
+
 fn counted(count: Int, one: Str, many: Str) -> Text {
   "{count.with_commas()} {if count == 1 { one } else { many }}"
 }
 
 pub fn terms(details: RunDetails) -> Text {
   "{cards(details.capacity)} to a sheet, at {money(details.price)} a sheet"
+}
+
+pub fn room(for_dogs: Int) -> Text {
+  if for_dogs == 0 { "the sheet is full" } else { "room for {for_dogs} more" }
 }

@@ -1,0 +1,36 @@
+// Each dog's order, spaces, extras and cost.
+import extra/data_table
+import ../../src/shown_run { Line, ShownRun }
+import ./portrait { Portrait }
+import ./wording
+
+pub view LinesTable(run: ShownRun, is_coordinator: Bool) {
+  live columns = [
+    data_table.column("card.name", "Dog"),
+    data_table.column("handler", "Handler", hidden: not is_coordinator),
+    data_table.column("ordered", "Ordered"),
+    data_table.column("spaces", "Spaces"),
+    data_table.column("printed", "Gets"),
+    data_table.column("extra", "Extra"),
+    data_table.column("cost", "Share"),
+  ]
+  live table = data_table.table(run.lines, line => line.dog_id, @columns, is_paged: false)
+
+  <data_table.Table table={@table} label="Every dog's order" id="lines" empty="No orders yet.">
+    view cell(line, field) {
+      match field {
+        "card.name" => <DogCell line={line}/>
+        "cost" => "{wording.money(line.cost)}"
+        else => "{@table.cell_text(line, field)}"
+      }
+    }
+  </data_table.Table>
+}
+
+view DogCell(line: Line) {
+  <span class="dog-name">
+    <Portrait card={line.card}/>
+    <strong>{line.card.name}</strong>
+    if line.is_mine { <span class="badge">"Yours"</span> }
+  </span>
+}

@@ -1,0 +1,40 @@
+// A run's totals, and the reason for its sheet count.
+import ../../share/planning
+import ../../src/shown_run { ShownRun }
+import ./wording
+
+pub view RunFigures(run: ShownRun) {
+  live ordered = run.lines.sum(line => line.ordered)
+  live extra = run.lines.sum(line => line.extra)
+
+  <dl class="stats">
+    <div>
+      <dt>"Sheets to print"</dt>
+      <dd>{run.sheets.with_commas()}</dd>
+      <dd>"{wording.cards(@ordered + @extra)} in all"</dd>
+    </div>
+    <div>
+      <dt>"Cards ordered"</dt>
+      <dd>{@ordered.with_commas()}</dd>
+      <dd>"and {@extra.with_commas()} extra"</dd>
+    </div>
+    <div>
+      <dt>"Dogs"</dt>
+      <dd>"{run.lines.size}"</dd>
+      <dd>{wording.room(run.details.capacity - run.lines.size)}</dd>
+    </div>
+    <div>
+      <dt>"Printer's bill"</dt>
+      <dd>{wording.money(run.bill)}</dd>
+      <dd>"shared by cards ordered"</dd>
+    </div>
+  </dl>
+}
+
+pub fn why_this_many(run: ShownRun) -> Text {
+  if run.sheets == 0 { return "The sheet fills up as orders come in." }
+  if run.sheets == 1 { return "One sheet fills every order." }
+  fewer = run.sheets - 1
+  needed = planning.spaces_needed(run.lines.map(line => line.ordered), fewer)
+  "Why {wording.sheets(run.sheets)}? With {fewer.with_commas()}, the orders would need {needed} spaces, and a sheet has {run.details.capacity}."
+}

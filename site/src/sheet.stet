@@ -1,0 +1,32 @@
+// A picture of the sheet, with a card in each of its spaces.
+import ../../share/planning { Capacity }
+import ../../src/shown_run { ShownRun }
+import ./dog_card { DogCard }
+
+pub view Sheet(run: ShownRun) {
+  live columns = columns_for(run.details.capacity)
+
+  <div class="sheet" style.--columns="{@columns}">
+    for line in run.lines {
+      for _ in 0..line.spaces { <DogCard card={line.card}/> }
+    }
+    if run.lines.is_empty() {
+      for _ in 0..run.details.capacity { <div class="free-space"></div> }
+    }
+  </div>
+}
+
+// Upright cards on a sheet that's wider than it's tall. Rows come out even wherever that's possible
+// without making the sheet a long strip.
+pub fn columns_for(capacity: Capacity) -> Int {
+  var fewest = 1
+  while fewest * fewest < capacity { fewest += 1 }
+  for columns in fewest..=fewest * 3 / 2 + 1 {
+    if capacity % columns == 0 and columns * columns > capacity { return columns }
+  }
+
+  fewest
+}
+
+expect [1, 2, 4, 8, 9, 10, 12, 13, 18, 21, 24, 200].map(n => columns_for(Capacity(n)))
+  == [1, 2, 4, 4, 3, 5, 4, 4, 6, 7, 6, 20]

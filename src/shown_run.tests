@@ -1,0 +1,73 @@
+// These read back what a run's screen shows, and compare it with answers worked out by hand.
+import test_tabs { BrowserTab, css }
+import server/scenarios { TestClient }
+import ./account { joined, signed_in }
+import ./main { play }
+import ./orders { order_for }
+import ./runs { open_run }
+
+with scenarios, test_tabs
+
+pub data Team {
+  admin: TestClient,
+  ann: TestClient,
+  bo: TestClient,
+  run: Text,
+  rex: Text,
+  pip: Text,
+}
+
+// Ten spaces at $3.25 a sheet. Ann orders 100 for Rex and 30 for Ada, and Bo 50 for Pip.
+pub fn team_with_orders() -> Team {
+  (admin, ann, bo) = (signed_in("admin"), joined("ann"), joined("bo"))
+  run = open_run(admin, 10)
+  (rex, pip) = (order_for(ann, run, "Rex", 100), order_for(bo, run, "Pip", 50))
+  _ = order_for(ann, run, "Ada", 30)
+  Team { admin, ann, bo, run, rex, pip }
+}
+
+pub fn figures(tab: BrowserTab) -> Text { tab.texts(css(".stats dd")).join(" | ") }
+
+pub fn rows(tab: BrowserTab, table_id: Str) -> List<Text> {
+  cells = tab.texts(css("#{table_id} tbody td"))
+  cells.chunks(tab.count(css("#{table_id} thead th"))).map(row => row.join(" | "))
+}
+
+pub fn cards_on_sheet(tab: BrowserTab) -> Text { tab.texts(css(".sheet .name")).join(" ") }
+
+test "the totals, the sheet and each dog's row are right" {
+  play(() => {
+    team = team_with_orders()
+    tab = team.bo.open_tab("/runs/{team.run}")
+    expect figures(tab)
+      == "20 | 200 cards in all | 180 | and 20 extra | 3 | room for 7 more | $65.00 | shared by cards ordered"
+    expect cards_on_sheet(tab) == "Rex Rex Rex Rex Rex Pip Pip Pip Ada Ada"
+    expect tab.is_visible(
+      "Why 20 sheets? With 19, the orders would need 11 spaces, and a sheet has 10."
+    )
+    expect rows(tab, "lines") == [
+      "Rex | 100 | 5 | 100 | 0 | $36.11",
+      "Pip Yours | 50 | 3 | 60 | 10 | $18.06",
+      "Ada | 30 | 2 | 40 | 10 | $10.83",
+    ]
+  })
+}
+
+test "a run with no orders shows its empty spaces" {
+  play(() => {
+    admin = signed_in("admin")
+    tab = admin.open_tab("/runs/{open_run(admin, 6)}")
+    expect figures(tab)
+      .starts_with("0 | 0 cards in all | 0 | and 0 extra | 0 | room for 6 more | $0.00")
+    expect tab.count(css(".free-space")) == 6 and tab.is_visible("No orders yet.")
+  })
+}
+
+test "only a coordinator is told whose dog is whose" {
+  play(() => {
+    team = team_with_orders()
+    expect team.bo.send(Server.runs.one(team.run)).lines.all(line => line.handler is none)
+    tab = team.admin.open_tab("/runs/{team.run}")
+    expect tab.texts(css("#lines tbody tr > :nth-child(2)")) == ["ann", "bo", "ann"]
+  })
+}
