@@ -1,11 +1,13 @@
 import tasks
-import server/scenarios { TestClient, anonymous, kill, start }
+import test_tabs { css }
+import server/scenarios { TestClient, anonymous, becomes_true, kill, start, wait }
 import ../share/cards { Card, DogName }
 import ../share/run_details { RunDetails }
 import ./account { joined, signed_in }
 import ./dogs { OwnDog, add_dog }
 import ./main { play }
 import ./runs { open_run }
+import ./shown_run { cards_on_sheet, team_with_orders }
 
 with scenarios
 
@@ -121,5 +123,86 @@ test "an ordered dog's new card goes on the sheet, and the dog can't be removed"
     expect layout_of(ann, run) == "2 sheets: Rexford 10 +0"
     expect ann.send(Server.dogs.remove(Seen.of(OwnDog { id, card }))) fails e
       and e.message == "Withdraw Rexford's order from Spring first."
+  })
+}
+
+// ## Through the page
+
+test "a newcomer adds a dog, sees what an order would come to, and places it" with test_tabs {
+  play(() => {
+    team = team_with_orders()
+    tab = joined("cy").open_tab("/runs/{team.run}")
+    tab.click("Add your dog")
+    tab.type("Name", "Moss")
+    tab.click("Add dog")
+
+    // 25 sheets give the four dogs 4, 2, 2 and 1 spaces. With 24 they need 5, 3, 2 and 1.
+    tab.type("Cards for Moss", "20")
+    expect tab.is_visible("Would get 25 cards (5 extra) for $8.12. The run would take 25 sheets.")
+    tab.click("Order for Moss")
+    expect tab.is_visible("Gets 25 cards (5 extra) for $8.12.")
+    expect cards_on_sheet(tab) == "Rex Rex Rex Rex Rex Pip Pip Ada Ada Moss"
+  })
+}
+
+test "a handler changes and withdraws orders, and a teammate's screen follows" with test_tabs {
+  play(() => {
+    team = team_with_orders()
+    (ann, bo) = (team.ann.open_tab("/runs/{team.run}"), team.bo.open_tab("/runs/{team.run}"))
+    expect ann.is_visible("You get 140 cards (10 extra) for $46.94.")
+    ann.type("Cards for Ada", "0")
+    ann.click("Update Ada's order")
+    expect ann.is_visible("Order from 1 to 10,000 cards.")
+    ann.type("Cards for Ada", "40")
+    expect ann.is_visible(
+      "Would get 40 cards (no extra) for $13.68. The run would stay at 20 sheets."
+    )
+    ann.click("Update Ada's order")
+    expect ann.is_visible("You get 140 cards (no extra) for $47.89.")
+
+    ann.click("Withdraw Rex's order")
+    ann.click(css("dialog button", text: "Withdraw"))
+    expect becomes_true(15s, () => cards_on_sheet(bo) == "Pip Pip Pip Pip Pip Pip Ada Ada Ada Ada")
+  })
+}
+
+test "only a coordinator's table has buttons to remove an order" with test_tabs {
+  play(() => {
+    team = team_with_orders()
+    expect not team.ann.open_tab("/runs/{team.run}").is_visible("Remove Pip's order")
+    tab = team.admin.open_tab("/runs/{team.run}")
+    tab.click("Remove Pip's order")
+    tab.click(css("dialog button", text: "Remove"))
+    expect layout_of(team.bo, team.run) == "15 sheets: Rex 7 +5, Ada 3 +15"
+  })
+}
+
+test "of two handlers who both see the last space, the slower is told that it's gone"
+    with test_tabs {
+  play(() => {
+    (ann, bo, run) = (joined("ann"), joined("bo"), open_run(signed_in("admin"), 1))
+    _ = add_dog(ann, "Rex")
+    tab = ann.open_tab("/runs/{run}")
+    tab.type("Cards for Rex", "10")
+    tab.set_network(:late_request(2s))
+    tab.click("Order for Rex")
+    _ = order_for(bo, run, "Pip", 5)
+    refusal = "Every space on this sheet is taken, so there's no room for Rex."
+    expect becomes_true(10s, () => tab.is_visible(refusal))
+    expect layout_of(ann, run) == "5 sheets: Pip 1 +0"
+  })
+}
+
+test "an order is placed once, with no complaint, whatever the network does" with test_tabs {
+  play(() => {
+    (ann, run) = (joined("ann"), open_run(signed_in("admin"), 4))
+    _ = add_dog(ann, "Rex")
+    tab = ann.open_tab("/runs/{run}")
+    tab.type("Cards for Rex", "10")
+    tab.set_network(each(:lost_request(1), :lost_reply(1), :repeat(5s)))
+    tab.click("Order for Rex")
+    wait(45s)
+    expect layout_of(ann, run) == "3 sheets: Rex 4 +2"
+    expect tab.is_visible("Ordered") and not tab.has_text(css("body"), "already has an order")
   })
 }

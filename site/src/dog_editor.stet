@@ -7,7 +7,8 @@ import ./dog_card { DogCard }
 import ./layout { Field, Shell }
 import ./portrait { Portrait }
 
-view NewDogScreen() at "/dogs/new" in Shell {
+// `run` is the id of the run to go back to, if they came here to order.
+view NewDogScreen(run: Text? = none) at "/dogs/new" in Shell {
   var draft = Draft<Card>.blank()
 
   <title>"Add a dog"</title>
@@ -17,7 +18,7 @@ view NewDogScreen() at "/dogs/new" in Shell {
     key={1}
     on.submit={
       _ = await Server.dogs.add(form)
-      router.push("/dogs")
+      if run is some(id) { router.push("/runs/{id}") } else { router.push("/dogs") }
     }
   >
     <CardFields card={edit @draft} save_label="Add dog"/>

@@ -1,18 +1,20 @@
 // Each dog's order, spaces, extras and cost.
-import extra/data_table
+import extra/data_table { Column }
 import ../../src/shown_run { Line, ShownRun }
+import ./order_panel { WithdrawButton }
 import ./portrait { Portrait }
 import ./wording
 
 pub view LinesTable(run: ShownRun, is_coordinator: Bool) {
   live columns = [
-    data_table.column("card.name", "Dog"),
+    data_table.column("card.name", "Dog", width: 320),
     data_table.column("handler", "Handler", hidden: not is_coordinator),
     data_table.column("ordered", "Ordered"),
     data_table.column("spaces", "Spaces"),
     data_table.column("printed", "Gets"),
     data_table.column("extra", "Extra"),
     data_table.column("cost", "Share"),
+    Column { ..data_table.actions_column("Remove", width: 110), hidden: not is_coordinator },
   ]
   live table = data_table.table(run.lines, line => line.dog_id, @columns, is_paged: false)
 
@@ -21,6 +23,7 @@ pub view LinesTable(run: ShownRun, is_coordinator: Bool) {
       match field {
         "card.name" => <DogCell line={line}/>
         "cost" => "{wording.money(line.cost)}"
+        "actions" => <WithdrawButton run_id={run.id} line={line} verb="Remove"/>
         else => "{@table.cell_text(line, field)}"
       }
     }

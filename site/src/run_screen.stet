@@ -4,10 +4,12 @@ import router
 import extra/zoomable { Zoomable }
 import widgets/dialog
 import ../../src/account
+import ../../src/dogs
 import ../../src/runs
 import ../../src/shown_run { ShownRun }
 import ./layout { Shell }
 import ./lines_table { LinesTable }
+import ./order_panel { OrderPanel }
 import ./run_figures { RunFigures, why_this_many }
 import ./run_status { RunStatus }
 import ./sheet { Sheet }
@@ -15,6 +17,7 @@ import ./wording
 
 view RunScreen(id: Text) at "/runs/{id}" in Shell {
   live run = await Server.runs.one(id)
+  live my_dogs = await Server.dogs.mine()
   live is_coordinator = await Server.account.is_coordinator()
 
   <title>{@run.details.title}</title>
@@ -29,13 +32,13 @@ view RunScreen(id: Text) at "/runs/{id}" in Shell {
   </header>
   if not @run.details.note.is_blank() { <p class="alert note">{@run.details.note}</p> }
   <RunFigures run={@run}/>
-  <section class="stack">
-    <h2>"The sheet"</h2>
+  <div class="sheet-and-order">
+    <aside class="card stack"><OrderPanel run={@run} my_dogs={@my_dogs}/></aside>
     <figure>
       <div class="paper"><Zoomable label="The sheet"><Sheet run={@run}/></Zoomable></div>
       <figcaption class="muted">{why_this_many(@run)}</figcaption>
     </figure>
-  </section>
+  </div>
   <section>
     <h2>"Every dog's order"</h2>
     <LinesTable run={@run} is_coordinator={@is_coordinator}/>

@@ -2,6 +2,7 @@
 import locale
 import ../../share/costs { Money, currency }
 import ../../share/run_details { RunDetails }
+import ../../src/shown_run { Line }
 
 pub fn money(amount: Money) -> Text { locale.money(amount, currency) }
 
@@ -19,4 +20,14 @@ pub fn terms(details: RunDetails) -> Text {
 
 pub fn room(for_dogs: Int) -> Text {
   if for_dogs == 0 { "the sheet is full" } else { "room for {for_dogs} more" }
+}
+
+pub fn outcome(printed: Int, extra: Int) -> Text {
+  "{cards(printed)} ({if extra == 0 { "no" } else { extra.with_commas() }} extra)"
+}
+
+// What one handler's lines add up to.
+pub fn total(mine: [Line]) -> Text {
+  (printed, extra) = (mine.sum(line => line.printed), mine.sum(line => line.extra))
+  "You get {outcome(printed, extra)} for {money(mine.sum(line => line.cost))}."
 }

@@ -1,0 +1,125 @@
+// Where a handler orders cards for each of their dogs, while a run is open.
+import calls
+import editing { Draft }
+import widgets/dialog
+import ../../share/cards { Card }
+import ../../share/planning { Quantity }
+import ../../src/dogs { OwnDog }
+import ../../src/orders
+import ../../src/shown_run { Line, ShownRun }
+import ./order_preview
+import ./portrait { Portrait }
+import ./wording
+
+pub view OrderPanel(run: ShownRun, my_dogs: List<OwnDog>) {
+  live my_lines = run.lines.filter(line => line.is_mine)
+
+  <h2>"Your order"</h2>
+  if my_dogs.is_empty() {
+    <p>"Add your dog and design a card, and then come back here to order."</p>
+    <a class="button primary" href="/dogs/new?run={run.id}">"Add your dog"</a>
+  }
+  for dog in my_dogs {
+    <div class="dog" tabindex="-1">
+      if run.lines.first_where(line => line.dog_id == dog.id) is some(line) {
+        <PlacedOrder run={run} line={line}/>
+      } else {
+        <NewOrder run={run} dog={dog}/>
+      }
+    </div>
+  }
+  if not @my_lines.is_empty() {
+    <div>
+      <p><strong>{wording.total(@my_lines)}</strong></p>
+      <p class="muted">"Your extras and your share can change until the run closes."</p>
+    </div>
+  }
+}
+
+view DogName(card: Card) {
+  <span class="dog-name"><Portrait card={card}/><strong>{card.name}</strong></span>
+}
+
+view NewOrder(run: ShownRun, dog: OwnDog) {
+  var draft = Draft<Quantity>.blank()
+  live is_full = run.lines.size == run.details.capacity
+
+  <form
+    edits={edit @draft}
+    key={dog.id}
+    on.submit={await Server.orders.place(run.id, dog.id, form)}
+  >
+    <DogName card={dog.card}/>
+    if @is_full {
+      <p class="muted">"There's no room for {dog.card.name}, unless someone withdraws."</p>
+    } else {
+      <div class="row">
+        <QuantityField name={dog.card.name} quantity={edit @draft}/>
+        <button class="primary" aria-label="Order for {dog.card.name}">"Order"</button>
+      </div>
+      <output>
+        if @draft.value() is some(quantity) { "{order_preview.describe(run, dog.id, quantity)}" }
+      </output>
+    }
+  </form>
+}
+
+view PlacedOrder(run: ShownRun, line: Line) {
+  var draft = Draft.of(line.ordered)
+  live is_edited = @draft.value() != line.ordered
+
+  <form
+    edits={edit @draft}
+    key={line.dog_id}
+    on.submit={await Server.orders.change(run.id, line.dog_id, form)}
+  >
+    <div class="row">
+      <DogName card={line.card}/>
+      <span class="badge end" class.success={not @is_edited} class.warning={@is_edited}>
+        if @is_edited { "Not saved yet" } else { "Ordered" }
+      </span>
+    </div>
+    <div class="row">
+      <QuantityField name={line.card.name} quantity={edit @draft}/>
+      <button class.primary={@is_edited} aria-label="Update {line.card.name}'s order">
+        "Update"
+      </button>
+      <WithdrawButton run_id={run.id} line={line} verb="Withdraw"/>
+    </div>
+    <output>
+      if not @is_edited {
+        "Gets {wording.outcome(line.printed, line.extra)} for {wording.money(line.cost)}."
+      } else if @draft.value() is some(quantity) {
+        "{order_preview.describe(run, line.dog_id, quantity)}"
+      }
+    </output>
+  </form>
+}
+
+view QuantityField(name: Str, edit quantity: Draft<Quantity>) {
+  <div class="quantity">
+    <div class="input">
+      <input aria-label="Cards for {name}" inputmode="numeric" value={edit @quantity} required/>
+      <span>"cards"</span>
+    </div>
+  </div>
+}
+
+pub view WithdrawButton(run_id: Text, line: Line, verb: Str) {
+  live decision = calls.deciding_on(line.ordered)
+  live what = "{verb} {line.card.name}'s order"
+
+  <button
+    type="button"
+    class="ghost"
+    aria-label={@what}
+    on.click={
+      detail = "The other dogs will share {line.card.name}'s spaces."
+      if await dialog.confirm("{@what}?", detail: detail, accept: verb, is_destructive: true) {
+        await Server.orders.withdraw(run_id, line.dog_id, @decision.seen)
+      }
+    }
+  >
+    {verb}
+  </button>
+}
