@@ -31,6 +31,20 @@ pub spec fn is_best(plan: Plan, quantities: [Quantity], capacity: Capacity) -> B
     and (plan.sheets <= 1 or spaces_needed(quantities, plan.sheets - 1) > capacity)
 }
 
+// `is_best` as code that runs, for checking a plan before it's saved.
+pub fn Plan.is_best_for(self, quantities: [Quantity], capacity: Capacity) -> Bool {
+  claim result == is_best(self, quantities, capacity)
+
+  if quantities.size > capacity or @spaces.size != quantities.size { return false }
+  for i, quantity in quantities {
+    if @spaces[i] * @sheets < quantity { return false }
+  }
+
+  @spaces.sum() <= capacity
+    and (@sheets == 0) == quantities.is_empty()
+    and (@sheets <= 1 or spaces_needed(quantities, @sheets - 1) > capacity)
+}
+
 pub fn best_plan(quantities: [Quantity], capacity: Capacity) -> Plan {
   require quantities.size <= capacity
   claim is_best(result, quantities, capacity)

@@ -28,6 +28,16 @@ pub fn run(db: State, id: Str) -> Run {
   db.runs.get(id) else fail calls.not_found("There's no such run. It may have been deleted.")
 }
 
+// Refuses a run that has been closed.
+pub fn run_to_change(db: State, id: Str) -> Run {
+  found = run(db, id)
+  if found.closing is not none {
+    fail calls.invalid("{found.details.title} has been closed, so it can't be changed any more.")
+  }
+
+  found
+}
+
 pub fn runs_newest_first(db: State) -> List<(Text, Run)> { db.runs.all().reversed().to_list() }
 
 // ## Orders

@@ -8,7 +8,7 @@ import ./dogs { OwnDog, add_dog }
 import ./main { play }
 import ./orders { order_for }
 import ./people { invited }
-import ./runs { open_run }
+import ./runs { close_run, open_run }
 
 // This fails if a user can see or change what's another's, or use what's only for staff. It finds
 // each export by itself. The list has what the team is meant to share.
@@ -55,13 +55,17 @@ fn set_up_users(name: Str) -> Customer {
   dog = order_for(user, run, DogName("{name}'s dog"), 10)
   _ = user.send(Server.orders.change(run, dog, Edit.of(10, 20)))
   user.send(Server.orders.withdraw(run, order_for(user, run, "Pip", 5), Seen.of(5)))
+  earlier_run = open_run(admin, 4)
+  _ = order_for(user, earlier_run, "Moss", 10)
+  close_run(admin, earlier_run)
   spare = OwnDog { id: add_dog(user, "Ada"), card: Card { name: "Ada" } }
   user.send(Server.dogs.remove(Seen.of(spare)))
   Customer {
     people: [user],
     staff: [copy admin, copy clerk],  // They may see every user's data.
     staff_only: [
-      "/_calls/people/*", "/_calls/runs/open", "/_calls/runs/change", "/_calls/runs/delete",
+      "/_calls/people/*", "/_calls/runs/open", "/_calls/runs/change", "/_calls/runs/close",
+      "/_calls/runs/delete",
     ],
     refused: [(signed_out, "/_calls/account/my_name"), (clerk, only_for_admins)],
     leavers: [(leaver, admin.new_call(Server.people.set_disabled(leaver_id, true)))],

@@ -29,8 +29,10 @@ export mutation change(user: User, edit db: State, id: Text, card: Edit<Card>) -
   dog.card
 }
 
+// A closed run keeps the card that was printed.
 fn update_order(edit db: State, user: User, run_id: Str, dog_id: Str, card: Card) {
   var run = db.runs.get(run_id) else return
+  if run.closing is not none { return }
   at = run.position_of(dog_id) else return
   if not access.is_own(user, run.orders[at]) { panic("a dog never changes hands") }
   run.orders[at].card = card
@@ -41,7 +43,7 @@ export mutation remove(user: User, edit db: State, seen: Seen<OwnDog>) {
   id = seen.value.id
   seen.check_unchanged(OwnDog { id, card: access.own_dog(db, user, id).card })
   for (_, run) in access.runs_newest_first(db) {
-    if run.position_of(id) is not none {
+    if run.closing is none and run.position_of(id) is not none {
       fail calls.invalid("Withdraw {seen.value.card.name}'s order from {run.details.title} first.")
     }
   }

@@ -7,7 +7,7 @@ import ./state { Order, Run, State }
 
 export mutation place(user: User, edit db: State, run_id: Text, dog_id: Text, quantity: Quantity) {
   dog = access.own_dog(db, user, dog_id)
-  var run = access.run(db, run_id)
+  var run = access.run_to_change(db, run_id)
   add_order(edit run, Order { dog_id, handler_id: user.id, card: dog.card, quantity })
   db.runs.put(run_id, run)
 }
@@ -38,7 +38,7 @@ export mutation change(
   quantity: Edit<Quantity>,
 ) -> Quantity {
   _ = access.own_dog(db, user, dog_id)
-  var run = access.run(db, run_id)
+  var run = access.run_to_change(db, run_id)
   at = access.order_position(run, user, dog_id, :change)
   new_quantity = quantity.over(run.orders[at].quantity)
   run.orders[at].quantity = new_quantity
@@ -53,7 +53,7 @@ export mutation withdraw(
   dog_id: Text,
   seen_quantity: Seen<Quantity>,
 ) {
-  var run = access.run(db, run_id)
+  var run = access.run_to_change(db, run_id)
   at = access.order_position(run, user, dog_id, :withdraw)
   seen_quantity.check_unchanged(run.orders[at].quantity)
   _ = run.orders.remove(at)

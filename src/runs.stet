@@ -4,7 +4,7 @@ import server/backend { Staff, Tx, User }
 import ../share/run_details { RunDetails }
 import ./access
 import ./shown_run { ShownRun }
-import ./state { Run, State }
+import ./state { Closing, Run, State }
 
 export query list(user: User, db: State) -> List<ShownRun> {
   access.runs_newest_first(db).map(((id, run)) => ShownRun(db, user, id, run))
@@ -26,7 +26,7 @@ export mutation change(
   id: Text,
   details: Edit<RunDetails>,
 ) -> RunDetails {
-  var run = access.run(db, id)
+  var run = access.run_to_change(db, id)
   new_details = details.over(run.details)
   if new_details.capacity < run.orders.size {
     fail calls.invalid(
@@ -40,8 +40,24 @@ export mutation change(
   run.details
 }
 
+// `seen` is the whole run as the coordinator was shown it, so an order that has just arrived or
+// changed can't be printed, and paid for, unseen.
+export mutation close(staff: Staff, edit db: State, edit tx: Tx, seen: Seen<ShownRun>) {
+  id = seen.value.id
+  var run = access.run_to_change(db, id)
+  seen.check_unchanged(
+    ShownRun(db, User.of_staff(staff), id, run),
+    message: "The run has just changed, so it's still open. Look it over, and close it again.",
+  )
+  if run.orders.is_empty() { fail calls.invalid("There's nothing to print yet.") }
+
+  (plan, shares) = run.outcome()
+  run.closing = Closing { at: tx.now, plan, shares }
+  db.runs.put(id, run)
+}
+
 export mutation delete(_: Staff, edit db: State, id: Text, seen: Seen<RunDetails>) {
-  run = access.run(db, id)
+  run = access.run_to_change(db, id)
   seen.check_unchanged(run.details)
   if not run.orders.is_empty() {
     fail calls.invalid("This run has orders, so it can't be deleted.")

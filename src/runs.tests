@@ -1,17 +1,26 @@
+import tasks
 import test_tabs { css }
 import time
-import server/scenarios { TestClient, wait }
+import server/scenarios { TestClient, power_loss, start, wait }
+import ../share/cards { Card }
 import ../share/costs { Price }
 import ../share/planning { Capacity }
 import ./account { joined, signed_in }
+import ./dogs { OwnDog, add_dog }
 import ./main { play }
+import ./orders { layout_of }
 import ./people { invited }
+import ./shown_run { Team, team_with_orders }
 
 with scenarios
 
 // Returns the id of a new run called Spring.
 pub fn open_run(coordinator: TestClient, capacity: Capacity, price: Price = 3.25) -> Text {
   coordinator.send(Server.runs.open(RunDetails { title: "Spring", capacity, price }))
+}
+
+pub fn close_run(coordinator: TestClient, id: Str) {
+  coordinator.send(Server.runs.close(Seen.of(coordinator.send(Server.runs.one(id)))))
 }
 
 test "a coordinator opens a run, edits it and deletes it" with test_tabs {
@@ -83,5 +92,57 @@ test "a run whose date has passed says so, from the day after" with test_tabs {
     expect signed_in("admin")
       .open_tab("/")
       .is_visible("Still open, but orders were due Mar 1, 2027")
+  })
+}
+
+// ## Closing
+
+test "once a run is closed, no edit or power cut changes it" {
+  play(() => {
+    Team { admin, ann, run, rex, .. } = team_with_orders()
+    close_run(admin, run)
+    as_closed = ann.send(Server.runs.one(run))
+    was = as_closed.details
+    refusals = [
+      ann.post_call(Server.orders.place(run, add_dog(ann, "Moss"), 5)),
+      ann.post_call(Server.orders.change(run, rex, Edit.of(100, 500))),
+      ann.post_call(Server.orders.withdraw(run, rex, Seen.of(100))),
+      admin.post_call(Server.orders.withdraw(run, rex, Seen.of(100))),
+      admin.post_call(Server.runs.change(run, Edit.of(was, RunDetails { ..was, capacity: 20 }))),
+      admin.post_call(Server.runs.close(Seen.of(as_closed))),
+      admin.post_call(Server.runs.delete(run, Seen.of(was))),
+    ]
+    expect refusals.all(reply => reply.contains("Spring has been closed"))
+
+    card = ann.send(Server.dogs.change(rex, Edit.of(Card { name: "Rex" }, Card { name: "Mud" })))
+    ann.send(Server.dogs.remove(Seen.of(OwnDog { id: rex, card })))
+    power_loss()
+    start([])
+    expect ann.send(Server.runs.one(run)) == as_closed
+    expect layout_of(ann, run) == "20 sheets: Rex 5 +0, Pip 3 +10, Ada 2 +10"
+  })
+}
+
+test "a handler can't close a run, and nobody can close an empty one" {
+  play(() => {
+    team = team_with_orders()
+    expect close_run(team.ann, team.run) fails e and e.kind is :forbidden
+    expect close_run(team.admin, open_run(team.admin, 4)) fails e
+      and e.message == "There's nothing to print yet."
+  })
+}
+
+test "of a closing and an edit at the same moment, just one goes through" {
+  play(() => {
+    simulate(only: [], () => {
+      Team { admin, ann, run, rex, .. } = team_with_orders()
+      closing = admin.new_call(Server.runs.close(Seen.of(admin.send(Server.runs.one(run)))))
+      editing = ann.new_call(Server.orders.change(run, rex, Edit.of(100, 80)))
+      racing = [closing, editing]
+      saved = tasks.map_index(2, i => racing[i].send().status() == 200)
+      after = ann.send(Server.runs.one(run))
+      expect saved[0] != saved[1] and saved[0] == (after.closed_at is not none)
+      expect after.sheets == (if saved[0] { 20 } else { 17 })
+    })
   })
 }

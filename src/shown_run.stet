@@ -26,15 +26,15 @@ pub Line is fields.Fields
 pub data ShownRun {
   key id: Text,
   details: RunDetails,
+  closed_at: Moment?,
   sheets: SheetCount,
   bill: Money,
   lines: List<Line>,
 }
 
 pub fn ShownRun.new(db: State, user: User, id: Str, run: Run) -> ShownRun {
-  plan = planning.best_plan(run.quantities(), run.details.capacity)
+  (plan, shares) = run.outcome()
   bill = costs.bill(run.details.price, plan.sheets)
-  shares = costs.split(bill, run.quantities())
   var lines = List<Line>()
   for i, order in run.orders {
     printed = plan.spaces[i] * plan.sheets
@@ -51,5 +51,12 @@ pub fn ShownRun.new(db: State, user: User, id: Str, run: Run) -> ShownRun {
     })
   }
 
-  ShownRun { id, details: run.details, sheets: plan.sheets, bill, lines }
+  ShownRun {
+    id,
+    details: run.details,
+    closed_at: run.closing?.at,
+    sheets: plan.sheets,
+    bill,
+    lines,
+  }
 }

@@ -4,7 +4,8 @@ import server/members
 import server/saved_state
 import server/store
 import ../share/cards { Card }
-import ../share/planning { Quantity }
+import ../share/costs { Money }
+import ../share/planning { Plan, Quantity }
 import ../share/run_details { RunDetails }
 import ./roles { Role }
 
@@ -23,10 +24,24 @@ pub DogIndexes is store.Indexes<Text, Dog> {
 // An order has its own copy of the dog's card, so that a run's row holds all that's printed.
 pub data Order { dog_id: Text, handler_id: Text, card: Card, quantity: Quantity }
 
+// The plan and each order's share of the bill are saved, so that even a later version of the app
+// shows a closed run as it was printed.
+pub data Closing { at: Moment, plan: Plan, shares: List<Money> }
+  where shares.size == plan.spaces.size
+
 // The orders are in the order that they were placed.
-pub data Run { details: RunDetails, orders: List<Order> = [] } where orders.size <= details.capacity
+pub data Run { details: RunDetails, orders: List<Order> = [], closing: Closing? = none }
+  where orders.size <= details.capacity and (closing?.shares.size else orders.size) == orders.size
 
 pub fn Run.quantities(self) -> List<Quantity> { @orders.map(order => order.quantity) }
+
+// The plan, and each order's share of the bill. Until the run is closed, they follow its orders.
+pub fn Run.outcome(self) -> (Plan, List<Money>) {
+  if @closing is some(closing) { return (closing.plan, closing.shares) }
+  plan = planning.best_plan(@quantities(), @details.capacity)
+  shares = costs.split(costs.bill(@details.price, plan.sheets), @quantities())
+  (plan, shares)
+}
 
 pub fn Run.position_of(self, dog_id: Str) -> Size? {
   @orders.find_where(order => order.dog_id == dog_id)
@@ -74,14 +89,32 @@ pub State is saved_state.Stored {
     proved require kept_own_dogs
 
     same_terms = runs.all_changes(before.runs, (_, old_run, new_run) => {
-      old_run?.details == new_run?.details
+      old_run?.details == new_run?.details and old_run?.closing == new_run?.closing
     })
 
     kept_terms = tx.keeps_rule(
-      "only a coordinator can open, edit or delete a run",
+      "only a coordinator can open, edit, close or delete a run",
       same_terms or is_coordinator,
     )
     proved require kept_terms
+
+    only_open_runs = runs.all_old_rows(before.runs, run => run.closing is none)
+    kept_closed = tx.keeps_rule("a closed run never changes", only_open_runs)
+    proved require kept_closed
+
+    closes_well = runs.all_changes(before.runs, (_, _, new_run) => {
+      run = new_run else return true
+      closing = run.closing else return true
+      closing.plan.is_best_for(run.quantities(), run.details.capacity)
+        and closing.shares.sum(share => share.units)
+          == run.details.price.units * closing.plan.sheets
+    })
+
+    kept_closes_well = tx.keeps_rule(
+      "a run closes with every order filled on the fewest sheets, and its bill covered exactly",
+      closes_well,
+    )
+    proved require kept_closes_well
 
     only_own_orders = runs.all_changes(before.runs, (_, old_run, new_run) => {
       orders_in(new_run).all(order => {

@@ -4,10 +4,10 @@ import ../share/cards { DogName }
 
 // Returns whether the rules let `user_id` make this edit, starting from a State in which Ann has
 // one dog, with an order in a run.
-fn is_allowed(user_id: Str, role: Int = 0, make_edit: fn(edit State)) -> Bool {
+fn is_allowed(user_id: Str, role: Int = 0, run: Run = spring(), make_edit: fn(edit State)) -> Bool {
   var before = State {}
   before.dogs.insert("rex", dog_of("ann", "Rex"))
-  before.runs.insert("spring", spring())
+  before.runs.insert("spring", run)
   var after = copy before, tx = saved_state.fake_tx(user_id, Moment.epoch(), role)
   make_edit(edit after)
   saved_state.run_rules(before, after, edit tx)
@@ -76,4 +76,40 @@ test "a dog has at most one order in a run" {
     order_of("ann", "rex"),
     order_of("ann", "rex", quantity: 5),
   ])
+}
+
+// Rex's 10 cards take 5 sheets of 2 spaces, at $3 a sheet.
+fn closed(
+  sheets: planning.SheetCount = 5,
+  spaces: planning.Capacity = 2,
+  share: Money = 15,
+) -> Run {
+  plan = Plan { sheets, spaces: [spaces] }
+  Run { ..spring(), closing: Closing { at: Moment.epoch(), plan, shares: [share] } }
+}
+
+fn may_close(role: Role, run: Run) -> Bool {
+  is_allowed("ann", role.rank(), current => current.runs.put("spring", run))
+}
+
+test "only a coordinator can close a run" {
+  expect may_close(:coordinator, closed()) and not may_close(:handler, closed())
+}
+
+test "a run doesn't close short of cards, on too many sheets or spaces, or a cent out" {
+  expect not may_close(:admin, closed(sheets: 4, share: 12))
+  expect not may_close(:admin, closed(sheets: 6, share: 18))
+  expect not may_close(:admin, closed(spaces: 3))
+  expect not may_close(:admin, closed(share: each(14.99, 15.01)))
+}
+
+test "a closed run never changes, even for an admin whose order it is" {
+  var renamed = closed()
+  renamed.orders[0].card.name = "Mud"
+  admin = Role.admin.rank()
+  for changed in [renamed, spring()] {
+    expect not is_allowed("ann", admin, closed(), current => current.runs.put("spring", changed))
+  }
+
+  expect not is_allowed("ann", admin, closed(), current => current.runs.remove("spring"))
 }
