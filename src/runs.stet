@@ -1,13 +1,52 @@
 // Print runs, which everyone sees and coordinators look after.
 import calls { Edit, Seen }
+import fields
 import server/backend { Staff, Tx, User }
+import ../share/costs { Money }
 import ../share/run_details { RunDetails }
 import ./access
 import ./shown_run { ShownRun }
 import ./state { Closing, Run, State }
 
-export query list(user: User, db: State) -> List<ShownRun> {
-  access.runs_newest_first(db).map(((id, run)) => ShownRun(db, user, id, run))
+// A closed run in brief, since there come to be many.
+pub data ClosedRun {
+  id: Text,
+  title: Text,
+  closed_at: Moment,
+  dogs: Int,
+  sheets: Int,
+  my_cards: Int,
+  my_share: Money,
+}
+
+pub ClosedRun is fields.Fields
+
+fn ClosedRun.new(run: ShownRun, closed_at: Moment) -> ClosedRun {
+  mine = run.lines.filter(line => line.is_mine)
+  ClosedRun {
+    id: run.id,
+    title: run.details.title,
+    closed_at,
+    dogs: run.lines.size,
+    sheets: run.sheets,
+    my_cards: mine.sum(line => line.printed),
+    my_share: mine.sum(line => line.cost),
+  }
+}
+
+pub data RunList { open: List<ShownRun> = [], closed: List<ClosedRun> = [] }
+
+export query list(user: User, db: State) -> RunList {
+  var found = RunList {}
+  for (id, run) in access.runs_newest_first(db) {
+    shown = ShownRun(db, user, id, run)
+    match shown.closed_at {
+      some(closed_at) => found.closed.push(ClosedRun(shown, closed_at))
+      none => found.open.push(shown)
+    }
+  }
+
+  found
 }
 
 export query one(user: User, db: State, id: Text) -> ShownRun {

@@ -1,16 +1,16 @@
 import tasks
 import test_tabs { css }
 import time
-import server/scenarios { TestClient, power_loss, start, wait }
+import server/scenarios { TestClient, becomes_true, power_loss, start, wait }
 import ../share/cards { Card }
 import ../share/costs { Price }
 import ../share/planning { Capacity }
 import ./account { joined, signed_in }
 import ./dogs { OwnDog, add_dog }
 import ./main { play }
-import ./orders { layout_of }
+import ./orders { layout_of, order_for }
 import ./people { invited }
-import ./shown_run { Team, team_with_orders }
+import ./shown_run { Team, rows, team_with_orders }
 
 with scenarios
 
@@ -42,7 +42,7 @@ test "a coordinator opens a run, edits it and deletes it" with test_tabs {
 
     tab.click("Delete run")
     tab.click("Delete")
-    expect tab.address() == "/" and tab.has_text(css(".empty"), "No run is taking orders")
+    expect tab.address() == "/" and tab.is_visible("No run is taking orders right now.")
   })
 }
 
@@ -144,5 +144,48 @@ test "of a closing and an edit at the same moment, just one goes through" {
       expect saved[0] != saved[1] and saved[0] == (after.closed_at is not none)
       expect after.sheets == (if saved[0] { 20 } else { 17 })
     })
+  })
+}
+
+test "a coordinator closes a run, and a handler's form turns into their receipt" with test_tabs {
+  play(() => {
+    team = team_with_orders()
+    (office, ann) = (team.admin.open_tab("/runs/{team.run}"), team.ann.open_tab("/runs/{team.run}"))
+    expect not ann.is_visible("Close run")
+    office.click("Close run")
+    expect office.has_text(css("dialog"), "That's 20 sheets for 3 dogs, at $65.00.")
+    office.click("Close for good")
+    expect ["Close run", "Edit run", "Remove Rex's order"].all(it => not office.is_visible(it))
+
+    expect becomes_true(15s, () => ann.is_visible("Closed Mar 1, 2027"))
+    expect ann.texts(css("aside li")) == ["Rex 100 cards (no extra)", "Ada 40 cards (10 extra)"]
+    expect ann.is_visible("You get 140 cards (10 extra) for $46.94.")
+    expect not ann.is_visible("Update Rex's order")
+  })
+}
+
+test "an order that arrives while the coordinator is being asked stops the closing" with test_tabs {
+  play(() => {
+    team = team_with_orders()
+    office = team.admin.open_tab("/runs/{team.run}")
+    office.click("Close run")
+    _ = order_for(team.bo, team.run, "Moss", 5_000)
+    wait(15s)
+    office.click("Close for good")
+    expect office.has_text(css("body"), "The run has just changed, so it's still open.")
+    expect team.bo.send(Server.runs.one(team.run)).closed_at is none
+  })
+}
+
+test "the first screen sums up each run, and the handler's own part in it" with test_tabs {
+  play(() => {
+    team = team_with_orders()
+    close_run(team.admin, team.run)
+    _ = order_for(team.bo, open_run(team.admin, 4), "Moss", 10)
+    (ann, bo) = (team.ann.open_tab("/"), team.bo.open_tab("/"))
+    expect rows(ann, "closed") == ["Spring | Mar 1, 2027 | 3 | 20 | 140 | $46.94"]
+    expect ann.is_visible("So far: 1 dog, 3 sheets, and room for 3 more.")
+    expect ann.is_visible("Order cards") and ann.count(css(".small-card")) == 4
+    expect bo.is_visible("You get 12 cards (2 extra) for $9.75.")
   })
 }

@@ -2,7 +2,7 @@
 import extra/data_table { Column }
 import ../../src/shown_run { Line, ShownRun }
 import ./order_panel { WithdrawButton }
-import ./portrait { Portrait }
+import ./portrait { DogName }
 import ./wording
 
 pub view LinesTable(run: ShownRun, is_coordinator: Bool) {
@@ -14,7 +14,10 @@ pub view LinesTable(run: ShownRun, is_coordinator: Bool) {
     data_table.column("printed", "Gets"),
     data_table.column("extra", "Extra"),
     data_table.column("cost", "Share"),
-    Column { ..data_table.actions_column("Remove", width: 110), hidden: not is_coordinator },
+    Column {
+      ..data_table.actions_column("Remove", width: 110),
+      hidden: not is_coordinator or run.closed_at is not none,
+    },
   ]
   live table = data_table.table(run.lines, line => line.dog_id, @columns, is_paged: false)
 
@@ -32,8 +35,7 @@ pub view LinesTable(run: ShownRun, is_coordinator: Bool) {
 
 view DogCell(line: Line) {
   <span class="dog-name">
-    <Portrait card={line.card}/>
-    <strong>{line.card.name}</strong>
+    <DogName card={line.card}/>
     if line.is_mine { <span class="badge">"Yours"</span> }
   </span>
 }

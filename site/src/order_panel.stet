@@ -2,13 +2,12 @@
 import calls
 import editing { Draft }
 import widgets/dialog
-import ../../share/cards { Card }
 import ../../share/planning { Quantity }
 import ../../src/dogs { OwnDog }
 import ../../src/orders
 import ../../src/shown_run { Line, ShownRun }
 import ./order_preview
-import ./portrait { Portrait }
+import ./portrait { DogName }
 import ./wording
 
 pub view OrderPanel(run: ShownRun, my_dogs: List<OwnDog>) {
@@ -34,10 +33,6 @@ pub view OrderPanel(run: ShownRun, my_dogs: List<OwnDog>) {
       <p class="muted">"Your extras and your share can change until the run closes."</p>
     </div>
   }
-}
-
-view DogName(card: Card) {
-  <span class="dog-name"><Portrait card={card}/><strong>{card.name}</strong></span>
 }
 
 view NewOrder(run: ShownRun, dog: OwnDog) {

@@ -23,6 +23,10 @@ pub view Portrait(card: Card, ...svg) {
   </svg>
 }
 
+pub view DogName(card: Card) {
+  <span class="dog-name"><Portrait card={card}/><strong>{card.name}</strong></span>
+}
+
 view Face() {
   <ellipse class="muzzle" cx="50" cy="62" rx="15" ry="12.5"/>
   <path class="tongue" d="M45.5 65 H54.5 V70 A4.5 4.5 0 0 1 45.5 70 Z"/>

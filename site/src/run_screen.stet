@@ -1,15 +1,13 @@
 // One print run.
-import calls
-import router
 import extra/zoomable { Zoomable }
-import widgets/dialog
 import ../../src/account
 import ../../src/dogs
 import ../../src/runs
-import ../../src/shown_run { ShownRun }
 import ./layout { Shell }
 import ./lines_table { LinesTable }
 import ./order_panel { OrderPanel }
+import ./receipt { Receipt }
+import ./run_buttons { RunButtons }
 import ./run_figures { RunFigures, why_this_many }
 import ./run_status { RunStatus }
 import ./sheet { Sheet }
@@ -19,21 +17,24 @@ view RunScreen(id: Text) at "/runs/{id}" in Shell {
   live run = await Server.runs.one(id)
   live my_dogs = await Server.dogs.mine()
   live is_coordinator = await Server.account.is_coordinator()
+  live is_open = @run.closed_at is none
 
   <title>{@run.details.title}</title>
   <header>
     <hgroup>
       <h1>{@run.details.title}</h1>
       <p class="row">
-        <RunStatus details={@run.details}/> <span>{wording.terms(@run.details)}</span>
+        <RunStatus run={@run}/> <span>{wording.terms(@run.details)}</span>
       </p>
     </hgroup>
-    if @is_coordinator { <CoordinatorButtons run={@run}/> }
+    if @is_coordinator and @is_open { <RunButtons run={@run}/> }
   </header>
   if not @run.details.note.is_blank() { <p class="alert note">{@run.details.note}</p> }
   <RunFigures run={@run}/>
   <div class="sheet-and-order">
-    <aside class="card stack"><OrderPanel run={@run} my_dogs={@my_dogs}/></aside>
+    <aside class="card stack">
+      if @is_open { <OrderPanel run={@run} my_dogs={@my_dogs}/> } else { <Receipt run={@run}/> }
+    </aside>
     <figure>
       <div class="paper"><Zoomable label="The sheet"><Sheet run={@run}/></Zoomable></div>
       <figcaption class="muted">{why_this_many(@run)}</figcaption>
@@ -43,28 +44,4 @@ view RunScreen(id: Text) at "/runs/{id}" in Shell {
     <h2>"Every dog's order"</h2>
     <LinesTable run={@run} is_coordinator={@is_coordinator}/>
   </section>
-}
-
-view CoordinatorButtons(run: ShownRun) {
-  <a class="button" href="/runs/{run.id}/edit">"Edit run"</a>
-  if run.lines.is_empty() { <DeleteButton run={run}/> }
-}
-
-view DeleteButton(run: ShownRun) {
-  live decision = calls.deciding_on(run.details)
-
-  <button
-    on.click={
-      if await dialog.confirm(
-        "Delete {run.details.title}?",
-        accept: "Delete",
-        is_destructive: true,
-      ) {
-        await Server.runs.delete(run.id, @decision.seen)
-        router.replace("/")
-      }
-    }
-  >
-    "Delete run"
-  </button>
 }

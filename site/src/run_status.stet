@@ -1,11 +1,13 @@
 // A badge that says whether a run is taking orders, and until when.
 import locale
-import ../../share/run_details { RunDetails }
+import ../../src/shown_run { ShownRun }
 
-pub view RunStatus(details: RunDetails) {
+pub view RunStatus(run: ShownRun) {
   var today = locale.local_date(Clock.now())
 
-  if details.order_by is some(day) {
+  if run.closed_at is some(moment) {
+    <span class="badge">"Closed {locale.moment_date(moment)}"</span>
+  } else if run.details.order_by is some(day) {
     if @today is some(today) and day < today {
       <span class="badge warning">"Still open, but orders were due {locale.date(day)}"</span>
     } else {

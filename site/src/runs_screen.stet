@@ -1,9 +1,13 @@
-// The first screen, which lists the print runs.
+// The first screen, which has the runs that are taking orders, and then the closed ones.
 import icons { Icon }
+import locale
+import extra/data_table
 import ../../src/account
-import ../../src/runs
+import ../../src/runs { ClosedRun }
+import ../../src/shown_run { ShownRun }
 import ./layout { Shell }
 import ./run_status { RunStatus }
+import ./sheet { SheetThumbnail }
 import ./wording
 
 view RunsScreen() at "/" in Shell {
@@ -17,15 +21,69 @@ view RunsScreen() at "/" in Shell {
       <p>"The team's dogs share one sheet, and we print as few copies as will fill every order."</p>
     </hgroup>
     if @is_coordinator {
-      <a class="button primary" href="/runs/new"><Icon name={icons.plus}/>"Open a run"</a>
+      <a class="button" href="/runs/new"><Icon name={icons.plus}/>"Open a run"</a>
     }
   </header>
-  if @all_runs.is_empty() { <p class="empty">"No run is taking orders right now."</p> }
-  for run in @all_runs {
-    <article class="card stack">
-      <h2><a href="/runs/{run.id}">{run.details.title}</a></h2>
-      <RunStatus details={run.details}/>
-      <p class="muted">{wording.terms(run.details)}</p>
-    </article>
+  if @all_runs.open.is_empty() {
+    <div class="empty">
+      <Icon name={icons.dog}/>
+      <p>"No run is taking orders right now."</p>
+      <a href="/dogs">"Get your dog's card ready for the next one"</a>
+    </div>
+  }
+  for run in @all_runs.open { <OpenRun run={run}/> }
+  if not @all_runs.closed.is_empty() {
+    <section><h2>"Closed runs"</h2><ClosedRuns closed={@all_runs.closed}/></section>
+  }
+}
+
+view OpenRun(run: ShownRun) {
+  live my_lines = run.lines.filter(line => line.is_mine)
+  live room = run.details.capacity - run.lines.size
+
+  <article class="card open-run">
+    <div class="stack">
+      <RunStatus run={run}/>
+      <hgroup>
+        <h2><a href="/runs/{run.id}">{run.details.title}</a></h2>
+        <p>{wording.terms(run.details)}</p>
+      </hgroup>
+      <p>
+        "So far: {wording.dogs(run.lines.size)}, {wording.sheets(run.sheets)}, and {wording.room(@room)}."
+      </p>
+      if not @my_lines.is_empty() {
+        <p><strong>{wording.total(@my_lines)}</strong></p>
+        <a class="button" href="/runs/{run.id}">"See your order"</a>
+      } else if @room > 0 {
+        <a class="button primary" href="/runs/{run.id}">"Order cards"</a>
+      }
+    </div>
+    <SheetThumbnail run={run}/>
+  </article>
+}
+
+view ClosedRuns(closed: List<ClosedRun>) {
+  live columns = [
+    data_table.column("title", "Run", cell_class: "wrap"),
+    data_table.column("closed_at", "Closed"),
+    data_table.column("dogs", "Dogs"),
+    data_table.column("sheets", "Sheets"),
+    data_table.column("my_cards", "Your cards"),
+    data_table.column("my_share", "Your share"),
+  ]
+  live table = data_table.table(closed, run => run.id, @columns)
+
+  <data_table.Table table={@table} label="Closed runs" id="closed">
+    view cell(run, field) {
+      match field {
+        "title" => <a class="row-link" href="/runs/{run.id}">{run.title}</a>
+        "closed_at" => "{locale.moment_date(run.closed_at)}"
+        "my_share" => "{wording.money(run.my_share)}"
+        else => "{@table.cell_text(run, field)}"
+      }
+    }
+  </data_table.Table>
+  if @table.page_count > 1 or @table.shown_query.page_size != data_table.Query {}.page_size {
+    <data_table.Footer table={@table}/>
   }
 }

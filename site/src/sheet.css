@@ -10,3 +10,21 @@
 }
 
 .free-space { aspect-ratio: 5 / 7; border: 1.5px dashed #c9c1b6; border-radius: 6% / 4.3% }
+
+.thumbnail {
+  grid-template-columns: repeat(var(--columns), minmax(0, 4.5rem));
+  gap: calc(1.5rem / var(--columns));
+  padding: 0.75rem;
+  border: 1px solid var(--border);
+  border-radius: 4px;
+  box-shadow: 0 0.25rem 1rem #0001;
+}
+
+.small-card {
+  --portrait-size: 86%;
+  display: grid;
+  place-items: center;
+  aspect-ratio: 5 / 7;
+  border-radius: 10% / 7%;
+  background: var(--card-color);
+}

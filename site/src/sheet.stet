@@ -1,14 +1,29 @@
 // A picture of the sheet, with a card in each of its spaces.
+import ../../share/cards { Card }
 import ../../share/planning { Capacity }
 import ../../src/shown_run { ShownRun }
 import ./dog_card { DogCard }
+import ./portrait { Portrait }
 
 pub view Sheet(run: ShownRun) {
-  live columns = columns_for(run.details.capacity)
+  <Spaces run={run} class="sheet">
+    view space(card) { <DogCard card={card}/> }
+  </Spaces>
+}
 
-  <div class="sheet" style.--columns="{@columns}">
+// At this size a card's words couldn't be read, so each has only its portrait.
+pub view SheetThumbnail(run: ShownRun) {
+  <Spaces run={run} class="sheet thumbnail" aria-hidden="true">
+    view space(card) {
+      <div class="small-card color-{card.color.name}"><Portrait card={card}/></div>
+    }
+  </Spaces>
+}
+
+view Spaces(run: ShownRun, space: view(Card), ...div) {
+  <div style.--columns="{columns_for(run.details.capacity)}" ...>
     for line in run.lines {
-      for _ in 0..line.spaces { <DogCard card={line.card}/> }
+      for _ in 0..line.spaces { space(line.card) }
     }
     if run.lines.is_empty() {
       for _ in 0..run.details.capacity { <div class="free-space"></div> }
@@ -18,7 +33,7 @@ pub view Sheet(run: ShownRun) {
 
 // Upright cards on a sheet that's wider than it's tall. Rows come out even wherever that's possible
 // without making the sheet a long strip.
-pub fn columns_for(capacity: Capacity) -> Int {
+fn columns_for(capacity: Capacity) -> Int {
   var fewest = 1
   while fewest * fewest < capacity { fewest += 1 }
   for columns in fewest..=fewest * 3 / 2 + 1 {

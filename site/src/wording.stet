@@ -10,6 +10,8 @@ pub fn cards(count: Int) -> Text { counted(count, "card", "cards") }
 
 pub fn sheets(count: Int) -> Text { counted(count, "sheet", "sheets") }
 
+pub fn dogs(count: Int) -> Text { counted(count, "dog", "dogs") }
+
 fn counted(count: Int, one: Str, many: Str) -> Text {
   "{count.with_commas()} {if count == 1 { one } else { many }}"
 }
@@ -19,7 +21,7 @@ pub fn terms(details: RunDetails) -> Text {
 }
 
 pub fn room(for_dogs: Int) -> Text {
-  if for_dogs == 0 { "the sheet is full" } else { "room for {for_dogs} more" }
+  if for_dogs == 0 { "no room for more" } else { "room for {for_dogs} more" }
 }
 
 pub fn outcome(printed: Int, extra: Int) -> Text {
