@@ -2,8 +2,9 @@
 // test the user themselves.
 import calls
 import server/backend { User }
+import server/private_rows
 import ./roles { Role }
-import ./state { Dog, Order, Run, State }
+import ./state { Dog, Order, Progress, Run, State }
 
 pub fn is_coordinator(user: User) -> Bool { user.role >= Role.coordinator.rank() }
 
@@ -57,4 +58,17 @@ pub fn order_position(run: Run, user: User, dog_id: Str, action: OrderAction) ->
   at = run.position_of(dog_id) else fail calls.not_found("That order has been withdrawn.")
   if is_own(user, run.orders[at]) or (action is :withdraw and is_coordinator(user)) { return at }
   fail calls.forbidden("That's another handler's order.")
+}
+
+// ## Payments and pickups
+
+// Returns none unless the user is that handler or a coordinator.
+pub fn progress(db: State, user: User, run_id: Str, handler_id: Str) -> Progress? {
+  claim if result is not none {
+    handler_id == user.id or user.role >= Role.coordinator.rank()
+  }
+
+  if handler_id != user.id and not is_coordinator(user) { return none }
+  stored = db.progress.get((run_id, handler_id)) else return Progress {}
+  stored.read(private_rows.read_as(handler_id))
 }

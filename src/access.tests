@@ -1,10 +1,12 @@
 import calls { Edit, Seen }
 import server/access_test { Customer }
-import server/scenarios { anonymous }
+import server/scenarios { TestClient, anonymous }
 import server/two_worlds
 import ../share/cards { Card, DogName }
 import ./account { joined, signed_in }
 import ./dogs { OwnDog, add_dog }
+import ./handouts { HandoutId, first_handout }
+import ./shown_run { team_with_orders }
 import ./main { play }
 import ./orders { order_for }
 import ./people { invited }
@@ -19,6 +21,7 @@ test "each route keeps users apart" with scenarios {
     :shared("/_calls/reset/*"),
     :shared("/_calls/runs/list"),
     :shared("/_calls/runs/one"),
+    :shared_input("/_calls/handouts/list", "run_id"),
     :shared_input("/_calls/orders/*", "run_id"),
   ])
 }
@@ -34,6 +37,33 @@ test "only a coordinator can tell what a member's email address is" with scenari
       outsiders: [bo, anonymous()],
       () => admin.post_call(Server.people.invite("Ann", "ann@example.com", :handler)),
       () => admin.post_call(Server.people.invite("Ann", "amy@example.com", :handler)),
+    )
+
+    // It can't make up the arguments for these.
+    nobody = HandoutId { run_id: "none", handler_id: "none" }
+    _ = bo.post_call(Server.handouts.set_paid(nobody, true))
+    _ = bo.post_call(Server.handouts.set_collected(nobody, true))
+  })
+}
+
+test "a handler can't tell whether another has paid" with scenarios {
+  set_time_limit(5m)
+  two_worlds.run(play, worlds => {
+    team = team_with_orders()
+    close_run(team.admin, team.run)
+    anns = first_handout(team.ann, team.run).id
+    _ = worlds.secretly(
+      owner: team.admin,
+      outsiders: [team.bo, anonymous()],
+      () => team.admin.post_call(Server.handouts.set_paid(anns, true)),
+    )
+
+    // It can't make up the arguments for these.
+    details = team.bo.send(Server.runs.one(team.run)).details
+    _ = team.bo.post_call(Server.runs.delete(team.run, Seen.of(details)))
+    next_run = open_run(team.admin, 4)
+    team.bo.send(
+      Server.orders.withdraw(next_run, order_for(team.bo, next_run, "Moss", 5), Seen.of(5))
     )
   })
 }
@@ -51,23 +81,31 @@ fn set_up_users(name: Str) -> Customer {
   expect signed_out.post("/_calls/sign_out", "").status() == 204
   ((clerk, _), (leaver, leaver_id)) =
     (invited("clerk-{name}", :coordinator), invited("left-{name}", :coordinator))
-  run = open_run(admin, 4)
-  dog = order_for(user, run, DogName("{name}'s dog"), 10)
-  _ = user.send(Server.orders.change(run, dog, Edit.of(10, 20)))
-  user.send(Server.orders.withdraw(run, order_for(user, run, "Pip", 5), Seen.of(5)))
-  earlier_run = open_run(admin, 4)
-  _ = order_for(user, earlier_run, "Moss", 10)
-  close_run(admin, earlier_run)
-  spare = OwnDog { id: add_dog(user, "Ada"), card: Card { name: "Ada" } }
-  user.send(Server.dogs.remove(Seen.of(spare)))
+  use_each_route(name, user, admin)
   Customer {
     people: [user],
     staff: [copy admin, copy clerk],  // They may see every user's data.
     staff_only: [
-      "/_calls/people/*", "/_calls/runs/open", "/_calls/runs/change", "/_calls/runs/close",
-      "/_calls/runs/delete",
+      "/_calls/people/*", "/_calls/handouts/set_paid", "/_calls/handouts/set_collected",
+      "/_calls/runs/open", "/_calls/runs/change", "/_calls/runs/close", "/_calls/runs/delete",
     ],
     refused: [(signed_out, "/_calls/account/my_name"), (clerk, only_for_admins)],
     leavers: [(leaver, admin.new_call(Server.people.set_disabled(leaver_id, true)))],
   }
+}
+
+// Sends the calls that the test can't make up, since several of their arguments have to agree.
+fn use_each_route(name: Str, user: TestClient, admin: TestClient) {
+  (run, earlier_run) = (open_run(admin, 4), open_run(admin, 4))
+  dog = order_for(user, run, DogName("{name}'s dog"), 10)
+  _ = user.send(Server.orders.change(run, dog, Edit.of(10, 20)))
+  user.send(Server.orders.withdraw(run, order_for(user, run, "Pip", 5), Seen.of(5)))
+  spare = OwnDog { id: add_dog(user, "Ada"), card: Card { name: "Ada" } }
+  user.send(Server.dogs.remove(Seen.of(spare)))
+
+  _ = order_for(user, earlier_run, "Moss", 10)
+  close_run(admin, earlier_run)
+  handout = first_handout(user, earlier_run).id
+  admin.send(Server.handouts.set_paid(handout, true))
+  admin.send(Server.handouts.set_collected(handout, true))
 }

@@ -1,6 +1,7 @@
 // What the server saves, and the rules that it follows. Rows are held in memory, and each change is
 // synced to a log on disk before the reply is sent.
 import server/members
+import server/private_rows { Private }
 import server/saved_state
 import server/store
 import ../share/cards { Card }
@@ -47,11 +48,24 @@ pub fn Run.position_of(self, dog_id: Str) -> Size? {
   @orders.find_where(order => order.dog_id == dog_id)
 }
 
+pub fn Run.handler_of(self, dog_id: Str) -> Text? {
+  @orders.first_where(order => order.dog_id == dog_id)?.handler_id
+}
+
+// Everyone who has an order, once each.
+pub fn Run.handler_ids(self) -> Set<Text> { Set.of(@orders.map(order => order.handler_id)) }
+
+// How far a handler has got with a closed run.
+pub data Progress { is_paid: Bool = false, is_collected: Bool = false }
+
 pub type State {
   // By user id. Show these to others, and not email addresses.
   pub names: store.Table<Text, UserName> = store.Table(),
   pub dogs: store.Table<Text, Dog, store.InMemory, DogIndexes> = store.Table(),  // by id
   pub runs: store.Table<Text, Run> = store.Table(),  // by id, which puts the oldest first
+
+  // By run and handler, who owns the row. There's none until a coordinator ticks something.
+  pub progress: store.Table<(Text, Text), Private<Progress>> = store.Table(),
 }
 
 pub State is store.Tables
@@ -77,7 +91,7 @@ pub State is saved_state.Stored {
   // This runs after every change, whichever mutation, job or sign-up made it. If a rule is broken,
   // nothing is saved. state.tests breaks each one on purpose.
   fn rules(before: State, after: State, edit tx: saved_state.Tx) {
-    State { names, dogs, runs } = after
+    State { names, dogs, runs, progress } = after
     is_coordinator = tx.role >= Role.coordinator.rank()
 
     only_own_name = names.all_changes(before.names, (member_id, _, _) => member_id == tx.user_id)
@@ -144,6 +158,16 @@ pub State is saved_state.Stored {
     })
 
     tx.guard_rule("a dog has at most one order in a run", one_order_each)
+
+    settles_closed_runs = progress.all_changes(before.progress, (key, _, _) => {
+      is_coordinator and runs.get(key.0)?.closing is not none
+    })
+
+    kept_progress = tx.keeps_rule(
+      "only a coordinator records payments and pickups, and only for a closed run",
+      settles_closed_runs,
+    )
+    proved require kept_progress
   }
 }
 

@@ -113,3 +113,14 @@ test "a closed run never changes, even for an admin whose order it is" {
 
   expect not is_allowed("ann", admin, closed(), current => current.runs.remove("spring"))
 }
+
+test "only a coordinator records a payment, and only for a closed run" {
+  (role, run) = (each(Role.handler, Role.coordinator), each(spring(), closed()))
+  paid = Private("ann", Progress { is_paid: true })
+  expect is_allowed(
+    "ann",
+    role.rank(),
+    run,
+    current => current.progress.put(("spring", "ann"), paid),
+  ) == (role is :coordinator and run.closing is not none)
+}

@@ -1,15 +1,14 @@
 // What a handler gets from a closed run.
+import ../../src/handouts { Handout }
 import ../../src/shown_run { ShownRun }
 import ./portrait { DogName }
 import ./wording
 
-pub view Receipt(run: ShownRun) {
+pub view Receipt(run: ShownRun, handout: Handout?) {
   live my_lines = run.lines.filter(line => line.is_mine)
 
   <h2>"Your cards"</h2>
-  if @my_lines.is_empty() {
-    <p class="muted">"You didn't order in this run."</p>
-  } else {
+  if handout is some(mine) {
     <ul class="list">
       for line in @my_lines {
         <li>
@@ -19,5 +18,15 @@ pub view Receipt(run: ShownRun) {
       }
     </ul>
     <p><strong>{wording.total(@my_lines)}</strong></p>
+    <div class="row">
+      <span class="badge" class.success={mine.is_paid} class.warning={not mine.is_paid}>
+        if mine.is_paid { "Paid" } else { "Not paid yet" }
+      </span>
+      <span class="badge" class.success={mine.is_collected}>
+        if mine.is_collected { "Picked up" } else { "Not picked up yet" }
+      </span>
+    </div>
+  } else {
+    <p class="muted">"You didn't order in this run."</p>
   }
 }

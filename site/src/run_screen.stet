@@ -2,7 +2,9 @@
 import extra/zoomable { Zoomable }
 import ../../src/account
 import ../../src/dogs
+import ../../src/handouts
 import ../../src/runs
+import ./handouts_table { HandoutsTable }
 import ./layout { Shell }
 import ./lines_table { LinesTable }
 import ./order_panel { OrderPanel }
@@ -15,6 +17,7 @@ import ./wording
 
 view RunScreen(id: Text) at "/runs/{id}" in Shell {
   live run = await Server.runs.one(id)
+  live handouts = await Server.handouts.list(id)
   live my_dogs = await Server.dogs.mine()
   live is_coordinator = await Server.account.is_coordinator()
   live is_open = @run.closed_at is none
@@ -33,13 +36,23 @@ view RunScreen(id: Text) at "/runs/{id}" in Shell {
   <RunFigures run={@run}/>
   <div class="sheet-and-order">
     <aside class="card stack">
-      if @is_open { <OrderPanel run={@run} my_dogs={@my_dogs}/> } else { <Receipt run={@run}/> }
+      if @is_open {
+        <OrderPanel run={@run} my_dogs={@my_dogs}/>
+      } else {
+        <Receipt run={@run} handout={@handouts.first_where(it => it.is_mine)}/>
+      }
     </aside>
     <figure>
       <div class="paper"><Zoomable label="The sheet"><Sheet run={@run}/></Zoomable></div>
       <figcaption class="muted">{why_this_many(@run)}</figcaption>
     </figure>
   </div>
+  if @is_coordinator and not @handouts.is_empty() {
+    <section>
+      <h2>"By handler"</h2>
+      <HandoutsTable handouts={@handouts} is_closed={not @is_open}/>
+    </section>
+  }
   <section>
     <h2>"Every dog's order"</h2>
     <LinesTable run={@run} is_coordinator={@is_coordinator}/>

@@ -1,0 +1,58 @@
+// The coordinator's list of handlers. Once a run is closed, it's where they tick off who has paid
+// and who has their cards.
+import extra/data_table
+import ../../src/handouts { Handout }
+import ./wording
+
+pub view HandoutsTable(handouts: List<Handout>, is_closed: Bool) {
+  live columns = [
+    data_table.column("handler", "Handler", width: 200),
+    data_table.column("dogs", "Dogs", width: 280),
+    data_table.column("printed", "Gets"),
+    data_table.column("extra", "Extra"),
+    data_table.column("share", "Share"),
+    data_table.column("is_paid", "Paid", hidden: not is_closed),
+    data_table.column("is_collected", "Has cards", hidden: not is_closed),
+  ]
+  live table = data_table.table(handouts, it => it.id.handler_id, @columns, is_paged: false)
+
+  if is_closed { <p class="muted">{summary(handouts)}</p> }
+  <data_table.Table table={@table} label="By handler" id="handouts">
+    view cell(handout, field) {
+      match field {
+        "share" => "{wording.money(handout.share)}"
+        "is_paid" => <PaidBox handout={handout}/>
+        "is_collected" => <CollectedBox handout={handout}/>
+        else => "{@table.cell_text(handout, field)}"
+      }
+    }
+  </data_table.Table>
+}
+
+fn summary(handouts: [Handout]) -> Text {
+  paid = handouts.filter(it => it.is_paid).sum(it => it.share)
+  owed = handouts.filter(it => not it.is_paid).sum(it => it.share)
+  collected = handouts.count(it => it.is_collected)
+  "{wording.money(paid)} paid, and {wording.money(owed)} still owed. Cards handed to {collected} of {handouts.size}."
+}
+
+// A tick shows at once, and goes back if it can't be saved.
+view PaidBox(handout: Handout) {
+  <input
+    type="checkbox"
+    aria-label="{handout.handler} has paid"
+    checked={Server.handouts.set_paid.pending_for(handout.id)?.is_paid else handout.is_paid}
+    on.change={Server.handouts.set_paid(handout.id, checked)}
+  />
+}
+
+view CollectedBox(handout: Handout) {
+  live pending = Server.handouts.set_collected.pending_for(handout.id)
+
+  <input
+    type="checkbox"
+    aria-label="{handout.handler} has their cards"
+    checked={@pending?.is_collected else handout.is_collected}
+    on.change={Server.handouts.set_collected(handout.id, checked)}
+  />
+}
