@@ -4,7 +4,7 @@ import server/scenarios { TestClient }
 import ./account { joined, signed_in }
 import ./main { play }
 import ./orders { order_for }
-import ./runs { open_run }
+import ./runs { close_run, open_run }
 
 with scenarios, test_tabs
 
@@ -69,5 +69,21 @@ test "only a coordinator is told whose dog is whose" {
     expect team.bo.send(Server.runs.one(team.run)).lines.all(line => line.handler is none)
     tab = team.admin.open_tab("/runs/{team.run}")
     expect tab.texts(css("#lines tbody tr > :nth-child(2)")) == ["ann", "bo", "ann"]
+  })
+}
+
+test "the sheet can be printed once its run is closed, and not before" {
+  play(() => {
+    team = team_with_orders()
+    tab = team.admin.open_tab("/runs/{team.run}/print")
+    expect tab.is_visible("This sheet isn't final") and cards_on_sheet(tab) == ""
+
+    close_run(team.admin, team.run)
+    tab.click("Back to the run")
+    tab.click("Print the sheet")
+    expect tab.is_visible("Print 20 sheets like this one")
+    tab.set_printing(true)
+    expect not tab.is_visible("Back to the run")
+    expect cards_on_sheet(tab) == "Rex Rex Rex Rex Rex Pip Pip Pip Ada Ada"
   })
 }

@@ -6,6 +6,7 @@ import ./account_screen
 import ./dog_editor
 import ./dogs_screen
 import ./people_screen
+import ./print_screen
 import ./reset_screens
 import ./run_editor
 import ./run_screen

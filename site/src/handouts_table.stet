@@ -7,7 +7,7 @@ import ./wording
 pub view HandoutsTable(handouts: List<Handout>, is_closed: Bool) {
   live columns = [
     data_table.column("handler", "Handler", width: 200),
-    data_table.column("dogs", "Dogs", width: 280),
+    data_table.column("dogs", "Dogs", width: 280, cell_class: "wrap"),
     data_table.column("printed", "Gets"),
     data_table.column("extra", "Extra"),
     data_table.column("share", "Share"),

@@ -11,7 +11,7 @@ pub view Receipt(run: ShownRun, handout: Handout?) {
   if handout is some(mine) {
     <ul class="list">
       for line in @my_lines {
-        <li>
+        <li style.align-items="center">
           <div><DogName card={line.card}/></div>
           {wording.outcome(line.printed, line.extra)}
         </li>

@@ -1,4 +1,4 @@
-// What a coordinator can do to an open run.
+// What a coordinator can do with a run.
 import calls { Seen }
 import icons { Icon }
 import router
@@ -8,6 +8,14 @@ import ../../src/shown_run { ShownRun }
 import ./wording
 
 pub view RunButtons(run: ShownRun) {
+  if run.closed_at is none {
+    <OpenRunButtons run={run}/>
+  } else {
+    <a class="button primary" href="/runs/{run.id}/print"><Icon name={icons.printer}/>"Print the sheet"</a>
+  }
+}
+
+view OpenRunButtons(run: ShownRun) {
   <a class="button" href="/runs/{run.id}/edit">"Edit run"</a>
   if run.lines.is_empty() {
     <DeleteButton run={run}/>

@@ -21,7 +21,11 @@ pub view RunFigures(run: ShownRun) {
     <div>
       <dt>"Dogs"</dt>
       <dd>"{run.lines.size}"</dd>
-      <dd>{wording.room(run.details.capacity - run.lines.size)}</dd>
+      if run.closed_at is none {
+        <dd>{wording.room(run.details.capacity - run.lines.size)}</dd>
+      } else {
+        <dd>"sharing the sheet"</dd>
+      }
     </div>
     <div>
       <dt>"Printer's bill"</dt>

@@ -30,7 +30,7 @@ view RunScreen(id: Text) at "/runs/{id}" in Shell {
         <RunStatus run={@run}/> <span>{wording.terms(@run.details)}</span>
       </p>
     </hgroup>
-    if @is_coordinator and @is_open { <RunButtons run={@run}/> }
+    if @is_coordinator { <RunButtons run={@run}/> }
   </header>
   if not @run.details.note.is_blank() { <p class="alert note">{@run.details.note}</p> }
   <RunFigures run={@run}/>

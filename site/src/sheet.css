@@ -28,3 +28,17 @@
   border-radius: 10% / 7%;
   background: var(--card-color);
 }
+
+/* On paper the sheet is as large as fits on one page. A card is 5 wide for every 7 high. */
+@media print {
+  .sheet:not(.thumbnail) {
+    grid-template-columns: repeat(var(--columns), minmax(0, 1fr));
+    gap: 0;
+    width: min(100%, 99vh * var(--columns) * 5 / (var(--rows) * 7));
+    margin: 0 auto;
+    padding: 0;
+    break-inside: avoid;
+  }
+
+  .sheet > :global(.dog-card) { scale: 0.96 }
+}

@@ -21,7 +21,9 @@ pub view SheetThumbnail(run: ShownRun) {
 }
 
 view Spaces(run: ShownRun, space: view(Card), ...div) {
-  <div style.--columns="{columns_for(run.details.capacity)}" ...>
+  live columns = columns_for(run.details.capacity)
+
+  <div style.--columns="{@columns}" style.--rows="{run.details.capacity.ceil_div(@columns)}" ...>
     for line in run.lines {
       for _ in 0..line.spaces { space(line.card) }
     }
