@@ -1,8 +1,9 @@
 // Placing, changing and withdrawing a dog's order in a run.
 import calls { Edit, Seen }
-import server/backend { User }
+import server/backend { Tx, User }
 import ../share/planning { Quantity }
 import ./access
+import ./notices
 import ./state { Order, Run, State }
 
 export mutation place(user: User, edit db: State, run_id: Text, dog_id: Text, quantity: Quantity) {
@@ -49,6 +50,7 @@ export mutation change(
 export mutation withdraw(
   user: User,
   edit db: State,
+  edit tx: Tx,
   run_id: Text,
   dog_id: Text,
   seen_quantity: Seen<Quantity>,
@@ -56,6 +58,7 @@ export mutation withdraw(
   var run = access.run_to_change(db, run_id)
   at = access.order_position(run, user, dog_id, :withdraw)
   seen_quantity.check_unchanged(run.orders[at].quantity)
-  _ = run.orders.remove(at)
+  order = run.orders.remove(at)
+  if not access.is_own(user, order) { notices.order_removed(edit tx, run_id, run, order) }
   db.runs.put(run_id, run)
 }

@@ -5,6 +5,7 @@ import server/backend { Staff, Tx, User }
 import ../share/costs { Money }
 import ../share/run_details { RunDetails }
 import ./access
+import ./notices
 import ./shown_run { ShownRun }
 import ./state { Closing, Run, State }
 
@@ -92,6 +93,7 @@ export mutation close(staff: Staff, edit db: State, edit tx: Tx, seen: Seen<Show
 
   (plan, shares) = run.outcome()
   run.closing = Closing { at: tx.now, plan, shares }
+  notices.run_closed(edit tx, id, run)
   db.runs.put(id, run)
 }
 

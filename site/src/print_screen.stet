@@ -17,12 +17,16 @@ view PrintScreen(id: Text) at "/runs/{id}/print" in Layout {
           <p>"It can be printed once {@run.details.title} has been closed."</p>
         } else {
           <h1>"Print {wording.sheets(@run.sheets)} like this one"</h1>
-          <p>"Only the cards are printed, scaled to fit the paper. For a print shop, save it as a PDF."</p>
+          <p>
+            "Only the cards are printed, scaled to fit the paper. For a print shop, save it as a PDF."
+          </p>
         }
       </hgroup>
       <a class="button" href="/runs/{id}">"Back to the run"</a>
       if @run.closed_at is not none {
-        <button class="primary" on.click={Window.print()}><Icon name={icons.printer}/>"Print"</button>
+        <button class="primary" on.click={Window.print()}>
+          <Icon name={icons.printer}/>"Print"
+        </button>
       }
     </header>
     if @run.closed_at is not none { <Sheet run={@run}/> }

@@ -11,7 +11,9 @@ pub view RunButtons(run: ShownRun) {
   if run.closed_at is none {
     <OpenRunButtons run={run}/>
   } else {
-    <a class="button primary" href="/runs/{run.id}/print"><Icon name={icons.printer}/>"Print the sheet"</a>
+    <a class="button primary" href="/runs/{run.id}/print">
+      <Icon name={icons.printer}/>"Print the sheet"
+    </a>
   }
 }
 
