@@ -1,7 +1,7 @@
 // The page. Each screen is a view with an address, in one of the files that are imported here.
 import calls { CallError }
 import site
-import ./layout { Lobby }
+import ./layout { Layout }
 import ./account_screen
 import ./dog_editor
 import ./dogs_screen
@@ -11,19 +11,21 @@ import ./reset_screens
 import ./run_editor
 import ./run_screen
 import ./runs_screen
-import ./sign_in { SignInForm }
+import ./welcome { Welcome }
 
 // The page's settings, which an ordinary app leaves as they are.
 const config = site.Config {}
 
 // This takes a screen's place if there's no such address, or if a query that the screen awaits is
 // refused.
-view ErrorPage(error: CallError) at else in Lobby {
+view ErrorPage(error: CallError) at else in Layout {
   // If a session has just ended, the layout is already offering a sign-in.
   if error.kind is :signed_out and not Server.session_ended {
-    <SignInForm/>
+    <Welcome/>
   } else {
-    <h1>{error.message}</h1>
-    <a href="/">"Go to the print runs"</a>
+    <main class="flow narrow">
+      <h1>{error.message}</h1>
+      <p><a href="/">"Go to the print runs"</a></p>
+    </main>
   }
 }
