@@ -1,5 +1,6 @@
 import calls { Edit, Seen }
 import server/access_test { Customer }
+import server/request_search
 import server/scenarios { TestClient, anonymous }
 import server/two_worlds
 import ../share/cards { Card, DogName }
@@ -68,6 +69,11 @@ test "a handler can't tell whether another has paid" with scenarios {
   })
 }
 
+test "no request breaks a rule, panics or gets a 500" (seed: request_search.Seed) with scenarios {
+  set_time_limit(10m)
+  request_search.run(play, seed, set_up_users)
+}
+
 // List what a lower role may use after `except`, so that a route that's added later is refused too.
 const only_for_admins = """
   /_calls/people/* except /_calls/people/list /_calls/people/invite /_calls/people/withdraw
@@ -102,6 +108,8 @@ fn use_each_route(name: Str, user: TestClient, admin: TestClient) {
   user.send(Server.orders.withdraw(run, order_for(user, run, "Pip", 5), Seen.of(5)))
   spare = OwnDog { id: add_dog(user, "Ada"), card: Card { name: "Ada" } }
   user.send(Server.dogs.remove(Seen.of(spare)))
+  empty_run = admin.send(Server.runs.one(open_run(admin, 4)))
+  admin.send(Server.runs.delete(empty_run.id, Seen.of(empty_run.details)))
 
   _ = order_for(user, earlier_run, "Moss", 10)
   close_run(admin, earlier_run)

@@ -6,7 +6,7 @@ import ../share/run_details { RunDetails }
 import ./account { joined, signed_in }
 import ./dogs { OwnDog, add_dog }
 import ./main { play }
-import ./runs { open_run }
+import ./runs { close_run, open_run }
 import ./shown_run { cards_on_sheet, team_with_orders }
 
 with scenarios
@@ -204,5 +204,19 @@ test "an order is placed once, with no complaint, whatever the network does" wit
     wait(45s)
     expect layout_of(ann, run) == "3 sheets: Rex 4 +2"
     expect tab.is_visible("Ordered") and not tab.has_text(css("body"), "already has an order")
+  })
+}
+
+test "an edit that arrives just after the closing is refused, and says why" with test_tabs {
+  play(() => {
+    team = team_with_orders()
+    tab = team.ann.open_tab("/runs/{team.run}")
+    tab.type("Cards for Rex", "500")
+    tab.set_network(:late_request(2s))
+    tab.click("Update Rex's order")
+    close_run(team.admin, team.run)
+    refusal = "Spring has been closed, so it can't be changed any more."
+    expect becomes_true(10s, () => tab.is_visible(refusal))
+    expect layout_of(team.ann, team.run) == "20 sheets: Rex 5 +0, Pip 3 +10, Ada 2 +10"
   })
 }

@@ -189,3 +189,15 @@ test "the first screen sums up each run, and the handler's own part in it" with 
     expect bo.is_visible("You get 12 cards (2 extra) for $9.75.")
   })
 }
+
+test "too few spaces for the dogs is explained at that field, and what was typed stays"
+    with test_tabs {
+  play(() => {
+    team = team_with_orders()
+    tab = team.admin.open_tab("/runs/{team.run}/edit")
+    tab.type("Cards per sheet", "2")
+    tab.click("Save run")
+    expect tab.texts(css(".field-error")) == ["3 dogs have orders, and each needs a space."]
+    expect tab.value("Cards per sheet") == "2"
+  })
+}

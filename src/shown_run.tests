@@ -1,6 +1,7 @@
 // These read back what a run's screen shows, and compare it with answers worked out by hand.
 import test_tabs { BrowserTab, css }
 import server/scenarios { TestClient }
+import ../share/cards { DogName }
 import ./account { joined, signed_in }
 import ./main { play }
 import ./orders { order_for }
@@ -85,5 +86,19 @@ test "the sheet can be printed once its run is closed, and not before" {
     tab.set_printing(true)
     expect not tab.is_visible("Back to the run")
     expect cards_on_sheet(tab) == "Rex Rex Rex Rex Rex Pip Pip Pip Ada Ada"
+  })
+}
+
+test "no screen is wider than a phone, even with the longest names" {
+  play(() => {
+    team = team_with_orders()
+    dog = order_for(team.admin, team.run, DogName("W".repeat(24)), 10_000)
+    tab = team.admin.open_tab("/")
+    tab.resize(360, 800)
+    run = "/runs/{team.run}"
+    for address in ["/", copy run, "{run}/edit", "/dogs", "/dogs/{dog}", "/people", "/account"] {
+      tab.visit(address)
+      expect not tab.overflows_horizontally(css("html"))
+    }
   })
 }

@@ -1,5 +1,5 @@
 .note { max-width: none; margin-bottom: 1.5rem; white-space: pre-line; overflow-wrap: anywhere }
-.paper { overflow: hidden; border: 1px solid var(--border); border-radius: 4px; box-shadow: 0 0.25rem 1rem #0001 }
+.paper { background: white; overflow: hidden; border: 1px solid var(--border); border-radius: 4px; box-shadow: 0 0.25rem 1rem #0001 }
 
 /* This leaves room for the zoom buttons. */
 .paper :global(.sheet) { padding-bottom: 3rem }
