@@ -4,7 +4,8 @@ import calls
 import server/backend { User }
 import server/private_rows
 import ./roles { Role }
-import ./state { Dog, Order, Progress, Run, State }
+import ./saved_run { Order, Run }
+import ./state { Dog, Progress, State }
 
 pub fn is_coordinator(user: User) -> Bool { user.role >= Role.coordinator.rank() }
 

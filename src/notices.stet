@@ -6,7 +6,8 @@ import server/backend { Tx }
 import server/jobs
 import server/mail
 import ./mail_settings { Mailer }
-import ./state { Order, Run, database }
+import ./saved_run { Order, Run }
+import ./state { database }
 
 data Notice { handler_id: Text, run_id: Text, subject: Text, text: Text }
 Notice is Json { is_saved = true }

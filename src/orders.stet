@@ -4,7 +4,8 @@ import server/backend { Tx, User }
 import ../share/planning { Quantity }
 import ./access
 import ./notices
-import ./state { Order, Run, State }
+import ./saved_run { Order, Run }
+import ./state { State }
 
 export mutation place(user: User, edit db: State, run_id: Text, dog_id: Text, quantity: Quantity) {
   dog = access.own_dog(db, user, dog_id)

@@ -7,7 +7,8 @@ import ../share/run_details { RunDetails }
 import ./access
 import ./notices
 import ./shown_run { ShownRun }
-import ./state { Closing, Run, State }
+import ./saved_run { Closing, Run }
+import ./state { State }
 
 // A closed run in brief, since there come to be many.
 pub data ClosedRun {

@@ -6,7 +6,8 @@ import ../share/costs { Money }
 import ../share/planning { Capacity, Quantity, SheetCount }
 import ../share/run_details { RunDetails }
 import ./access
-import ./state { Run, State }
+import ./saved_run { Run }
+import ./state { State }
 
 // One dog's part in a run.
 pub data Line {

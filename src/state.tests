@@ -1,6 +1,10 @@
 // These tests break each rule in `State.rules` on purpose. The mutations never do, so nothing else
 // would notice if a rule were weakened or removed.
 import ../share/cards { DogName }
+import ../share/costs { Money }
+import ../share/planning { Plan, Quantity }
+import ../share/run_details { RunDetails }
+import ./saved_run { Closing, Order }
 
 // Returns whether the rules let `user_id` make this edit, starting from a State in which Ann has
 // one dog, with an order in a run.

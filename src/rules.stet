@@ -1,0 +1,64 @@
+// What each rule in `State.rules` means. Each function says whether one change follows its rule.
+import ./saved_run { Order, Run }
+import ./state { State }
+
+pub fn only_own_name(before: State, after: State, user_id: Str) -> Bool {
+  after.names.all_changes(before.names, (id, _, _) => id == user_id)
+}
+
+pub fn only_own_dogs(before: State, after: State, user_id: Str) -> Bool {
+  after.dogs.all_old_rows(before.dogs, dog => dog.handler_id == user_id)
+    and after.dogs.all_new_values(before.dogs, dog => dog.handler_id, id => id == user_id)
+}
+
+// No run is opened, edited, closed or deleted, though its orders may change.
+pub fn same_runs(before: State, after: State) -> Bool {
+  after.runs.all_changes(before.runs, (_, old_run, new_run) => {
+    old_run?.details == new_run?.details and old_run?.closing == new_run?.closing
+  })
+}
+
+pub fn only_open_runs(before: State, after: State) -> Bool {
+  after.runs.all_old_rows(before.runs, run => run.closing is none)
+}
+
+// A run closes with every order filled on the fewest sheets, and its bill covered exactly.
+pub fn closes_well(before: State, after: State) -> Bool {
+  after.runs.all_changes(before.runs, (_, _, new_run) => {
+    run = new_run else return true
+    closing = run.closing else return true
+    closing.plan.is_best_for(run.quantities(), run.details.capacity)
+      and closing.shares.sum(share => share.units) == run.details.price.units * closing.plan.sheets
+  })
+}
+
+// Each order that's new or different is the user's, and is for a dog of theirs.
+pub fn only_own_orders(before: State, after: State, user_id: Str) -> Bool {
+  after.runs.all_changes(before.runs, (_, old_run, new_run) => {
+    orders_in(new_run).all(order => {
+      orders_in(old_run).has(order)
+        or (order.handler_id == user_id and after.dogs.get(order.dog_id)?.handler_id == user_id)
+    })
+  })
+}
+
+pub fn others_orders_stay(before: State, after: State, user_id: Str) -> Bool {
+  after.runs.all_changes(before.runs, (_, old_run, new_run) => {
+    orders_in(old_run).all(order => order.handler_id == user_id or orders_in(new_run).has(order))
+  })
+}
+
+pub fn one_order_each(before: State, after: State) -> Bool {
+  after.runs.all_changes(before.runs, (_, _, new_run) => {
+    dog_ids = orders_in(new_run).map(order => order.dog_id)
+    Set.of(dog_ids).size == dog_ids.size
+  })
+}
+
+pub fn settles_properly(before: State, after: State, is_coordinator: Bool) -> Bool {
+  after.progress.all_changes(before.progress, (key, _, _) => {
+    is_coordinator and after.runs.get(key.0)?.closing is not none
+  })
+}
+
+fn orders_in(run: Run?) -> List<Order> { run?.orders else [] }
