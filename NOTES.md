@@ -26,3 +26,17 @@ Who may see and do what
 - A coordinator is a handler who also opens, edits, closes and deletes runs. They can remove anyone's order from an open run, but can't place or change it.
 - Only a coordinator records who has paid and who has their cards, and only for a closed run.
 - A coordinator invites and disables handlers. An admin is a coordinator who also gives out roles.
+
+## Other rules that a user would notice
+- A sheet has 1 to 200 spaces and costs up to $10,000. An order is for 1 to 10,000 cards.
+- Several runs can be open at once. When a sheet is full, the next dog is refused, and there's no waiting list.
+- The "order by" date is only a reminder. A run takes orders until a coordinator closes it.
+- While a run is open, a coordinator can change its price and its spaces, but not to fewer spaces than it has dogs.
+- A run with no orders can be deleted but not closed. One with orders can be closed but not deleted.
+- Closing is refused if the run has changed since the coordinator pressed Close.
+- A cent that can't be shared evenly falls to the order that lost the most by rounding down, and in a tie to the earlier one.
+- Editing a dog's card changes it in open runs, and not in closed ones.
+- A dog can't be removed while it has an order in an open run.
+- A handler is mailed when a coordinator removes their order.
+- A disabled handler gets no mail about runs. Their orders stay until a coordinator removes them.
+- The printed sheet is scaled to fit one landscape page, in a grid that the app picks. The app doesn't know a card's size in inches.
