@@ -6,18 +6,45 @@ pub const currency = "USD"
 pub type Money = Decimal(2)
 pub type Price = Money where 0 <= it <= 10_000, "Enter a price from 0 to 10,000."
 
-pub fn bill(price: Price, sheets: SheetCount) -> Money { price * sheets }
+pub fn bill(price: Price, sheets: SheetCount) -> Money {
+  claim result.units == price.units * sheets
+
+  price * sheets
+}
+
+// Whether the shares add up to a bill of this many cents, and nobody pays as much as a cent more or
+// less than their exact part of it.
+pub spec fn is_fair(shares: [Money], cents: Int, quantities: [Quantity]) -> Bool {
+  shares.size == quantities.size
+    and (quantities.is_empty() or shares.sum(share => share.units) == cents)
+    and every i in 0..quantities.size {
+      (shares[i].units - 1) * quantities.sum()
+        < cents * quantities[i]
+        < (shares[i].units + 1) * quantities.sum()
+    }
+}
+
+// `is_fair` as code that runs, for checking shares before they're saved.
+pub fn is_fair_split(shares: [Money], total: Money, quantities: [Quantity]) -> Bool {
+  claim result == is_fair(shares, total.units, quantities)
+
+  if shares.size != quantities.size { return false }
+  ordered = quantities.sum()
+  for i, quantity in quantities {
+    error = shares[i].units * ordered - total.units * quantity
+    if error.abs() >= ordered { return false }
+  }
+
+  quantities.is_empty() or shares.sum(share => share.units) == total.units
+}
 
 // Shares go by the cards that were ordered, so a handler doesn't pay for extras.
 pub fn split(total: Money, quantities: [Quantity]) -> List<Money> {
-  claim result.size == quantities.size
-  claim quantities.is_empty() or result.sum(share => share.units) == total.units
+  claim is_fair(result, total.units, quantities)
 
-  // Nobody pays as much as a cent more or less than their exact share.
-  claim every i in 0..quantities.size {
-    (result[i].units - 1) * quantities.sum()
-      < total.units * quantities[i]
-      < (result[i].units + 1) * quantities.sum()
+  // Nobody is paid to take their cards, or charged more than the whole bill.
+  claim if total >= 0 {
+    every share in result { 0 <= share <= total }
   }
 
   if quantities.is_empty() { return [] }

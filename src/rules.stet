@@ -1,4 +1,5 @@
 // What each rule in `State.rules` means. Each function says whether one change follows its rule.
+import ../share/costs
 import ./saved_run { Order, Run }
 import ./state { State }
 
@@ -22,13 +23,23 @@ pub fn only_open_runs(before: State, after: State) -> Bool {
   after.runs.all_old_rows(before.runs, run => run.closing is none)
 }
 
-// A run closes with every order filled on the fewest sheets, and its bill covered exactly.
+// A run closes with every order filled on the fewest sheets, and no space left blank. An empty run
+// would leave them all blank.
 pub fn closes_well(before: State, after: State) -> Bool {
   after.runs.all_changes(before.runs, (_, _, new_run) => {
     run = new_run else return true
     closing = run.closing else return true
     closing.plan.is_best_for(run.quantities(), run.details.capacity)
-      and closing.shares.sum(share => share.units) == run.details.price.units * closing.plan.sheets
+      and closing.plan.spaces.sum() == run.details.capacity
+  })
+}
+
+// A run closes with its bill covered exactly, and each order within a cent of its part of it.
+pub fn closes_fairly(before: State, after: State) -> Bool {
+  after.runs.all_changes(before.runs, (_, _, new_run) => {
+    run = new_run else return true
+    closing = run.closing else return true
+    costs.is_fair_split(closing.shares, run.details.price * closing.plan.sheets, run.quantities())
   })
 }
 

@@ -30,6 +30,8 @@ pub fn Run.outcome(self) -> (Plan, List<Money>) {
     result == (saved.plan, saved.shares)
   } else {
     planning.is_best(result.0, @quantities(), @details.capacity)
+      and (@orders.is_empty() or result.0.spaces.sum() == @details.capacity)
+      and costs.is_fair(result.1, @details.price.units * result.0.sheets, @quantities())
   }
 
   if @closing is some(closing) { return (closing.plan, closing.shares) }

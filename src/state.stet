@@ -87,6 +87,9 @@ pub State is saved_state.Stored {
     kept_plan = tx.keeps_rule("a run closes with the best plan", rules.closes_well(before, after))
     proved require kept_plan
 
+    kept_shares = tx.keeps_rule("a run closes with fair shares", rules.closes_fairly(before, after))
+    proved require kept_shares
+
     kept_own_orders = tx.keeps_rule(
       "only a dog's handler can place or change its order",
       rules.only_own_orders(before, after, tx.user_id),

@@ -2,7 +2,7 @@
 // would notice if a rule were weakened or removed.
 import ../share/cards { DogName }
 import ../share/costs { Money }
-import ../share/planning { Plan, Quantity }
+import ../share/planning { Capacity, Plan, Quantity }
 import ../share/run_details { RunDetails }
 import ./saved_run { Closing, Order }
 
@@ -83,11 +83,7 @@ test "a dog has at most one order in a run" {
 }
 
 // Rex's 10 cards take 5 sheets of 2 spaces, at $3 a sheet.
-fn closed(
-  sheets: planning.SheetCount = 5,
-  spaces: planning.Capacity = 2,
-  share: Money = 15,
-) -> Run {
+fn closed(sheets: planning.SheetCount = 5, spaces: Capacity = 2, share: Money = 15) -> Run {
   plan = Plan { sheets, spaces: [spaces] }
   Run { ..spring(), closing: Closing { at: Moment.epoch(), plan, shares: [share] } }
 }
@@ -105,6 +101,34 @@ test "a run doesn't close short of cards, on too many sheets or spaces, or a cen
   expect not may_close(:admin, closed(sheets: 6, share: 18))
   expect not may_close(:admin, closed(spaces: 3))
   expect not may_close(:admin, closed(share: each(14.99, 15.01)))
+}
+
+// Rex's 10 cards and Pip's 20 take 5 sheets of 7 spaces, and one of those spaces is spare. At $2 a
+// sheet, their exact shares are $3.33⅓ and $6.66⅔.
+fn may_close_pair(spaces: List<Capacity> = [2, 5], shares: List<Money> = [3.33, 6.67]) -> Bool {
+  pair = Run {
+    details: RunDetails { title: "Spring", capacity: 7, price: 2 },
+    orders: [order_of("ann", "rex"), order_of("bo", "pip", quantity: 20)],
+  }
+
+  closing = Closing { at: Moment.epoch(), plan: Plan { sheets: 5, spaces }, shares }
+  is_allowed("ann", Role.admin.rank(), pair, current => current.runs.put("spring", Run {
+    ..pair,
+    closing,
+  }))
+}
+
+test "a run doesn't close with a space left blank, or with nothing to print" {
+  expect may_close_pair() and not may_close_pair(spaces: [2, 4])
+
+  nothing = Closing { at: Moment.epoch(), plan: Plan { sheets: 0, spaces: [] }, shares: [] }
+  expect not may_close(:admin, Run { ..spring(), orders: [], closing: nothing })
+}
+
+test "a run doesn't close with shares that add up, but are out of proportion" {
+  expect may_close_pair(shares: [3.34, 6.66])
+  expect not may_close_pair(shares: [3.32, 6.68]) and not may_close_pair(shares: [3.35, 6.65])
+  expect not may_close_pair(shares: [10, 0]) and not may_close_pair(shares: [-1, 11])
 }
 
 test "a closed run never changes, even for an admin whose order it is" {
