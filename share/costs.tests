@@ -13,3 +13,56 @@ test "a whole cent off an exact share isn't fair" {
   expect not is_fair_split([1.01, 1.99], 3.00, [1, 2])
   expect not is_fair_split([3.00], 3.00, [1, 2])
 }
+
+// The library that splits a bill doesn't claim where odd cents go, so that's tested against this
+// model. It rounds each share down, and then gives one cent at a time to the order that has lost
+// the most.
+fn split_cent_by_cent(cents: Int, quantities: [Quantity]) -> List<Int> {
+  ordered = quantities.sum()
+  var shares = quantities.map(quantity => cents * quantity / ordered)
+  var losses = quantities.map(quantity => cents * quantity % ordered)
+  while not shares.is_empty() and shares.sum() < cents {
+    var most = 0
+    for i in 0..losses.size {
+      if losses[i] > losses[most] { most = i }
+    }
+
+    shares[most] += 1
+    losses[most] = 0
+  }
+
+  shares
+}
+
+fn splits_like_the_model(total: Money, quantities: [Quantity]) -> Bool {
+  split(total, quantities).map(share => share.units) == split_cent_by_cent(total.units, quantities)
+}
+
+// Small numbers tie often.
+test "odd cents go to the orders that lost the most, in every small run of four orders" {
+  sizes: [Quantity] = [1, 2, 3, 5]
+  for cents in 0..=20 {
+    for n in 0..256 {
+      expect splits_like_the_model(Money.units(cents), [1, 4, 16, 64].map(it => sizes[n / it % 4]))
+    }
+  }
+}
+
+test "odd cents go to the orders that lost the most, for any bill and orders" (
+  price: Price,
+  sheets: SheetCount,
+  quantities: List<Quantity>,
+) {
+  expect splits_like_the_model(bill(price, sheets), quantities)
+}
+
+test "a larger order never costs less" (price: Price, quantities: List<Quantity>) {
+  shares = split(price, quantities)
+  by_size = List.filled_by(shares.size, i => (quantities[i], shares[i])).sorted()
+  expect by_size.map(it => it.1) == shares.sorted()
+}
+
+test "on the fullest sheet, 199 odd cents go to the 199 earliest of equal orders" {
+  shares = split(99_999_999.99, List.filled(200, Quantity(10_000)))
+  expect shares[..199].all(share => share == 500_000) and shares[199] == 499_999.99
+}

@@ -31,6 +31,24 @@ pub spec fn is_best(plan: Plan, quantities: [Quantity], capacity: Capacity) -> B
     and (plan.sheets <= 1 or spaces_needed(quantities, plan.sheets - 1) > capacity)
 }
 
+// Whether the order at `i` has fewer spaces for its size than the one at `j`, or as few and was
+// placed no later.
+spec fn is_needier(i: Int, i_spaces: Int, j: Int, j_spaces: Int, quantities: [Quantity]) -> Bool {
+  require 0 <= i < quantities.size and 0 <= j < quantities.size
+
+  i_spaces * quantities[j] < j_spaces * quantities[i]
+    or (i_spaces * quantities[j] == j_spaces * quantities[i] and i <= j)
+}
+
+// Whether every order that could do without one of its spaces would then be the neediest of all.
+pub spec fn spares_go_to_neediest(sheets: Int, spaces: [Capacity], quantities: [Quantity]) -> Bool {
+  spaces.size == quantities.size and every i in 0..spaces.size {
+    if (spaces[i] - 1) * sheets >= quantities[i] {
+      every j in 0..spaces.size { is_needier(i, spaces[i] - 1, j, spaces[j], quantities) }
+    }
+  }
+}
+
 // `is_best` as code that runs, for checking a plan before it's saved.
 pub fn Plan.is_best_for(self, quantities: [Quantity], capacity: Capacity) -> Bool {
   claim result == is_best(self, quantities, capacity)
@@ -53,6 +71,14 @@ pub fn best_plan(quantities: [Quantity], capacity: Capacity) -> Plan {
 
   // No paper that's paid for is left blank.
   claim quantities.is_empty() or result.spaces.sum() == capacity
+  claim spares_go_to_neediest(result.sheets, result.spaces, quantities)
+
+  // Nobody gets fewer cards than someone who ordered less.
+  claim every i in 0..quantities.size {
+    every j in 0..quantities.size {
+      if quantities[i] > quantities[j] { result.spaces[i] >= result.spaces[j] }
+    }
+  }
 
   if quantities.is_empty() { return Plan { sheets: 0, spaces: [] } }
   sheets = fewest_sheets(quantities, capacity)
@@ -60,6 +86,7 @@ pub fn best_plan(quantities: [Quantity], capacity: Capacity) -> Plan {
   for used in spaces_needed(quantities, sheets)..capacity {
     invariant spaces.size == quantities.size and spaces.sum() == used
     invariant every i in 0..spaces.size { spaces[i] * sheets >= quantities[i] }
+    invariant spares_go_to_neediest(sheets, spaces, quantities)
 
     next = neediest(quantities, spaces)
     proof sum_without(spaces, next, n => n)
@@ -96,9 +123,13 @@ fn fewest_sheets(quantities: [Quantity], capacity: Capacity) -> SheetCount {
 fn neediest(quantities: [Quantity], spaces: [Capacity]) -> Int {
   require quantities.size == spaces.size and not quantities.is_empty()
   claim 0 <= result < quantities.size
+  claim every j in 0..spaces.size { is_needier(result, spaces[result], j, spaces[j], quantities) }
 
   var found = 0
   for i, quantity in quantities {
+    invariant 0 <= found < quantities.size and found <= i
+    invariant every j in 0..i { is_needier(found, spaces[found], j, spaces[j], quantities) }
+
     if spaces[i] * quantities[found] < spaces[found] * quantity { found = i }
   }
 

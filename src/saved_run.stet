@@ -31,6 +31,7 @@ pub fn Run.outcome(self) -> (Plan, List<Money>) {
   } else {
     planning.is_best(result.0, @quantities(), @details.capacity)
       and (@orders.is_empty() or result.0.spaces.sum() == @details.capacity)
+      and planning.spares_go_to_neediest(result.0.sheets, result.0.spaces, @quantities())
       and costs.is_fair(result.1, @details.price.units * result.0.sheets, @quantities())
   }
 
