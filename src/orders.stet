@@ -25,7 +25,7 @@ fn add_order(edit run: Run, order: Order) {
     fail calls.invalid("{name} already has an order in this run. You can change that one.")
   }
 
-  if run.orders.size == run.details.capacity {
+  if run.orders.size >= run.details.capacity {
     fail calls.invalid("Every space on this sheet is taken, so there's no room for {name}.")
   }
 

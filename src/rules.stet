@@ -59,13 +59,6 @@ pub fn others_orders_stay(before: State, after: State, user_id: Str) -> Bool {
   })
 }
 
-pub fn one_order_each(before: State, after: State) -> Bool {
-  after.runs.all_changes(before.runs, (_, _, new_run) => {
-    dog_ids = orders_in(new_run).map(order => order.dog_id)
-    Set.of(dog_ids).size == dog_ids.size
-  })
-}
-
 pub fn settles_properly(before: State, after: State, is_coordinator: Bool) -> Bool {
   after.progress.all_changes(before.progress, (key, _, _) => {
     is_coordinator and after.runs.get(key.0)?.closing is not none

@@ -14,7 +14,7 @@ pub data Closing { at: Moment, plan: Plan, shares: List<Money> }
 
 // The orders are in the order that they were placed.
 pub data Run { details: RunDetails, orders: List<Order> = [], closing: Closing? = none }
-  where orders.size <= details.capacity and (closing?.shares.size else orders.size) == orders.size
+  where (closing?.shares.size else orders.size) == orders.size
 
 pub fn Run.quantities(self) -> List<Quantity> {
   // The rules and the code both call this, so only these claims would notice a mistake in it.
@@ -26,6 +26,7 @@ pub fn Run.quantities(self) -> List<Quantity> {
 
 // The plan, and each order's share of the bill. Until the run is closed, they follow its orders.
 pub fn Run.outcome(self) -> (Plan, List<Money>) {
+  require @orders.size <= @details.capacity
   claim if @closing is some(saved) {
     result == (saved.plan, saved.shares)
   } else {

@@ -5,6 +5,7 @@ import server/private_rows { Private }
 import server/saved_state
 import server/store
 import ../share/cards { Card }
+import ./invariants
 import ./roles { Role }
 import ./rules
 import ./saved_run { Run }
@@ -67,8 +68,6 @@ pub State is saved_state.Stored {
       is_coordinator or rules.only_own_name(before, after, tx.user_id),
     )
 
-    tx.guard_rule("a dog has at most one order in a run", rules.one_order_each(before, after))
-
     kept_dogs = tx.keeps_rule(
       "only its handler can add, edit or remove a dog",
       rules.only_own_dogs(before, after, tx.user_id),
@@ -107,5 +106,27 @@ pub State is saved_state.Stored {
       rules.settles_properly(before, after, is_coordinator),
     )
     proved require kept_progress
+
+    // No mutation can break the invariants below.
+    if not tx.skips_proof {
+      proved require if invariants.hold(before) { invariants.hold(after) }
+    }
+  }
+
+  // These are true of all the rows. They're checked after every change, and when a new release
+  // starts on saved data.
+  fn invariants(before: State, after: State, edit checks: saved_state.Checks) {
+    checks.guard_rule("a run never has more dogs than spaces", invariants.dogs_fit(before, after))
+    checks.guard_rule(
+      "a dog has at most one order in a run",
+      invariants.one_order_each(before, after),
+    )
+
+    // A start compares the saved rows with an empty State.
+    checks.guard_rule(
+      "every saved run is sound",
+      before.runs.size() > 0 or invariants.hold_for_every_run(after),
+    )
+    proved require if invariants.hold(before) and checks.have_passed() { invariants.hold(after) }
   }
 }

@@ -7,10 +7,11 @@ import ../share/run_details { RunDetails }
 import ./saved_run { Closing, Order }
 
 // Returns whether the rules let `user_id` make this edit, starting from a State in which Ann has
-// one dog, with an order in a run.
+// Rex, with an order in a run, and Bo has Pip.
 fn is_allowed(user_id: Str, role: Int = 0, run: Run = spring(), make_edit: fn(edit State)) -> Bool {
   var before = State {}
   before.dogs.insert("rex", dog_of("ann", "Rex"))
+  before.dogs.insert("pip", dog_of("bo", "Pip"))
   before.runs.insert("spring", run)
   var after = copy before, tx = saved_state.fake_tx(user_id, Moment.epoch(), role)
   make_edit(edit after)
@@ -39,6 +40,13 @@ fn spring() -> Run {
   Run {
     details: RunDetails { title: "Spring", capacity: 2, price: 3 },
     orders: [order_of("ann", "rex")],
+  }
+}
+
+fn pair() -> Run {
+  Run {
+    details: RunDetails { title: "Spring", capacity: 7, price: 2 },
+    orders: [order_of("ann", "rex"), order_of("bo", "pip", quantity: 20)],
   }
 }
 
@@ -82,6 +90,27 @@ test "a dog has at most one order in a run" {
   ])
 }
 
+test "a run is never given fewer spaces than it has dogs" {
+  capacity: Capacity = each(1, 2)
+  var resized = pair()
+  resized.details.capacity = capacity
+  expect is_allowed(
+    "ann",
+    Role.admin.rank(),
+    pair(),
+    current => current.runs.put("spring", resized),
+  ) == (capacity == 2)
+}
+
+test "a run never takes more dogs than it has spaces" {
+  capacity: Capacity = each(1, 2)
+  var alone = spring()
+  alone.details.capacity = capacity
+  joined = Run { ..alone, orders: pair().orders }
+  expect is_allowed("bo", run: alone, current => current.runs.put("spring", joined))
+    == (capacity == 2)
+}
+
 // Rex's 10 cards take 5 sheets of 2 spaces, at $3 a sheet.
 fn closed(sheets: planning.SheetCount = 5, spaces: Capacity = 2, share: Money = 15) -> Run {
   plan = Plan { sheets, spaces: [spaces] }
@@ -106,14 +135,9 @@ test "a run doesn't close short of cards, on too many sheets or spaces, or a cen
 // Rex's 10 cards and Pip's 20 take 5 sheets of 7 spaces, and one of those spaces is spare. At $2 a
 // sheet, their exact shares are $3.33⅓ and $6.66⅔.
 fn may_close_pair(spaces: List<Capacity> = [2, 5], shares: List<Money> = [3.33, 6.67]) -> Bool {
-  pair = Run {
-    details: RunDetails { title: "Spring", capacity: 7, price: 2 },
-    orders: [order_of("ann", "rex"), order_of("bo", "pip", quantity: 20)],
-  }
-
   closing = Closing { at: Moment.epoch(), plan: Plan { sheets: 5, spaces }, shares }
-  is_allowed("ann", Role.admin.rank(), pair, current => current.runs.put("spring", Run {
-    ..pair,
+  is_allowed("ann", Role.admin.rank(), pair(), current => current.runs.put("spring", Run {
+    ..pair(),
     closing,
   }))
 }
