@@ -8,6 +8,11 @@ expect split(65.00, [100, 50, 30]) == [36.11, 18.06, 10.83]
 // A cent that can't be shared evenly falls to the earliest order.
 expect split(1.00, [10, 10, 10]) == [0.34, 0.33, 0.33]
 
+test "a share may be rounded either way, as long as they add up" {
+  expect is_fair_split([3.33, 6.67], 10, [1, 2]) and is_fair_split([3.34, 6.66], 10, [1, 2])
+  expect not is_fair_split([3.34, 6.67], 10, [1, 2]) and not is_fair_split([3.32, 6.68], 10, [1, 2])
+}
+
 test "a whole cent off an exact share isn't fair" {
   expect is_fair_split([1.00, 2.00], 3.00, [1, 2])
   expect not is_fair_split([1.01, 1.99], 3.00, [1, 2])
