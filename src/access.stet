@@ -40,7 +40,13 @@ pub fn run_to_change(db: State, id: Str) -> Run {
   found
 }
 
-pub fn runs_newest_first(db: State) -> List<(Text, Run)> { db.runs.all().reversed().to_list() }
+pub fn runs_newest_first(db: State) -> List<(Text, Run)> {
+  claim every id: Text {
+    if db.runs.row(id) is some(run) { result.has((id, run)) }
+  }
+
+  db.runs.all().reversed().to_list()
+}
 
 // ## Orders
 // Everyone sees each order's card and quantity, since those decide the sheet that they all share.

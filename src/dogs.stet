@@ -3,6 +3,7 @@ import calls { Edit, Seen }
 import server/backend { Tx, User }
 import ../share/cards { Card }
 import ./access
+import ./invariants
 import ./state { Dog, State }
 
 pub data OwnDog { key id: Text, card: Card }
@@ -24,8 +25,25 @@ export mutation add(user: User, edit db: State, edit tx: Tx, card: Card) -> Text
 export mutation change(user: User, edit db: State, id: Text, card: Edit<Card>) -> Card {
   var dog = access.own_dog(db, user, id)
   dog.card = card.over(dog.card)
+  spec before = db
   db.dogs.put(id, dog)
-  for run_id in db.runs.all().keys() { update_order(edit db, user, run_id, id, dog.card) }
+  run_ids = db.runs.all().keys()
+  for done, run_id in run_ids {
+    invariant if invariants.hold(before) {
+      every other: Text {
+        if db.runs.row(other) is some(run) {
+          if run_ids[done..].has(other) {
+            before.runs.row(other) == run
+          } else {
+            invariants.is_sound(db, run)
+          }
+        }
+      }
+    }
+
+    update_order(edit db, user, run_id, id, dog.card)
+  }
+
   dog.card
 }
 
@@ -42,7 +60,12 @@ fn update_order(edit db: State, user: User, run_id: Str, dog_id: Str, card: Card
 export mutation remove(user: User, edit db: State, seen: Seen<OwnDog>) {
   id = seen.value.id
   seen.check_unchanged(OwnDog { id, card: access.own_dog(db, user, id).card })
-  for (_, run) in access.runs_newest_first(db) {
+  runs = access.runs_newest_first(db)
+  for done, (_, run) in runs {
+    invariant every (_, earlier) in runs[..done] {
+      earlier.closing is not none or every order in earlier.orders { order.dog_id != id }
+    }
+
     if run.closing is none and run.position_of(id) is not none {
       fail calls.invalid("Withdraw {seen.value.card.name}'s order from {run.details.title} first.")
     }

@@ -5,12 +5,20 @@ import ./state { State }
 
 pub spec fn hold(db: State) -> Bool {
   every id: Text {
-    if db.runs.row(id) is some(run) { is_sound(run) }
+    if db.runs.row(id) is some(run) { is_sound(db, run) }
   }
 }
 
-spec fn is_sound(run: Run) -> Bool {
-  run.orders.size <= run.details.capacity and run.orders.all_distinct(order => order.dog_id)
+pub spec fn is_sound(db: State, run: Run) -> Bool {
+  run.orders.size <= run.details.capacity
+    and run.orders.all_distinct(order => order.dog_id)
+    and if run.closing is none {
+      every order in run.orders {
+        db.dogs.row(order.dog_id) is some(dog)
+          and dog.handler_id == order.handler_id
+          and dog.card == order.card
+      }
+    }
 }
 
 pub proof fn hold_on_a_new_server() { claim hold(State {}) }
@@ -21,6 +29,7 @@ pub fn hold_for_every_run(db: State) -> Bool {
 
   for (_, run) in db.runs.all().to_list() {
     if run.orders.size > run.details.capacity or not are_dogs_distinct(run.orders) { return false }
+    if not follows_its_dogs(db, run) { return false }
   }
 
   true
@@ -52,4 +61,25 @@ fn are_dogs_distinct(orders: [Order]) -> Bool {
   }
 
   true
+}
+
+// This can be broken by saving a run, and by editing or removing a dog.
+pub fn open_orders_follow_dogs(before: State, after: State) -> Bool {
+  in_changed_runs = after.runs.all_changes(before.runs, (_, _, new_run) => {
+    run = new_run else return true
+    follows_its_dogs(after, run)
+  })
+
+  no_dog_was_changed = after.dogs.all_old_rows(before.dogs, _ => false)
+  in_changed_runs
+    and (no_dog_was_changed or after.runs.all().values().all(run => follows_its_dogs(after, run)))
+}
+
+// A closed run keeps the cards that were printed, whatever becomes of the dogs.
+fn follows_its_dogs(db: State, run: Run) -> Bool {
+  run.closing is not none or run.orders.all(order => {
+    db.dogs.get(order.dog_id) is some(dog)
+      and dog.handler_id == order.handler_id
+      and dog.card == order.card
+  })
 }

@@ -23,6 +23,12 @@ pub fn only_open_runs(before: State, after: State) -> Bool {
   after.runs.all_old_rows(before.runs, run => run.closing is none)
 }
 
+pub fn only_empty_runs_go(before: State, after: State) -> Bool {
+  after.runs.all_changes(before.runs, (_, old_run, new_run) => {
+    new_run is not none or orders_in(old_run).is_empty()
+  })
+}
+
 // A run closes with every order filled on the fewest sheets, and no space left blank. An empty run
 // would leave them all blank.
 pub fn closes_well(before: State, after: State) -> Bool {

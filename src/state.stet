@@ -83,6 +83,10 @@ pub State is saved_state.Stored {
     kept_closed = tx.keeps_rule("a closed run never changes", rules.only_open_runs(before, after))
     proved require kept_closed
 
+    kept_ordered =
+      tx.keeps_rule("a run with orders is never deleted", rules.only_empty_runs_go(before, after))
+    proved require kept_ordered
+
     kept_plan = tx.keeps_rule("a run closes with the best plan", rules.closes_well(before, after))
     proved require kept_plan
 
@@ -120,6 +124,11 @@ pub State is saved_state.Stored {
     checks.guard_rule(
       "a dog has at most one order in a run",
       invariants.one_order_each(before, after),
+    )
+
+    checks.guard_rule(
+      "an open run's order has its dog's handler and current card",
+      invariants.open_orders_follow_dogs(before, after),
     )
 
     // A start compares the saved rows with an empty State.

@@ -122,6 +122,32 @@ test "a run never has more dogs than spaces, whether a dog is added or a space i
   expect saving("ann", :admin, pair(capacity), was: pair()) == expected
 }
 
+test "a run with orders is never deleted" {
+  expect verdict("ann", :admin, current => current.runs.remove("spring"))
+    == "a run with orders is never deleted"
+}
+
+const follows_dog = "an open run's order has its dog's handler and current card"
+
+test "a dog with an open order isn't removed, and its card only changes along with the order's" {
+  mud = dog_of("ann", "Mud")
+  var renamed = spring()
+  renamed.orders[0].card.name = "Mud"
+  expect verdict("ann", current => current.dogs.remove("rex")) == follows_dog
+  expect verdict("ann", current => current.dogs.put("rex", mud)) == follows_dog
+  expect saving("ann", :handler, renamed) == follows_dog
+  expect verdict("ann", current => {
+    current.dogs.put("rex", mud)
+    current.runs.put("spring", renamed)
+  }) == allowed
+}
+
+test "a closed run doesn't hold on to its dogs" {
+  expect verdict("ann", run: closed(), current => current.dogs.remove("rex")) == allowed
+  expect verdict("ann", run: closed(), current => current.dogs.put("rex", dog_of("ann", "Mud")))
+    == allowed
+}
+
 // ## Closing
 
 // Rex's 10 cards take 5 sheets of 2 spaces, at $3 a sheet.
