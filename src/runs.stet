@@ -52,6 +52,11 @@ export query list(user: User, db: State) -> RunList {
 }
 
 export query one(user: User, db: State, id: Text) -> ShownRun {
+  claim succeeds == (db.runs.row(id) is not none)
+  claim if succeeds {
+    db.runs.row(id) is some(run) and result.id == id and result.shows(run, user)
+  }
+
   ShownRun(db, user, id, access.run(db, id))
 }
 

@@ -33,7 +33,37 @@ pub data ShownRun {
   lines: List<Line>,
 }
 
+// Whether these are the run's own orders, with the figures that follow from its outcome.
+pub spec fn ShownRun.shows(self, run: Run, user: User) -> Bool {
+  (plan, shares) = run.outcome()
+  @details == run.details
+    and @closed_at == run.closing?.at
+    and @sheets == plan.sheets
+    and @bill.units == run.details.price.units * plan.sheets
+    and @lines.size == run.orders.size
+    and every i in 0..@lines.size {
+      (line, order) = (@lines[i], run.orders[i])
+      line.dog_id == order.dog_id
+        and line.card == order.card
+        and line.is_mine == (order.handler_id == user.id)
+        and line.ordered == order.quantity
+        and line.spaces == plan.spaces[i]
+        and line.printed == plan.spaces[i] * plan.sheets
+        and line.extra == line.printed - order.quantity
+        and line.cost == shares[i]
+    }
+}
+
 pub fn ShownRun.new(db: State, user: User, id: Str, run: Run) -> ShownRun {
+  claim result.id == id and result.shows(run, user)
+
+  // While a run is open, nobody is promised too few cards, and the shares that are shown cover the
+  // bill that's shown.
+  claim if run.closing is none {
+    every line in result.lines { line.printed >= line.ordered and line.cost >= 0 }
+      and result.lines.sum(line => line.cost.units) == result.bill.units
+  }
+
   (plan, shares) = run.outcome()
   bill = costs.bill(run.details.price, plan.sheets)
   var lines = List<Line>()

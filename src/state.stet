@@ -63,10 +63,11 @@ pub State is saved_state.Stored {
     State { names: _, dogs: _, runs: _, progress: _ } = after
     is_coordinator = tx.role >= Role.coordinator.rank()
 
-    tx.guard_rule(
+    kept_names = tx.keeps_rule(
       "only a coordinator can set someone else's name",
       is_coordinator or rules.only_own_name(before, after, tx.user_id),
     )
+    proved require kept_names
 
     kept_dogs = tx.keeps_rule(
       "only its handler can add, edit or remove a dog",
