@@ -41,6 +41,7 @@ pub fn run_to_change(db: State, id: Str) -> Run {
 }
 
 pub fn runs_newest_first(db: State) -> List<(Text, Run)> {
+  claim result.size == db.runs.size() and every (id, run) in result { db.runs.row(id) == run }
   claim every id: Text {
     if db.runs.row(id) is some(run) { result.has((id, run)) }
   }

@@ -6,8 +6,10 @@ import server/private_rows { Private }
 import ../share/costs { Money }
 import ./access
 import ./account
+import ./saved_run { Run }
 import ./shown_run { ShownRun }
 import ./state { Progress, State }
+import ./totals { Totals }
 
 pub data HandoutId { run_id: Text, handler_id: Text }
 
@@ -26,22 +28,34 @@ pub data Handout {
 pub Handout is fields.Fields
 pub HandoutId is fields.Fields
 
+spec fn Handout.adds_up(self, run: Run) -> Bool {
+  Totals { printed: @printed, extra: @extra, share: @share }.are_for(run, @id.handler_id)
+}
+
 // A coordinator gets every handler's, and anyone else only their own.
 export query list(user: User, db: State, run_id: Text) -> List<Handout> {
+  claim succeeds == (db.runs.row(run_id) is not none)
+  claim if succeeds and db.runs.row(run_id) is some(run) {
+    every handout in result { handout.adds_up(run) }
+  }
+
   run = access.run(db, run_id)
-  lines = ShownRun(db, user, run_id, run).lines
+  shown = ShownRun(db, user, run_id, run)
   var handouts = List<Handout>()
   for handler_id in run.handler_ids() {
+    invariant every handout in handouts { handout.adds_up(run) }
+
     progress = access.progress(db, user, run_id, handler_id) else continue
-    theirs = lines.filter(line => run.handler_of(line.dog_id) == handler_id)
+    theirs = run.orders.filter(order => order.handler_id == handler_id)
+    Totals { printed, extra, share } = Totals(run, shown, handler_id)
     handouts.push(Handout {
       id: HandoutId { run_id, handler_id },
       handler: account.name_of(db, handler_id),
       is_mine: handler_id == user.id,
-      dogs: theirs.map(line => Text(line.card.name)).join(", "),
-      printed: theirs.sum(line => line.printed),
-      extra: theirs.sum(line => line.extra),
-      share: theirs.sum(line => line.cost),
+      dogs: theirs.map(order => Text(order.card.name)).join(", "),
+      printed,
+      extra,
+      share,
       is_paid: progress.is_paid,
       is_collected: progress.is_collected,
     })

@@ -9,6 +9,7 @@ import ./notices
 import ./shown_run { ShownRun }
 import ./saved_run { Closing, Run }
 import ./state { State }
+import ./totals { Totals }
 
 // A closed run in brief, since there come to be many.
 pub data ClosedRun {
@@ -23,27 +24,56 @@ pub data ClosedRun {
 
 pub ClosedRun is fields.Fields
 
-fn ClosedRun.new(run: ShownRun, closed_at: Moment) -> ClosedRun {
-  mine = run.lines.filter(line => line.is_mine)
+fn ClosedRun.new(run: ShownRun, closed_at: Moment, mine: Totals) -> ClosedRun {
   ClosedRun {
     id: run.id,
     title: run.details.title,
     closed_at,
     dogs: run.lines.size,
     sheets: run.sheets,
-    my_cards: mine.sum(line => line.printed),
-    my_share: mine.sum(line => line.cost),
+    my_cards: mine.printed,
+    my_share: mine.share,
   }
+}
+
+spec fn ClosedRun.sums_up(self, run: Run, user: User) -> Bool {
+  run.closing is some(closing)
+    and @dogs == run.orders.size
+    and @sheets == closing.plan.sheets
+    and any mine: Totals {
+      mine.are_for(run, user.id) and @my_cards == mine.printed and @my_share == mine.share
+    }
 }
 
 pub data RunList { open: List<ShownRun> = [], closed: List<ClosedRun> = [] }
 
 export query list(user: User, db: State) -> RunList {
+  claim succeeds and result.open.size + result.closed.size == db.runs.size()
+  claim if succeeds {
+    every shown in result.open {
+      db.runs.row(shown.id) is some(run)
+        and run.closing is none
+        and if run.outcome() returns _ { shown.shows(run, user) }
+    }
+  }
+
+  claim if succeeds {
+    every brief in result.closed {
+      db.runs.row(brief.id) is some(run) and brief.sums_up(run, user)
+    }
+  }
+
   var found = RunList {}
   for (id, run) in access.runs_newest_first(db) {
+    invariant every listed in found.open {
+      db.runs.row(listed.id) is some(saved)
+        and saved.closing is none
+        and if saved.outcome() returns _ { listed.shows(saved, user) }
+    }
+
     shown = ShownRun(db, user, id, run)
     match shown.closed_at {
-      some(closed_at) => found.closed.push(ClosedRun(shown, closed_at))
+      some(closed_at) => found.closed.push(ClosedRun(shown, closed_at, Totals(run, shown, user.id)))
       none => found.open.push(shown)
     }
   }

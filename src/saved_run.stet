@@ -26,7 +26,6 @@ pub fn Run.quantities(self) -> List<Quantity> {
 
 // The plan, and each order's share of the bill. Until the run is closed, they follow its orders.
 pub fn Run.outcome(self) -> (Plan, List<Money>) {
-  require @orders.size <= @details.capacity
   claim if @closing is some(saved) {
     result == (saved.plan, saved.shares)
   } else {
@@ -44,10 +43,6 @@ pub fn Run.outcome(self) -> (Plan, List<Money>) {
 
 pub fn Run.position_of(self, dog_id: Str) -> Size? {
   @orders.find_where(order => order.dog_id == dog_id)
-}
-
-pub fn Run.handler_of(self, dog_id: Str) -> Text? {
-  @orders.first_where(order => order.dog_id == dog_id)?.handler_id
 }
 
 // Everyone who has an order, once each.

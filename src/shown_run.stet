@@ -34,7 +34,7 @@ pub data ShownRun {
 }
 
 // Whether these are the run's own orders, with the figures that follow from its outcome.
-pub spec fn ShownRun.shows(self, run: Run, user: User) -> Bool {
+pub spec fn ShownRun.has_figures_of(self, run: Run) -> Bool {
   (plan, shares) = run.outcome()
   @details == run.details
     and @closed_at == run.closing?.at
@@ -45,13 +45,17 @@ pub spec fn ShownRun.shows(self, run: Run, user: User) -> Bool {
       (line, order) = (@lines[i], run.orders[i])
       line.dog_id == order.dog_id
         and line.card == order.card
-        and line.is_mine == (order.handler_id == user.id)
         and line.ordered == order.quantity
         and line.spaces == plan.spaces[i]
         and line.printed == plan.spaces[i] * plan.sheets
         and line.extra == line.printed - order.quantity
         and line.cost == shares[i]
     }
+}
+
+pub spec fn ShownRun.shows(self, run: Run, user: User) -> Bool {
+  @has_figures_of(run)
+    and every i in 0..@lines.size { @lines[i].is_mine == (run.orders[i].handler_id == user.id) }
 }
 
 pub fn ShownRun.new(db: State, user: User, id: Str, run: Run) -> ShownRun {
