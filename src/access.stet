@@ -72,11 +72,10 @@ pub fn order_position(run: Run, user: User, dog_id: Str, action: OrderAction) ->
 
 // Returns none unless the user is that handler or a coordinator.
 pub fn progress(db: State, user: User, run_id: Str, handler_id: Str) -> Progress? {
-  claim if result is not none {
-    handler_id == user.id or user.role >= Role.coordinator.rank()
-  }
+  claim (result is not none) == (handler_id == user.id or user.role >= Role.coordinator.rank())
 
   if handler_id != user.id and not is_coordinator(user) { return none }
   stored = db.progress.get((run_id, handler_id)) else return Progress {}
   stored.read(private_rows.read_as(handler_id))
+    else panic("a row belongs to the handler in its key")
 }

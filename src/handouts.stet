@@ -6,6 +6,7 @@ import server/private_rows { Private }
 import ../share/costs { Money }
 import ./access
 import ./account
+import ./roles { Role }
 import ./saved_run { Run }
 import ./shown_run { ShownRun }
 import ./state { Progress, State }
@@ -32,6 +33,14 @@ spec fn Handout.adds_up(self, run: Run) -> Bool {
   Totals { printed: @printed, extra: @extra, share: @share }.are_for(run, @id.handler_id)
 }
 
+spec fn times_listed(handouts: [Handout], handler_id: Str) -> Int {
+  handouts.count(handout => handout.id.handler_id == handler_id)
+}
+
+spec fn may_see(user: User, handler_id: Str) -> Bool {
+  handler_id == user.id or user.role >= Role.coordinator.rank()
+}
+
 // A coordinator gets every handler's, and anyone else only their own.
 export query list(user: User, db: State, run_id: Text) -> List<Handout> {
   claim succeeds == (db.runs.row(run_id) is not none)
@@ -39,10 +48,24 @@ export query list(user: User, db: State, run_id: Text) -> List<Handout> {
     every handout in result { handout.adds_up(run) }
   }
 
+  // Each handler whom the user may see is listed once, so no share is missed or counted twice.
+  claim if succeeds and db.runs.row(run_id) is some(run) {
+    every id: Text {
+      times_listed(result, id)
+        == if run.orders.any(order => order.handler_id == id) and may_see(user, id) { 1 } else { 0 }
+    }
+  }
+
   run = access.run(db, run_id)
   shown = ShownRun(db, user, run_id, run)
   var handouts = List<Handout>()
-  for handler_id in run.handler_ids() {
+  handler_ids = run.handler_ids()
+  for handler_id in handler_ids {
+    invariant every id: Text {
+      times_listed(handouts, id)
+        == if handler_ids.has(id) and not _rest.has(id) and may_see(user, id) { 1 } else { 0 }
+    }
+
     invariant every handout in handouts { handout.adds_up(run) }
 
     progress = access.progress(db, user, run_id, handler_id) else continue

@@ -65,6 +65,14 @@ pub fn others_orders_stay(before: State, after: State, user_id: Str) -> Bool {
   })
 }
 
+// Each record of a payment or a pickup belongs to a handler who ordered in its run.
+pub fn settles_with_handlers(before: State, after: State) -> Bool {
+  after.progress.all_changes(before.progress, (key, _, new_row) => {
+    row = new_row else return true
+    row.owner == key.1 and orders_in(after.runs.get(key.0)).any(order => order.handler_id == key.1)
+  })
+}
+
 pub fn settles_properly(before: State, after: State, is_coordinator: Bool) -> Bool {
   after.progress.all_changes(before.progress, (key, _, _) => {
     is_coordinator and after.runs.get(key.0)?.closing is not none

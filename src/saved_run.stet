@@ -46,4 +46,10 @@ pub fn Run.position_of(self, dog_id: Str) -> Size? {
 }
 
 // Everyone who has an order, once each.
-pub fn Run.handler_ids(self) -> Set<Text> { Set.of(@orders.map(order => order.handler_id)) }
+pub fn Run.handler_ids(self) -> Set<Text> {
+  claim every id: Text {
+    result.has(id) == @orders.any(order => order.handler_id == id)
+  }
+
+  Set.of(@orders.map(order => order.handler_id))
+}

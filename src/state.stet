@@ -112,6 +112,12 @@ pub State is saved_state.Stored {
     )
     proved require kept_progress
 
+    kept_payers = tx.keeps_rule(
+      "a payment or a pickup belongs to a handler who ordered",
+      rules.settles_with_handlers(before, after),
+    )
+    proved require kept_payers
+
     // No mutation can break the invariants below.
     if not tx.skips_proof {
       proved require if invariants.hold(before) { invariants.hold(after) }

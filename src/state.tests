@@ -108,6 +108,17 @@ test "only a coordinator records a payment, and only for a closed run" {
     == if role is :coordinator and run.closing is not none { allowed } else { rule }
 }
 
+test "a payment belongs to the handler that it's filed under, who has an order in that run" {
+  (owner, filed_under) = each(("bo", "bo"), ("bo", "ann"), ("ann", "bo"))
+  paid = Private(owner, Progress { is_paid: true })
+  expect verdict(
+    "ann",
+    :admin,
+    closed(),
+    current => current.progress.put(("spring", filed_under), paid),
+  ) == "a payment or a pickup belongs to a handler who ordered"
+}
+
 // ## Open runs
 
 test "a dog has at most one order in a run" {
