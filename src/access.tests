@@ -1,7 +1,7 @@
 import calls { Edit, Seen }
 import server/access_test { Customer }
 import server/request_search
-import server/scenarios { TestClient, anonymous }
+import server/scenarios { Reply, TestClient, anonymous }
 import server/two_worlds
 import ../share/cards { Card, DogName }
 import ./account { joined, signed_in }
@@ -67,6 +67,40 @@ test "a handler can't tell whether another has paid" with scenarios {
       Server.orders.withdraw(next_run, order_for(team.bo, next_run, "Moss", 5), Seen.of(5))
     )
   })
+}
+
+// Moss is either Ann's third dog or Cy's only one, so the number of handlers is a secret too.
+test "a handler can't tell whose dog is whose, in an open run or a closed one" with scenarios {
+  set_time_limit(5m)
+  two_worlds.run(play, worlds => {
+    (team, (cy, _)) = (team_with_orders(), invited("cy"))
+    earlier_run = open_run(team.admin, 4)
+    team.ann.send(Server.orders.place(earlier_run, team.rex, 10))
+    team.bo.send(Server.orders.place(earlier_run, team.pip, 10))
+    runs = [copy team.run, copy earlier_run]
+    _ = worlds.secretly_either(
+      owner: team.admin,
+      outsiders: [team.bo, anonymous()],
+      () => order_for_moss(team.ann, runs),
+      () => order_for_moss(cy, runs),
+    )
+    close_run(team.admin, earlier_run)
+
+    // It can't make up the arguments for these.
+    moss = copy team.bo.send(Server.runs.one(team.run)).lines[3]
+    _ = team.bo.post_call(Server.dogs.change(moss.dog_id, Edit.of(moss.card, moss.card)))
+    _ = team.bo.post_call(Server.dogs.remove(Seen.of(OwnDog { id: moss.dog_id, card: moss.card })))
+    for run in runs {
+      _ = team.bo.post_call(Server.orders.change(run, moss.dog_id, Edit.of(20, 5)))
+      _ = team.bo.post_call(Server.orders.withdraw(run, moss.dog_id, Seen.of(20)))
+    }
+  })
+}
+
+fn order_for_moss(handler: TestClient, run_ids: [Text]) -> Reply {
+  moss = add_dog(handler, "Moss")
+  for run_id in run_ids { handler.send(Server.orders.place(run_id, moss, 20)) }
+  handler.post_call(Server.dogs.one(moss))
 }
 
 test "no request breaks a rule, panics or gets a 500" (seed: request_search.Seed) with scenarios {

@@ -6,6 +6,7 @@ import ../share/costs { Money }
 import ../share/planning { Capacity, Quantity, SheetCount }
 import ../share/run_details { RunDetails }
 import ./access
+import ./roles { Role }
 import ./saved_run { Run }
 import ./state { State }
 
@@ -54,8 +55,10 @@ pub spec fn ShownRun.has_figures_of(self, run: Run) -> Bool {
 }
 
 pub spec fn ShownRun.shows(self, run: Run, user: User) -> Bool {
-  @has_figures_of(run)
-    and every i in 0..@lines.size { @lines[i].is_mine == (run.orders[i].handler_id == user.id) }
+  @has_figures_of(run) and every i in 0..@lines.size {
+    @lines[i].is_mine == (run.orders[i].handler_id == user.id)
+      and (@lines[i].handler is none or user.role >= Role.coordinator.rank())
+  }
 }
 
 pub fn ShownRun.new(db: State, user: User, id: Str, run: Run) -> ShownRun {
