@@ -10,7 +10,7 @@ import ./handouts { HandoutId, first_handout }
 import ./shown_run { team_with_orders }
 import ./main { play }
 import ./orders { order_for }
-import ./people { invited }
+import ./people { invited, send_invitation }
 import ./runs { close_run, open_run }
 
 // This fails if a user can see or change what's another's, or use what's only for staff. It finds
@@ -62,6 +62,7 @@ test "a handler can't tell whether another has paid" with scenarios {
     // It can't make up the arguments for these.
     details = team.bo.send(Server.runs.one(team.run)).details
     _ = team.bo.post_call(Server.runs.delete(team.run, Seen.of(details)))
+    _ = invited("cy")
     next_run = open_run(team.admin, 4)
     team.bo.send(
       Server.orders.withdraw(next_run, order_for(team.bo, next_run, "Moss", 5), Seen.of(5))
@@ -145,9 +146,13 @@ fn use_each_route(name: Str, user: TestClient, admin: TestClient) {
   empty_run = admin.send(Server.runs.one(open_run(admin, 4)))
   admin.send(Server.runs.delete(empty_run.id, Seen.of(empty_run.details)))
 
+  admin.send(Server.people.withdraw(send_invitation(admin, "unwanted-{name}").0))
+  admin.send(Server.people.set_role(send_invitation(admin, "awaited-{name}").0, :coordinator))
+
+  // A closing only works once. The test has the user try it first, if it follows their last call.
   _ = order_for(user, earlier_run, "Moss", 10)
-  close_run(admin, earlier_run)
   handout = first_handout(user, earlier_run).id
+  close_run(admin, earlier_run)
   admin.send(Server.handouts.set_paid(handout, true))
   admin.send(Server.handouts.set_collected(handout, true))
 }

@@ -1,6 +1,6 @@
 import test_tabs { open_tab }
-import server/scenarios { TestClient, anonymous, checkpoint }
-import ./account { mailed_code, signed_in }
+import server/scenarios { TestClient, anonymous, checkpoint, stored_rows }
+import ./account { joined, mailed_code, signed_in }
 import ./main { play }
 import ./people
 import ./reset
@@ -8,10 +8,16 @@ import ./roles { Role }
 
 // Returns someone whom the admin has invited, and their account's id.
 pub fn invited(name: Str, role: Role = :handler) -> (TestClient, Text) {
-  (admin, since) = (signed_in("admin"), checkpoint())
-  admin.send(Server.people.invite(name, "{name}@example.com", role))
-  anonymous().send(Server.reset.set_password(mailed_code(name, since), "a-password"))
-  (signed_in(name), id_of(admin, name))
+  (id, code) = send_invitation(signed_in("admin"), name, role)
+  anonymous().send(Server.reset.set_password(code, "a-password"))
+  (signed_in(name), id)
+}
+
+// Returns the id of someone who hasn't accepted yet, and the code in their link.
+pub fn send_invitation(staff: TestClient, name: Str, role: Role = :handler) -> (Text, Text) {
+  since = checkpoint()
+  staff.send(Server.people.invite(name, "{name}@example.com", role))
+  (id_of(staff, name), mailed_code(name, since))
 }
 
 fn id_of(staff: TestClient, name: Str) -> Text {
@@ -57,5 +63,55 @@ test "an admin can disable another, even the first, but not themselves" with sce
     ann.send(Server.people.set_disabled(id_of(ann, "admin"), true))
     expect first.send(Server.people.list()) fails e and e.kind is :signed_out
     expect ann.send(Server.people.set_disabled(ann_id, true)) fails e and e.kind is :forbidden
+  })
+}
+
+// ## Invitations
+
+fn names_on_list(staff: TestClient) -> List<Text> {
+  staff.send(Server.people.list()).map(person => person.name).sorted()
+}
+
+test "withdrawing an invitation ends its link, forgets the name and frees the address"
+    with scenarios, test_tabs {
+  play(() => {
+    (cora, _) = invited("cora", :coordinator)
+    (_, code) = send_invitation(cora, "ann")
+    office = cora.open_tab("/people")
+    office.click("Change ann@example.com")
+    office.click("Withdraw the invitation")
+    expect not office.is_visible("ann@example.com")
+    expect names_on_list(cora) == ["Admin", "cora"] and stored_rows("names").size == 2
+    expect anonymous().send(Server.reset.set_password(code, "a-password")) fails e
+      and e.kind is :invalid
+    expect joined("ann").send(Server.account.my_name()) == "ann"
+  })
+}
+
+test "an invitation that has been accepted can't be withdrawn, or sent again under another name"
+    with scenarios {
+  play(() => {
+    (admin, (ann, id)) = (signed_in("admin"), invited("ann"))
+    expect admin.send(Server.people.withdraw(id)) fails e and e.code == "in_use"
+    expect admin.send(Server.people.invite("Mud", "ann@example.com", :admin)) fails e
+      and e.code == "taken"
+    expect ann.send(Server.account.my_name()) == "ann"
+      and not ann.send(Server.account.is_coordinator())
+  })
+}
+
+test "nobody withdraws or replaces an invitation unless they outrank it" with scenarios {
+  play(() => {
+    (admin, ann, (cora, _)) = (signed_in("admin"), joined("ann"), invited("cora", :coordinator))
+    ((bo_id, _), (cy_id, cys_code)) =
+      (send_invitation(admin, "bo"), send_invitation(admin, "cy", :coordinator))
+    expect ann.send(Server.people.withdraw(bo_id)) fails e and e.kind is :forbidden
+    expect cora.send(Server.people.withdraw(cy_id)) fails e and e.kind is :forbidden
+    expect cora.send(Server.people.invite("Mud", "cy@example.com", :handler)) fails e
+      and e.kind is :forbidden
+
+    expect names_on_list(admin) == ["Admin", "ann", "bo", "cora", "cy"]
+    anonymous().send(Server.reset.set_password(cys_code, "a-password"))
+    expect signed_in("cy").send(Server.account.is_coordinator())
   })
 }
