@@ -1,8 +1,7 @@
-import tasks
 import test_tabs { css }
 import server/scenarios { TestClient }
 import ./account { joined }
-import ./main { play }
+import ./main { play, race }
 import ./people { invited }
 import ./runs { close_run }
 import ./shown_run { rows, team_with_orders }
@@ -67,17 +66,15 @@ test "nothing is ticked while a run is open, or for someone who didn't order" {
 
 test "two coordinators tick a handler's two boxes at once, and both ticks stay" {
   play(() => {
-    simulate(only: [], () => {
-      (team, (cora, _)) = (team_with_orders(), invited("cora", :coordinator))
-      close_run(cora, team.run)
-      id = first_handout(team.bo, team.run).id
-      ticks = [
-        cora.new_call(Server.handouts.set_paid(id, true)),
-        team.admin.new_call(Server.handouts.set_collected(id, true)),
-      ]
-      _ = tasks.map_index(2, i => ticks[i].send())
-      handout = first_handout(team.bo, team.run)
-      expect handout.is_paid and handout.is_collected
-    })
+    (team, (cora, _)) = (team_with_orders(), invited("cora", :coordinator))
+    close_run(cora, team.run)
+    id = first_handout(team.bo, team.run).id
+    ticks = [
+      cora.new_call(Server.handouts.set_paid(id, true)),
+      team.admin.new_call(Server.handouts.set_collected(id, true)),
+    ]
+    expect race(ticks).all(reply => reply.status() == 200)
+    handout = first_handout(team.bo, team.run)
+    expect handout.is_paid and handout.is_collected
   })
 }

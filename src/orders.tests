@@ -1,11 +1,10 @@
-import tasks
 import test_tabs { css }
 import server/scenarios { TestClient, anonymous, becomes_true, kill, start, wait }
 import ../share/cards { Card, DogName }
 import ../share/run_details { RunDetails }
 import ./account { joined, signed_in }
 import ./dogs { OwnDog, add_dog }
-import ./main { play }
+import ./main { only_winner, play, race }
 import ./runs { close_run, open_run }
 import ./shown_run { cards_on_sheet, team_with_orders }
 
@@ -41,15 +40,15 @@ test "the layout follows each order, change and withdrawal" {
 
 test "five handlers race for three spaces, and exactly three get one" {
   play(() => {
-    simulate(only: [], () => {
-      run = open_run(signed_in("admin"), 3)
-      handlers = ["bo", "cy", "di", "ed", "flo"].map(name => joined(name))
-      orders = handlers.map(handler => Server.orders.place(run, add_dog(handler, "Rex"), 10))
-      replies = tasks.map_index(handlers.size, i => handlers[i].post_call(orders[i]))
-      expect replies.count(reply => reply.status() == 200) == 3
-      expect replies.count(reply => reply.contains("there's no room for Rex")) == 2
-      expect handlers[0].send(Server.runs.one(run)).lines.size == 3
-    })
+    run = open_run(signed_in("admin"), 3)
+    handlers = ["bo", "cy", "di", "ed", "flo"].map(name => joined(name))
+    replies = race(handlers.map(handler => {
+      handler.new_call(Server.orders.place(run, add_dog(handler, "Rex"), 10))
+    }))
+
+    expect replies.count(reply => reply.status() == 200) == 3
+    expect replies.count(reply => reply.contains("there's no room for Rex")) == 2
+    expect handlers[0].send(Server.runs.one(run)).lines.size == 3
   })
 }
 
@@ -123,6 +122,45 @@ test "an ordered dog's new card goes on the sheet, and the dog can't be removed"
     expect layout_of(ann, run) == "2 sheets: Rexford 10 +0"
     expect ann.send(Server.dogs.remove(Seen.of(OwnDog { id, card }))) fails e
       and e.message == "Withdraw Rexford's order from Spring first."
+  })
+}
+
+// ## At the same moment
+// In each of these, one call has to be refused, and not with an error of the server's.
+
+test "an order races a coordinator who takes away the last free space" {
+  play(() => {
+    (admin, ann) = (signed_in("admin"), joined("ann"))
+    run = open_run(admin, 2)
+    (_, ada) = (order_for(ann, run, "Rex", 10), add_dog(ann, "Ada"))
+    was = admin.send(Server.runs.one(run)).details
+    shrinking = Server.runs.change(run, Edit.of(was, RunDetails { ..was, capacity: 1 }))
+    winner =
+      only_winner([ann.new_call(Server.orders.place(run, ada, 4)), admin.new_call(shrinking)])
+    expect layout_of(ann, run) == ["10 sheets: Rex 1 +0, Ada 1 +6", "10 sheets: Rex 1 +0"][winner]
+  })
+}
+
+test "a run's first order races its deletion" {
+  play(() => {
+    (admin, ann) = (signed_in("admin"), joined("ann"))
+    (run, rex) = (open_run(admin, 2), add_dog(ann, "Rex"))
+    deleting = Server.runs.delete(run, Seen.of(admin.send(Server.runs.one(run)).details))
+    winner = only_winner([ann.new_call(Server.orders.place(run, rex, 4)), admin.new_call(deleting)])
+    expect ann.send(Server.runs.list()).open.map(it => it.lines.size)
+      == if winner == 0 { [1] } else { [] }
+  })
+}
+
+test "an order races its dog's removal" {
+  play(() => {
+    (ann, run) = (joined("ann"), open_run(signed_in("admin"), 2))
+    rex = OwnDog { id: add_dog(ann, "Rex"), card: Card { name: "Rex" } }
+    removing = Server.dogs.remove(Seen.of(rex))
+    winner =
+      only_winner([ann.new_call(Server.orders.place(run, rex.id, 4)), ann.new_call(removing)])
+    expect layout_of(ann, run) == ["2 sheets: Rex 2 +0", "0 sheets: "][winner]
+    expect ann.send(Server.dogs.mine()).size == 1 - winner
   })
 }
 

@@ -1,7 +1,7 @@
 import test_tabs { open_tab }
 import server/scenarios { TestClient, anonymous, checkpoint, stored_rows }
 import ./account { joined, mailed_code, signed_in }
-import ./main { play }
+import ./main { only_winner, play }
 import ./people
 import ./reset
 import ./roles { Role }
@@ -66,6 +66,29 @@ test "an admin can disable another, even the first, but not themselves" with sce
   })
 }
 
+test "of two admins who disable or demote each other at once, one is left" with scenarios {
+  play(() => {
+    ((ann, ann_id), first) = (invited("ann", :admin), signed_in("admin"))
+    (first_id, is_demoting) = (id_of(ann, "admin"), each(false, true))
+    winner = only_winner(
+      if is_demoting {
+        [
+          ann.new_call(Server.people.set_role(first_id, :coordinator)),
+          first.new_call(Server.people.set_role(ann_id, :coordinator)),
+        ]
+      } else {
+        [
+          ann.new_call(Server.people.set_disabled(first_id, true)),
+          first.new_call(Server.people.set_disabled(ann_id, true)),
+        ]
+      }
+    )
+
+    everyone = [ann, first][winner].send(Server.people.list())
+    expect everyone.count(person => person.role is :admin and not person.is_disabled) == 1
+  })
+}
+
 // ## Invitations
 
 fn names_on_list(staff: TestClient) -> List<Text> {
@@ -113,5 +136,19 @@ test "nobody withdraws or replaces an invitation unless they outrank it" with sc
     expect names_on_list(admin) == ["Admin", "ann", "bo", "cora", "cy"]
     anonymous().send(Server.reset.set_password(cys_code, "a-password"))
     expect signed_in("cy").send(Server.account.is_coordinator())
+  })
+}
+
+test "an invitation that's accepted as it's withdrawn leaves a whole account, or none"
+    with scenarios {
+  play(() => {
+    admin = signed_in("admin")
+    (id, code) = send_invitation(admin, "ann")
+    accepting = anonymous().new_call(Server.reset.set_password(code, "a-password"))
+    if only_winner([accepting, admin.new_call(Server.people.withdraw(id))]) == 0 {
+      expect signed_in("ann").send(Server.account.my_name()) == "ann"
+    } else {
+      expect names_on_list(admin) == ["Admin"] and stored_rows("names").size == 1
+    }
   })
 }

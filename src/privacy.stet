@@ -13,8 +13,16 @@ fn answer<T, E>(query: fn() -> T fails E) -> Answer<T, E> {
   :replied(query() catch refusal { return :refused(refusal) })
 }
 
-// Giving one person's order to another makes no difference to any run that a third handler asks for.
-pub fn a_run_hides_its_handlers(edit db: State, user: User, asked_id: Text, run_id: Text, at: Size, new_handler_id: Text) -> ProofOnly<Bool> fails nothing {
+// Giving one person's order to another makes no difference to any run that a third handler asks
+// for.
+pub fn a_run_hides_its_handlers(
+  edit db: State,
+  user: User,
+  asked_id: Text,
+  run_id: Text,
+  at: Size,
+  new_handler_id: Text,
+) -> ProofOnly<Bool> fails nothing {
   claim result
 
   var run = db.runs.get(run_id) else return proof_only(true)
@@ -29,7 +37,13 @@ pub fn a_run_hides_its_handlers(edit db: State, user: User, asked_id: Text, run_
 }
 
 // Nor does giving them the dog change what a third handler gets by asking for any dog.
-pub fn a_dog_hides_its_handler(edit db: State, user: User, asked_id: Text, dog_id: Text, new_handler_id: Text) -> ProofOnly<Bool> fails nothing {
+pub fn a_dog_hides_its_handler(
+  edit db: State,
+  user: User,
+  asked_id: Text,
+  dog_id: Text,
+  new_handler_id: Text,
+) -> ProofOnly<Bool> fails nothing {
   claim result
 
   var dog = db.dogs.get(dog_id) else return proof_only(true)

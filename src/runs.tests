@@ -1,4 +1,3 @@
-import tasks
 import test_tabs { css }
 import time
 import server/scenarios { TestClient, becomes_true, power_loss, start, wait }
@@ -7,7 +6,7 @@ import ../share/costs { Price }
 import ../share/planning { Capacity }
 import ./account { joined, signed_in }
 import ./dogs { OwnDog, add_dog }
-import ./main { play }
+import ./main { only_winner, play, race }
 import ./orders { layout_of, order_for }
 import ./people { invited }
 import ./shown_run { Team, rows, team_with_orders }
@@ -134,16 +133,26 @@ test "a handler can't close a run, and nobody can close an empty one" {
 
 test "of a closing and an edit at the same moment, just one goes through" {
   play(() => {
-    simulate(only: [], () => {
-      Team { admin, ann, run, rex, .. } = team_with_orders()
-      closing = admin.new_call(Server.runs.close(Seen.of(admin.send(Server.runs.one(run)))))
-      editing = ann.new_call(Server.orders.change(run, rex, Edit.of(100, 80)))
-      racing = [closing, editing]
-      saved = tasks.map_index(2, i => racing[i].send().status() == 200)
-      after = ann.send(Server.runs.one(run))
-      expect saved[0] != saved[1] and saved[0] == (after.closed_at is not none)
-      expect after.sheets == (if saved[0] { 20 } else { 17 })
-    })
+    Team { admin, ann, run, rex, .. } = team_with_orders()
+    closing = admin.new_call(Server.runs.close(Seen.of(admin.send(Server.runs.one(run)))))
+    editing = ann.new_call(Server.orders.change(run, rex, Edit.of(100, 80)))
+    is_closed = only_winner([closing, editing]) == 0
+    after = ann.send(Server.runs.one(run))
+    expect is_closed == (after.closed_at is not none)
+    expect after.sheets == (if is_closed { 20 } else { 17 })
+  })
+}
+
+test "a card that's edited as its run closes is never printed unseen" {
+  play(() => {
+    Team { admin, ann, run, rex, .. } = team_with_orders()
+    closing = admin.new_call(Server.runs.close(Seen.of(admin.send(Server.runs.one(run)))))
+    renaming = Server.dogs.change(rex, Edit.of(Card { name: "Rex" }, Card { name: "Mud" }))
+    replies = race([closing, ann.new_call(renaming)])
+    (is_closed, after) = (replies[0].status() == 200, ann.send(Server.runs.one(run)))
+    expect replies[1].status() == 200 and (is_closed or replies[0].contains("has just changed"))
+    expect is_closed == (after.closed_at is not none)
+    expect after.lines[0].card.name == (if is_closed { "Rex" } else { "Mud" })
   })
 }
 
