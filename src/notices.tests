@@ -32,6 +32,24 @@ test "closing mails each handler their own cards and share, even after a crash" 
   })
 }
 
+test "whatever fails during a closing, the handlers are mailed just if the run has closed" {
+  set_time_limit(2m)
+  play(() => {
+    (team, since) = (team_with_orders(), checkpoint())
+    closing = Server.runs.close(Seen.of(team.admin.send(Server.runs.one(team.run))))
+    reply = simulate(() => {
+      sent = team.admin.post_call(closing)
+      wait(1s)
+      sent
+    })
+
+    wait(1h, jumps: 20)
+    is_closed = team.bo.send(Server.runs.one(team.run)).closed_at is not none
+    expect is_closed or reply.end is not :status(200)
+    for name in ["ann", "bo"] { expect mail_to(name, since).is_empty() == not is_closed }
+  })
+}
+
 test "a handler is told when a coordinator removes their order, but not when they withdraw it" {
   play(() => {
     (team, since) = (team_with_orders(), checkpoint())

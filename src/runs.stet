@@ -119,6 +119,13 @@ export mutation change(
 // `seen` is the whole run as the coordinator was shown it, so an order that has just arrived or
 // changed can't be printed, and paid for, unseen.
 export mutation close(staff: Staff, edit db: State, edit tx: Tx, seen: Seen<ShownRun>) {
+  // What's saved for the printer is what the coordinator was shown.
+  claim if succeeds {
+    db.runs.row(seen.value.id) is some(run)
+      and run.closing is not none
+      and ShownRun { ..seen.value, closed_at: run.closing?.at }.has_figures_of(run)
+  }
+
   id = seen.value.id
   var run = access.run_to_change(db, id)
   seen.check_unchanged(
