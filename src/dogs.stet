@@ -29,6 +29,7 @@ export mutation change(user: User, edit db: State, id: Text, card: Edit<Card>) -
   db.dogs.put(id, dog)
   run_ids = db.runs.all().keys()
   for done, run_id in run_ids {
+    // The runs that are done have the new card, and the rest haven't been touched.
     invariant if invariants.hold(before) {
       every other: Text {
         if db.runs.row(other) is some(run) {
@@ -62,6 +63,7 @@ export mutation remove(user: User, edit db: State, seen: Seen<OwnDog>) {
   seen.check_unchanged(OwnDog { id, card: access.own_dog(db, user, id).card })
   runs = access.runs_newest_first(db)
   for done, (_, run) in runs {
+    // None of the open runs so far has an order for this dog.
     invariant every (_, earlier) in runs[..done] {
       earlier.closing is not none or every order in earlier.orders { order.dog_id != id }
     }

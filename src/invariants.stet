@@ -23,7 +23,8 @@ pub spec fn is_sound(db: State, run: Run) -> Bool {
 
 pub proof fn hold_on_a_new_server() { claim hold(State {}) }
 
-// The proofs rest on `hold`, so a release checks it on all the rows that it starts with.
+// The proofs rest on `hold`, so a release checks it on all the rows that it starts with. The checks
+// below run then too, but the prover can't get from those to `hold`.
 pub fn hold_for_every_run(db: State) -> Bool {
   claim if result { hold(db) }
 
@@ -71,8 +72,15 @@ pub fn open_orders_follow_dogs(before: State, after: State) -> Bool {
   })
 
   no_dog_was_changed = after.dogs.all_old_rows(before.dogs, _ => false)
-  in_changed_runs
-    and (no_dog_was_changed or after.runs.all().values().all(run => follows_its_dogs(after, run)))
+  in_changed_runs and (no_dog_was_changed or all_runs_follow_their_dogs(after))
+}
+
+fn all_runs_follow_their_dogs(db: State) -> Bool {
+  for row in db.runs.all() {
+    if not follows_its_dogs(db, row.value()) { return false }
+  }
+
+  true
 }
 
 // A closed run keeps the cards that were printed, whatever becomes of the dogs.
