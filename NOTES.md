@@ -16,7 +16,9 @@ The sheet
 - Every sheet in a run is the same, and never holds more cards than it has spaces.
 - A run never has more dogs than its sheet has spaces, and a dog has at most one order in a run.
 - Once a run is closed, nothing changes its orders, its cards, its layout or its costs.
-- The handlers' shares add up to the printer's bill, to the cent.
+- The handlers' shares add up to the printer's bill, to the cent, and each order's is less than a cent from its exact proportion.
+- A run with orders has no blank space on its sheet, and is never deleted.
+- An open run's order is for a dog that still exists, and has that dog's current card.
 
 Who may see and do what
 - A visitor can only join, sign in or reset a password.
@@ -24,7 +26,7 @@ Who may see and do what
 - A handler orders only for their own dogs, and changes or withdraws only their own orders.
 - A handler sees every run's sheet, with each dog's card, order and spaces. They don't see who handles another dog, or whether anyone else has paid.
 - A coordinator is a handler who also opens, edits, closes and deletes runs. They can remove anyone's order from an open run, but can't place or change it.
-- Only a coordinator records who has paid and who has their cards, and only for a closed run.
+- Only a coordinator records who has paid and who has their cards, and only for a handler who ordered in a closed run.
 - A coordinator invites and disables handlers. An admin is a coordinator who also gives out roles.
 
 ## Other rules that a user would notice
@@ -38,5 +40,6 @@ Who may see and do what
 - Editing a dog's card changes it in open runs, and not in closed ones.
 - A dog can't be removed while it has an order in an open run.
 - A handler is mailed when a coordinator removes their order.
+- A coordinator can withdraw an invitation until it's accepted, which ends its link and frees the address. Only an admin can withdraw a coordinator's or an admin's.
 - A disabled handler gets no mail about runs. Their orders stay until a coordinator removes them.
 - The printed sheet is scaled to fit one landscape page, in a grid that the app picks. The app doesn't know a card's size in inches.

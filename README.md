@@ -21,26 +21,50 @@ Open http://127.0.0.1:8081 and sign in. The admin is a coordinator, and can appo
 Start reading at share/planning.stet, which works out the sheet. src/state.stet has the data and its rules, src/access.stet says who may see what, and the screens are in site/src/.
 
 ## What's proved
-For any orders that fit on a sheet:
+The sheet and the bill, for any orders that fit (share/planning.stet and share/costs.stet):
 - Every dog gets at least the cards ordered, and the dogs' spaces add up to exactly the sheet's.
 - No other way of sharing the spaces fills every order on fewer sheets.
-- The orders' shares add up to the bill, and each is less than a cent from its exact proportion.
+- Each spare space goes to the dog with the fewest for its order, and in a tie to the earlier order. Nobody gets fewer cards than someone who ordered less.
+- The orders' shares add up to the bill. Each is less than a cent from its exact proportion, and none is below zero.
 
-For every change that the server can make, taking Stet's store on trust:
-- A run is only closed with a layout that fills its orders on the fewest sheets, and with shares that add up to its bill.
-- A closed run's orders, cards, layout and shares never change, and it's never deleted.
-- Only a coordinator opens, edits, closes or deletes a run, removes someone else's order, or records a payment or a pickup.
+Every change that the server can make, including any that's added later (src/state.stet):
+- A run never has more dogs than spaces, or two orders for one dog.
+- An open run's order is for a dog that still exists, and has that dog's handler and current card.
+- A run is only closed with a layout that fills its orders on the fewest sheets and leaves no space blank, and with shares that add up to its bill, each less than a cent from its proportion.
+- A closed run's orders, cards, layout and shares never change. Neither it nor any run with orders is ever deleted.
+- Only a coordinator opens, edits, closes or deletes a run, removes someone else's order, or sets someone else's name.
+- Only a coordinator records a payment or a pickup, and only for a handler who ordered in a closed run.
 - Only a dog's handler changes the dog, or places or changes its order.
+
+What today's queries reply (src/runs.stet, src/handouts.stet and src/privacy.stet):
+- A run is shown with its own orders, and each dog's spaces, cards, extras and share follow from its layout. For an open run that's the layout and the shares above, and for a closed one those that were saved.
+- Closing a run saves exactly the figures that the coordinator sent back as seen.
+- A handler's total cards, extras and share are the sums over their own orders, and so are their cards and share in the list of closed runs.
+- The list by handler has everyone who ordered, once each, for a coordinator. Anyone else gets only their own row.
+- No run's lines name a handler, except to a coordinator. When a handler asks for one run or one dog, neither the reply nor the refusal depends on which other person handles a dog.
 
 Two more are about one function each, and the code around them is only tested:
 - An open run accepts an order just when the dog has none in it, and there are fewer dogs than spaces.
-- The only function that can read who has paid answers nobody but that handler and coordinators.
+- The only function that can read who has paid answers just that handler and coordinators.
+
+### Where the proofs stop
+- They take on trust Stet's store, its way of splitting a sum, and that sign-in found the right person and role. They say nothing of a call that panics, which saves nothing.
+- They end at the server's reply. Nothing about the page or the mail is proved.
+- They cover this release's changes, and not rows that another release saved.
 
 ## What's only checked or tested
-- That a run never has more dogs than spaces, or two orders for one dog, is checked on every save.
-- Which dog gets a spare space is tested, and so are the figures that are worked out from a layout, such as each handler's extra cards.
-- Nothing about the page or the mail is proved. Tests read back their totals, tables and sheet, and cover races, stale screens, lost replies, restarts and direct calls by strangers.
-- That handlers aren't told whose dog is whose is tested.
+Checked at run time:
+- Every rule about a change above is also checked before that change is saved.
+- A release checks the first two of those rules on all the saved rows when it first starts, and won't start if one is broken.
+
+Only tested:
+- That a fair request is accepted and saves what was asked. Generated games of orders, edits and closings are compared with a plain model.
+- Which order takes an odd cent, and that a larger order never costs less. Stet's library doesn't claim that, so it's compared with a model, on generated bills and on thousands of small ones that tie.
+- That no other reply or refusal gives away whose dog is whose, who has paid, or an email address. A scene is played with and without each secret, and every route's replies are compared. Timing isn't compared.
+- That the Paid and Has cards ticks, the names and the order of the lists are shown as they were saved.
+- Accounts, roles and invitations, including that two admins can't remove each other at once.
+- The page and the mail. Tests read back their totals, tables and sheet, and cover stale screens, lost replies, restarts and direct calls by strangers. A closing and its mail are tried under about half of the single faults that the simulator offers.
+- Nine races, each in over a hundred orders.
 - The printout has been looked at with the browser's print styles, but not on paper.
 
 ## Ready-made parts
