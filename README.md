@@ -64,7 +64,7 @@ Only tested:
 - That the Paid and Has cards ticks, the names and the order of the lists are shown as they were saved.
 - Accounts, roles and invitations, including that two admins can't remove each other at once.
 - The page and the mail. Tests read back their totals, tables and sheet, and cover stale screens, lost replies, restarts and direct calls by strangers. A closing and its mail are tried under about half of the single faults that the simulator offers.
-- Nine races, each in over a hundred orders.
+- Nine races, each in over a hundred orders under `--thorough`.
 - The printout has been looked at with the browser's print styles, but not on paper.
 
 ## Ready-made parts

@@ -139,6 +139,17 @@ test "nobody withdraws or replaces an invitation unless they outrank it" with sc
   })
 }
 
+test "an admin can withdraw an invitation to any role" with scenarios {
+  play(() => {
+    admin = signed_in("admin")
+    for role in Role.all {
+      admin.send(Server.people.withdraw(send_invitation(admin, "new-{role.name}", role).0))
+    }
+
+    expect names_on_list(admin) == ["Admin"]
+  })
+}
+
 test "an invitation that's accepted as it's withdrawn leaves a whole account, or none"
     with scenarios {
   play(() => {
