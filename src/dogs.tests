@@ -2,7 +2,7 @@ import test_tabs { css }
 import server/scenarios { TestClient, anonymous }
 import ../share/cards { DogName }
 import ./account { joined, signed_in }
-import ./main { play }
+import ./main { only_winner, play }
 
 with scenarios
 
@@ -72,5 +72,24 @@ test "nobody else can open, edit or remove a dog, not even an admin" {
       expect other.send(renaming) fails e and e.kind is :not_found
       expect other.send(Server.dogs.remove(Seen.of(rex))) fails e and e.kind is :not_found
     }
+  })
+}
+
+test "a handler can have a dog for every space of the largest sheet, but can't add them without end" {
+  set_time_limit(2m)
+  play(() => {
+    (ann, bo) = (joined("ann"), joined("bo"))
+    adding = Server.dogs.add(Card { name: "Rex" })
+    for _ in 0..250 { _ = ann.send(adding) }
+    expect ann.send(adding) fails e
+      and e.message == "You can have up to 250 dogs. Remove one to add another."
+    _ = bo.send(adding)
+
+    // A full list can still be edited, and removing a dog makes room for one.
+    OwnDog { id, card } = copy ann.send(Server.dogs.mine())[0]
+    renamed = ann.send(Server.dogs.change(id, Edit.of(card, Card { name: "Mud" })))
+    ann.send(Server.dogs.remove(Seen.of(OwnDog { id, card: renamed })))
+    _ = only_winner([ann.new_call(adding), ann.new_call(adding)])
+    expect ann.send(Server.dogs.mine()).size == 250
   })
 }
