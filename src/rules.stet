@@ -1,7 +1,7 @@
 // What each rule in `State.rules` means. Each function says whether one change follows its rule.
 import ../share/costs
 import ./saved_run { Order, Run }
-import ./state { State }
+import ./state { State, max_dogs_per_handler }
 
 pub fn only_own_name(before: State, after: State, user_id: Str) -> Bool {
   after.names.all_changes(before.names, (id, _, _) => id == user_id)
@@ -10,6 +10,13 @@ pub fn only_own_name(before: State, after: State, user_id: Str) -> Bool {
 pub fn only_own_dogs(before: State, after: State, user_id: Str) -> Bool {
   after.dogs.all_old_rows(before.dogs, dog => dog.handler_id == user_id)
     and after.dogs.all_new_values(before.dogs, dog => dog.handler_id, id => id == user_id)
+}
+
+// This only looks at dogs that are added, so someone who is over the limit can still edit theirs.
+pub fn dogs_within_limit(before: State, after: State) -> Bool {
+  after.dogs.all_new_values(before.dogs, dog => dog.handler_id, id => {
+    after.dogs.count_by(it => it.handler, id) <= max_dogs_per_handler
+  })
 }
 
 // No run is opened, edited, closed or deleted, though its orders may change.

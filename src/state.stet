@@ -14,6 +14,10 @@ import ./saved_run { Run }
 pub type UserName = Text
   where not it.is_blank() and it.char_count() <= 100, "Enter a name of up to 100 characters."
 
+// Anyone may join, and nobody else can remove their dogs, so this keeps one account from filling
+// the server. It's more dogs than the largest sheet has spaces.
+pub const max_dogs_per_handler = 250
+
 pub data Dog { handler_id: Text, card: Card }
 
 pub data DogIndexes { handler: store.Index<Text> }
@@ -74,6 +78,10 @@ pub State is saved_state.Stored {
       rules.only_own_dogs(before, after, tx.user_id),
     )
     proved require kept_dogs
+
+    kept_dog_limit =
+      tx.keeps_rule("nobody adds a dog past their limit", rules.dogs_within_limit(before, after))
+    proved require kept_dog_limit
 
     kept_runs = tx.keeps_rule(
       "only a coordinator can open, edit, close or delete a run",

@@ -69,6 +69,13 @@ test "only its handler can add, edit or remove a dog" {
   expect verdict("ann", :admin, current => current.dogs.remove("pip")) == rule
 }
 
+test "nobody adds a dog past their limit" {
+  total = each(250, 251)
+  expect verdict("ann", current => {
+    for n in 1..total { current.dogs.insert("dog {n}", dog_of("ann", "Ada")) }
+  }) == if total == 250 { allowed } else { "nobody adds a dog past their limit" }
+}
+
 test "only a coordinator can open, edit, close or delete a run" {
   role = each(Role.handler, Role.coordinator)
   expected = if role is :coordinator {
