@@ -38,6 +38,7 @@ Who may see and do what
 - Closing is refused if the run has changed since the coordinator pressed Close.
 - A cent that can't be shared evenly falls to the order that lost the most by rounding down, and in a tie to the earlier one.
 - Editing a dog's card changes it in open runs, and not in closed ones.
+- A handler can have up to 250 dogs. Anyone who had more before that limit keeps them.
 - A dog can't be removed while it has an order in an open run.
 - A handler is mailed when a coordinator removes their order.
 - A coordinator can withdraw an invitation until it's accepted, which ends its link and frees the address. Only an admin can withdraw a coordinator's or an admin's.

@@ -35,6 +35,7 @@ Every change that the server can make, including any that's added later (src/sta
 - Only a coordinator opens, edits, closes or deletes a run, removes someone else's order, or sets someone else's name.
 - Only a coordinator records a payment or a pickup, and only for a handler who ordered in a closed run.
 - Only a dog's handler changes the dog, or places or changes its order.
+- No dog is added for a handler who already has 250.
 
 What today's queries reply (src/runs.stet, src/handouts.stet and src/privacy.stet):
 - A run is shown with its own orders, and each dog's spaces, cards, extras and share follow from its layout. For an open run that's the layout and the shares above, and for a closed one those that were saved.

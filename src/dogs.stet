@@ -4,7 +4,7 @@ import server/backend { Tx, User }
 import ../share/cards { Card }
 import ./access
 import ./invariants
-import ./state { Dog, State }
+import ./state { Dog, State, max_dogs_per_handler }
 
 pub data OwnDog { key id: Text, card: Card }
 
@@ -17,6 +17,10 @@ export query one(user: User, db: State, id: Text) -> OwnDog {
 }
 
 export mutation add(user: User, edit db: State, edit tx: Tx, card: Card) -> Text {
+  if db.dogs.count_by(it => it.handler, user.id) >= max_dogs_per_handler {
+    fail calls.invalid("You can have up to {max_dogs_per_handler} dogs. Remove one to add another.")
+  }
+
   id = tx.new_id()
   db.dogs.insert(id, Dog { handler_id: user.id, card })
   id
