@@ -1,7 +1,7 @@
 // Scenes get their users from `joined`, `signed_in` and `join_by_form`, and from people.tests.
 import test_tabs { BrowserTab, open_tab }
 import server/scenarios {
-  Checkpoint, Reply, TestClient, anonymous, as_user, becomes_true, checkpoint, last_as_reply,
+  Checkpoint, Reply, TestClient, anonymous, as_user, becomes_true, checkpoint, last_as_reply, wait,
 }
 import ./main { play }
 import ./people { invited }
@@ -91,5 +91,25 @@ test "someone changes their name, but not to a blank" with scenarios, test_tabs 
     tab.type("Your name", "Ann Okafor")
     tab.click("Save name")
     expect ann.send(Server.account.my_name()) == "Ann Okafor"
+  })
+}
+
+// The server keeps its reply to each save for a day, in case the save is sent again.
+test "an account makes up to 5,000 saves in a day, so that its replies can't fill the server"
+    with scenarios {
+  set_time_limit(2m)
+  play(() => {
+    (ann, bo) = (joined("ann"), joined("bo"))
+    renaming = Server.account.rename(Edit.of("ann", "ann"))
+    for n in 0..5_000 {
+      _ = ann.with_header("idempotency-key", "save-{n}").send(renaming)
+    }
+
+    expect ann.with_header("idempotency-key", "one-more").post_call(renaming).status() == 429
+    expect ann.send(Server.account.my_name()) == "ann"
+    _ = bo.send(Server.account.rename(Edit.of("bo", "Bo")))
+
+    wait(25h)
+    _ = signed_in("ann").with_header("idempotency-key", "one-more").send(renaming)
   })
 }
