@@ -39,6 +39,7 @@ Who may see and do what
 - A cent that can't be shared evenly falls to the order that lost the most by rounding down, and in a tie to the earlier one.
 - Editing a dog's card changes it in open runs, and not in closed ones.
 - A handler can have up to 250 dogs. Anyone who had more before that limit keeps them.
+- An account can save 5,000 changes in a day. After that it can still read, and its saves are refused until older ones are a day old.
 - A dog can't be removed while it has an order in an open run.
 - A handler is mailed when a coordinator removes their order.
 - A coordinator can withdraw an invitation until it's accepted, which ends its link and frees the address. Only an admin can withdraw a coordinator's or an admin's.

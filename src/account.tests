@@ -108,6 +108,7 @@ test "an account makes up to 5,000 saves in a day, so that its replies can't fil
     expect ann.with_header("idempotency-key", "one-more").post_call(renaming).status() == 429
     expect ann.send(Server.account.my_name()) == "ann"
     _ = bo.send(Server.account.rename(Edit.of("bo", "Bo")))
+    expect ann.with_header("idempotency-key", "out").post("/_calls/sign_out", "").status() == 204
 
     wait(25h)
     _ = signed_in("ann").with_header("idempotency-key", "one-more").send(renaming)

@@ -52,6 +52,9 @@ pub const store_options: saved_state.Options = saved_state.Options {
     // the rest.
     top_role: Role.admin.rank(),
   },
+  // Each save's reply stays in memory for a day, so this limits an account's saves in that time.
+  // Adding and ordering for 200 dogs, and then ticking off 200 handlers, takes 800.
+  max_idempotency_keys_per_caller: 5_000,
 }
 
 pub State is saved_state.Stored {
