@@ -3,6 +3,7 @@ import server/scenarios { TestClient, anonymous }
 import ../share/cards { DogName }
 import ./account { joined, signed_in }
 import ./main { only_winner, play }
+import ./runs { open_run }
 
 with scenarios
 
@@ -91,5 +92,29 @@ test "a handler can have a dog for every space of the largest sheet, but can't a
     ann.send(Server.dogs.remove(Seen.of(OwnDog { id, card: renamed })))
     _ = only_winner([ann.new_call(adding), ann.new_call(adding)])
     expect ann.send(Server.dogs.mine()).size == 250
+  })
+}
+
+test "a dog, a run or a person can't be given a name that shows nothing" with test_tabs {
+  play(() => {
+    unseen = each("\u{200B}", "\u{200E} \u{AD}", "\u{3164}", "\u{1}")
+    admin = signed_in("admin")
+    (rex, run) = (add_dog(admin, "Rex"), open_run(admin, 4))
+    tab = admin.open_tab("/")
+    for (address, field, button) in [
+      ("/dogs/new", "Name", "Add dog"),
+      ("/dogs/{rex}", "Name", "Save card"),
+      ("/runs/{run}/edit", "Name", "Save run"),
+      ("/account", "Your name", "Save name"),
+    ] {
+      tab.visit(address)
+      tab.type(field, unseen)
+      tab.click(button)
+      expect tab.address() == address and tab.has_text(css("main"), "Enter a name")
+    }
+
+    // Some scripts and emoji need such a character between the others.
+    for name in ["🐕\u{200D}🦺", "پشمک\u{200C}ها", "ポチ"] { _ = add_dog(admin, DogName(name)) }
+    expect admin.send(Server.dogs.mine()).size == 4
   })
 }
