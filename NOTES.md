@@ -37,6 +37,7 @@ Who may see and do what
 - A run with no orders can be deleted but not closed. One with orders can be closed but not deleted.
 - Closing is refused if the run has changed since the coordinator pressed Close.
 - A cent that can't be shared evenly falls to the order that lost the most by rounding down, and in a tie to the earlier one.
+- A new name for a dog, a run or a person needs at least one character that shows.
 - Editing a dog's card changes it in open runs, and not in closed ones.
 - A handler can have up to 250 dogs. Anyone who had more before that limit keeps them.
 - An account can save 5,000 changes in a day. After that it can still read, and its saves are refused until older ones are a day old.

@@ -56,6 +56,7 @@ Two more are about one function each, and the code around them is only tested:
 ## What's only checked or tested
 Checked at run time:
 - Every rule about a change above is also checked before that change is saved.
+- A change that gives a dog, a run or a person a name of only spaces and invisible characters is refused.
 - A release checks the first two of those rules on all the saved rows when it first starts, and won't start if one is broken.
 
 Only tested:

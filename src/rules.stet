@@ -1,4 +1,5 @@
 // What each rule in `State.rules` means. Each function says whether one change follows its rule.
+import unicode
 import ../share/costs
 import ./saved_run { Order, Run }
 import ./state { State, max_dogs_per_handler }
@@ -84,6 +85,20 @@ pub fn settles_properly(before: State, after: State, is_coordinator: Bool) -> Bo
   after.progress.all_changes(before.progress, (key, _, _) => {
     is_coordinator and after.runs.get(key.0)?.closing is not none
   })
+}
+
+pub fn new_names_are_visible(before: State, after: State) -> Bool {
+  after.names.all_new_values(before.names, name => name, name => is_visible(name))
+    and after.dogs.all_new_values(before.dogs, dog => dog.card.name, name => is_visible(name))
+    and after.runs.all_new_values(before.runs, run => run.details.title, title => is_visible(title))
+}
+
+fn is_visible(name: Str) -> Bool {
+  for c in name.chars {
+    if not (c.is_space() or c.is_unsafe_to_print() or unicode.is_default_ignorable(c)) { return true }
+  }
+
+  false
 }
 
 fn orders_in(run: Run?) -> List<Order> { run?.orders else [] }

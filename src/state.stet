@@ -129,6 +129,13 @@ pub State is saved_state.Stored {
     )
     proved require kept_payers
 
+    // This isn't in the names' types, since those have to go on reading what's already saved.
+    tx.guard_rule(
+      "a new name can be seen",
+      rules.new_names_are_visible(before, after),
+      message: "Enter a name that can be seen.",
+    )
+
     // No mutation can break the invariants below.
     if not tx.skips_proof {
       proved require if invariants.hold(before) { invariants.hold(after) }

@@ -126,6 +126,16 @@ test "a payment belongs to the handler that it's filed under, who has an order i
   ) == "a payment or a pickup belongs to a handler who ordered"
 }
 
+test "a new name has to show, but a run that was saved with one that doesn't still works" {
+  rule = "Enter a name that can be seen."  // A rule that has a message refuses with that.
+  var unnamed = spring()
+  unnamed.details.title = "\u{200E}"
+  expect verdict("ann", current => current.names.put("ann", "\u{200E}")) == rule
+  expect verdict("bo", current => current.dogs.put("pip", dog_of("bo", "\u{200E}"))) == rule
+  expect saving("ann", :admin, unnamed) == rule
+  expect saving("ann", :handler, Run { ..unnamed, orders: [] }, was: unnamed) == allowed
+}
+
 // ## Open runs
 
 test "a dog has at most one order in a run" {
