@@ -54,7 +54,7 @@ export mutation change(user: User, edit db: State, id: Text, card: Edit<Card>) -
 
 // A closed run keeps the card that was printed.
 fn update_order(edit db: State, user: User, run_id: Str, dog_id: Str, card: Card) {
-  var run = db.runs.get(run_id) else return
+  var run = db.runs.get(run_id) else panic("the caller has just listed this run")
   if run.closing is not none { return }
   at = run.position_of(dog_id) else return
   if not access.is_own(user, run.orders[at]) { panic("a dog never changes hands") }

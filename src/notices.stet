@@ -1,5 +1,6 @@
 // Mail that tells a handler what a coordinator has done to their order. It's queued in the same
 // change, so a crash can't lose it.
+import error
 import json { Json }
 import smtp
 import server/backend { Tx }
@@ -64,9 +65,11 @@ pub fn send_queued() {
 
 fn send(mailer: Mailer, site_url: Href, job: jobs.Job<Notice>) {
   notice = job.value
-  handler = database.members().get(notice.handler_id) else return
+  handler = database.members().get(notice.handler_id)
+    else fail jobs.give_up(error.other("the handler's account is missing"))
   if handler.disabled { return }
-  address = smtp.Address.parse_international(handler.name) else return
+  address = smtp.Address.parse_international(handler.name)
+    else fail jobs.give_up(error.other("the handler's address isn't valid"))
   link: Href = "{site_url}/runs/{notice.run_id}"
   message = smtp.Mail {
     sender: smtp.Mailbox { name: "Card Run", address: mailer.sender },
