@@ -12,6 +12,7 @@ import ./main { play }
 import ./orders { order_for }
 import ./people { invited, send_invitation }
 import ./runs { close_run, open_run }
+import ./reset
 
 // This fails if a user can see or change what's another's, or use what's only for staff. It finds
 // each export by itself. The list has what the team is meant to share.
@@ -147,7 +148,11 @@ fn use_each_route(name: Str, user: TestClient, admin: TestClient) {
   admin.send(Server.runs.delete(empty_run.id, Seen.of(empty_run.details)))
 
   admin.send(Server.people.withdraw(send_invitation(admin, "unwanted-{name}").0))
-  admin.send(Server.people.set_role(send_invitation(admin, "awaited-{name}").0, :coordinator))
+  (awaited_id, code) = send_invitation(admin, "awaited-{name}")
+  admin.send(Server.people.set_role(awaited_id, :coordinator))
+
+  // A link works once, so this leaves one unused for the search to try with other passwords.
+  expect anonymous().send(Server.reset.set_password(code, "short")) fails _
 
   // A closing only works once. The test has the user try it first, if it follows their last call.
   _ = order_for(user, earlier_run, "Moss", 10)
