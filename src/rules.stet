@@ -15,9 +15,13 @@ pub fn only_own_dogs(before: State, after: State, user_id: Str) -> Bool {
 
 // This only looks at dogs that are added, so someone who is over the limit can still edit theirs.
 pub fn dogs_within_limit(before: State, after: State) -> Bool {
-  after.dogs.all_new_values(before.dogs, dog => dog.handler_id, id => {
-    after.dogs.count_by(it => it.handler, id) <= max_dogs_per_handler
-  })
+  after.dogs.all_new_values(
+    before.dogs,
+    dog => dog.handler_id,
+    id => {
+      after.dogs.count_by(it => it.handler, id) <= max_dogs_per_handler
+    },
+  )
 }
 
 // No run is opened, edited, closed or deleted, though its orders may change.
@@ -95,7 +99,9 @@ pub fn new_names_are_visible(before: State, after: State) -> Bool {
 
 fn is_visible(name: Str) -> Bool {
   for c in name.chars {
-    if not (c.is_space() or c.is_unsafe_to_print() or unicode.is_default_ignorable(c)) { return true }
+    if not (c.is_space() or c.is_unsafe_to_print() or unicode.is_default_ignorable(c)) {
+      return true
+    }
   }
 
   false
