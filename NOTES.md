@@ -3,10 +3,14 @@
 ## Open questions
 The brief is silent on these. Each has the answer that the app gives today.
 
-- **Who pays what?** A run's cost is split in proportion to the cards ordered, so extra cards are free. Splitting it by spaces would charge a handler for extras that they never asked for.
+- **Who pays what?** A run's cost is split in proportion to the cards ordered, so extra cards are free. Splitting it by spaces would charge a handler for extras that they never asked for. **Please decide this before a real run,** since small orders can multiply a large one's cost. On 10 spaces at $3.25, 1,000 cards cost $325. If nine dogs then order one card each, those 1,000 cost $3,221.01, and each of the nine gets 1,000 cards for about $3.22. Splitting by spaces would charge all ten $325, and a smallest order would narrow the gap.
+- **Does a handler agree to what they end up owing?** No. Their share follows other orders and any new price until the run closes, the first mail about it comes after that, and by then they can't withdraw. They could instead name the most that they'll pay, or be mailed before the closing.
 - **What happens to spaces that no order needs?** They're printed too, since the paper is paid for. Each goes to the dog with the fewest spaces for the size of its order, and in a tie to the earlier order.
 - **Can a closed run be reopened?** No, not even by a coordinator, since its sheet may be at the printer's. A late order goes in the next run.
-- **Who counts as a handler?** Anyone who joins with a confirmed email address. A coordinator can remove their order and disable them. To let in only those who are invited, set `anyone_may_join` to false in share/joining.stet.
+- **Who counts as a handler?** Anyone who joins with a confirmed email address. So a stranger can see every card, take every free space, or fill the server by making many accounts. A coordinator can remove their orders, one at a time, and disable them. To let in only those who are invited, set `anyone_may_join` to false in share/joining.stet.
+- **Can two handlers have the same name?** Yes, and either can change theirs after a run has closed. The list by handler then tells them apart only by their dogs, so a payment could be ticked for the wrong one. It could show coordinators each email address too.
+- **Do someone's invitations end when they're disabled or demoted?** No, so a removed admin could come back through an admin's invitation that they'd sent to another address of theirs. It stays on the People screen, where an admin can withdraw it.
+- **What if a mail about a run can't be sent?** It's tried for three days, or just once if the relay refuses the address, and then only the log says so. The handler's share is still on the run's screen. Coordinators could be shown who wasn't reached.
 - **Which currency?** US dollars.
 
 ## Rules that always hold
@@ -35,7 +39,7 @@ Who may see and do what
 - The "order by" date is only a reminder. A run takes orders until a coordinator closes it.
 - While a run is open, a coordinator can change its price and its spaces, but not to fewer spaces than it has dogs.
 - A run with no orders can be deleted but not closed. One with orders can be closed but not deleted.
-- Closing is refused if the run has changed since the coordinator pressed Close.
+- Closing is refused if the run, or the name of a handler in it, has changed since the coordinator pressed Close.
 - A cent that can't be shared evenly falls to the order that lost the most by rounding down, and in a tie to the earlier one.
 - A new name for a dog, a run or a person needs at least one character that shows.
 - Editing a dog's card changes it in open runs, and not in closed ones.

@@ -46,7 +46,7 @@ What today's queries reply (src/runs.stet, src/handouts.stet and src/privacy.ste
 
 Two more are about one function each, and the code around them is only tested:
 - An open run accepts an order just when the dog has none in it, and there are fewer dogs than spaces.
-- The only function that can read who has paid answers just that handler and coordinators.
+- The function that opens a record of who has paid answers just that handler and coordinators. Other code could still find out, by comparing the record with a guess, so it's only tested that none does.
 
 ### Where the proofs stop
 - They take on trust Stet's store, its way of splitting a sum, and that sign-in found the right person and role. They say nothing of a call that panics, which saves nothing.
@@ -61,13 +61,15 @@ Checked at run time:
 
 Only tested:
 - That a fair request is accepted and saves what was asked. Generated games of orders, edits and closings are compared with a plain model.
+- That orders stay in the order they were placed, which settles ties over spare spaces and odd cents.
 - Which order takes an odd cent, and that a larger order never costs less. Stet's library doesn't claim that, so it's compared with a model, on generated bills and on thousands of small ones that tie.
 - That no other reply or refusal gives away whose dog is whose, who has paid, or an email address. A scene is played with and without each secret, and every route's replies are compared. Timing isn't compared.
-- That the Paid and Has cards ticks, the names and the order of the lists are shown as they were saved.
+- That the Paid and Has cards ticks are saved for the right run and handler, and that they, the names and the order of the lists are shown as they were saved.
+- The limit on an account's saves in a day.
 - Accounts, roles and invitations, including that two admins can't remove each other at once.
 - The page and the mail. Tests read back their totals, tables and sheet, and cover stale screens, lost replies, restarts and direct calls by strangers. A closing and its mail are tried under about half of the single faults that the simulator offers.
-- Nine races, each in over a hundred orders under `--thorough`.
-- The printout has been looked at with the browser's print styles, but not on paper.
+- Ten races, each in over a hundred orders under `--thorough`.
+- The printout has been checked by hand to fit one page of Chromium's PDF, for 25 sizes of sheet from 1 to 200 spaces. It hasn't been tried on paper, or in another browser.
 
 ## Ready-made parts
 The page uses Stet's look, data tables, zoomable, dialogs, toasts, menus, avatars and icons. It leaves out uploads: this copy of Stet has no package to remove the location from a photo, so each dog gets a drawn portrait. It leaves out tabs too, since a handler needs their order and the sheet in view together.

@@ -18,7 +18,8 @@ import ./privacy
 import ./routes
 import ./state { database }
 
-// Only access.progress can see who has paid.
+// Only access.progress can open a record of who has paid. Any code can still see that one exists,
+// or compare it with a guess, so access.tests tries that secret on every route too.
 claim never uses private_rows.read_as except [access.progress]
 
 fn main() {
