@@ -20,7 +20,7 @@ pub fn send_invitation(staff: TestClient, name: Str, role: Role = :handler) -> (
   (id_of(staff, name), mailed_code(name, since))
 }
 
-fn id_of(staff: TestClient, name: Str) -> Text {
+pub fn id_of(staff: TestClient, name: Str) -> Text {
   everyone = staff.send(Server.people.list())
   copy (everyone.first_where(it => it.email == "{name}@example.com") else panic("not listed")).id
 }
@@ -91,7 +91,7 @@ test "of two admins who disable or demote each other at once, one is left" with 
 
 // ## Invitations
 
-fn names_on_list(staff: TestClient) -> List<Text> {
+pub fn names_on_list(staff: TestClient) -> List<Text> {
   staff.send(Server.people.list()).map(person => person.name).sorted()
 }
 
