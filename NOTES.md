@@ -9,7 +9,6 @@ The brief is silent on these. Each has the answer that the app gives today.
 - **Can a closed run be reopened?** No, not even by a coordinator, since its sheet may be at the printer's. A late order goes in the next run.
 - **Who counts as a handler?** Anyone who joins with a confirmed email address. So a stranger can see every card, take every free space, or fill the server by making many accounts. A coordinator can remove their orders, one at a time, and disable them. To let in only those who are invited, set `anyone_may_join` to false in share/joining.stet.
 - **Can two handlers have the same name?** Yes, and either can change theirs after a run has closed. The list by handler then tells them apart only by their dogs, so a payment could be ticked for the wrong one. It could show coordinators each email address too.
-- **Do someone's invitations end when they're disabled or demoted?** No, so a removed admin could come back through an admin's invitation that they'd sent to another address of theirs. It stays on the People screen, where an admin can withdraw it.
 - **What if a mail about a run can't be sent?** It's tried for three days, or just once if the relay refuses the address, and then only the log says so. The handler's share is still on the run's screen. Coordinators could be shown who wasn't reached.
 - **Which currency?** US dollars.
 
@@ -32,6 +31,8 @@ Who may see and do what
 - A coordinator is a handler who also opens, edits, closes and deletes runs. They can remove anyone's order from an open run, but can't place or change it.
 - Only a coordinator records who has paid and who has their cards, and only for a handler who ordered in a closed run.
 - A coordinator invites and disables handlers. An admin is a coordinator who also gives out roles.
+- Nobody gets in through an invitation that belongs to someone who could no longer send it.
+- Disabling or demoting someone never removes a person who has already accepted, or an invitation that belongs to someone else.
 
 ## Other rules that a user would notice
 - A sheet has 1 to 200 spaces and costs up to $10,000. An order is for 1 to 10,000 cards.
@@ -48,5 +49,7 @@ Who may see and do what
 - A dog can't be removed while it has an order in an open run.
 - A handler is mailed when a coordinator removes their order.
 - A coordinator can withdraw an invitation until it's accepted, which ends its link and frees the address. Only an admin can withdraw a coordinator's or an admin's.
+- An unaccepted invitation belongs to whoever last sent it or last changed its role. Giving it the role that it already has, or disabling or enabling it, doesn't change whose it is.
+- When someone is disabled or demoted, each invitation of theirs that they could no longer send is withdrawn at that moment. An admin who becomes a coordinator keeps only their invitations of handlers, and anyone who is disabled or becomes a handler keeps none. A password reset doesn't bring one back, and nor does enabling or promoting its sender.
 - A disabled handler gets no mail about runs. Their orders stay until a coordinator removes them.
 - The printed sheet is scaled to fit one landscape page, in a grid that the app picks. The app doesn't know a card's size in inches.

@@ -14,6 +14,8 @@ It needs Stet, and Node 22.15 or later.
 
 Open http://127.0.0.1:8081 and sign in. The admin is a coordinator, and can appoint others under People. Admins can also demote or disable each other. Handlers create their own accounts, with a code that's mailed to them, which `stet run` prints instead.
 
+Disabling or demoting someone withdraws the invitations that they could no longer send. **An invitation from before the app recorded senders belongs to nobody,** and keeps working whoever is removed, until it's sent again or its role is changed. So after upgrading, look under People for those marked "invited", and withdraw or resend each.
+
     stet prove            # proves the claims
     stet test --scripts   # runs the tests, and tries the built server
     stet accept           # records the saved types, after they change

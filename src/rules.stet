@@ -1,6 +1,8 @@
 // What each rule in `State.rules` means. Each function says whether one change follows its rule.
 import unicode
+import server/members { Members }
 import ../share/costs
+import ./invitations
 import ./saved_run { Order, Run }
 import ./state { State, max_dogs_per_handler }
 
@@ -89,6 +91,21 @@ pub fn settles_properly(before: State, after: State, is_coordinator: Bool) -> Bo
   after.progress.all_changes(before.progress, (key, _, _) => {
     is_coordinator and after.runs.get(key.0)?.closing is not none
   })
+}
+
+pub fn only_takes_invitations(
+  before: State,
+  after: State,
+  user_id: Str,
+  is_coordinator: Bool,
+) -> Bool {
+  after.inviters.all_new_values(before.inviters, id => id, id => is_coordinator and id == user_id)
+}
+
+// The only change that's made for an invitee is the one in which they accept.
+pub fn is_still_invited(before: State, accounts: Members, user_id: Str) -> Bool {
+  sender_id = before.inviters.get(user_id) else return true
+  invitations.could_send(accounts, sender_id, user_id)
 }
 
 pub fn new_names_are_visible(before: State, after: State) -> Bool {

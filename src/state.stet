@@ -26,6 +26,12 @@ pub DogIndexes is store.Indexes<Text, Dog> {
   fn add_keys(edit self, _id: Text, dog: Dog) { @handler.add(dog.handler_id) }
 }
 
+pub data InviterIndexes { sender: store.Index<Text> }
+
+pub InviterIndexes is store.Indexes<Text, Text> {
+  fn add_keys(edit self, _invitee_id: Text, sender_id: Text) { @sender.add(sender_id) }
+}
+
 // How far a handler has got with a closed run.
 pub data Progress { is_paid: Bool = false, is_collected: Bool = false }
 
@@ -37,6 +43,10 @@ pub type State {
 
   // By run and handler, who owns the row. There's none until a coordinator ticks something.
   pub progress: store.Table<(Text, Text), Private<Progress>> = store.Table(),
+
+  // The id of whoever an invitation belongs to, by the invitee's id, until it's accepted. There's
+  // no row for one that was sent before these were recorded.
+  pub inviters: store.Table<Text, Text, store.InMemory, InviterIndexes> = store.Table(),
 }
 
 pub State is store.Tables
@@ -67,7 +77,7 @@ pub State is saved_state.Stored {
   // that's added later. state.tests breaks each rule on purpose.
   fn rules(before: State, after: State, edit tx: saved_state.Tx) {
     // A new table won't compile until it's listed here, as a reminder to give it rules.
-    State { names: _, dogs: _, runs: _, progress: _ } = after
+    State { names: _, dogs: _, runs: _, progress: _, inviters: _ } = after
     is_coordinator = tx.role >= Role.coordinator.rank()
 
     kept_names = tx.keeps_rule(
@@ -128,6 +138,18 @@ pub State is saved_state.Stored {
       rules.settles_with_handlers(before, after),
     )
     proved require kept_payers
+
+    kept_inviters = tx.keeps_rule(
+      "an invitation only passes to the coordinator who is changing it",
+      rules.only_takes_invitations(before, after, tx.user_id, is_coordinator),
+    )
+    proved require kept_inviters
+
+    // Such an invitation should have been withdrawn already. This is for code that forgets to.
+    tx.guard_rule(
+      "nobody gets in by an invitation that its owner could no longer send",
+      rules.is_still_invited(before, tx.members, tx.user_id),
+    )
 
     // This isn't in the names' types, since those have to go on reading what's already saved.
     tx.guard_rule(

@@ -10,7 +10,7 @@ import ./saved_run { Closing, Order }
 const allowed = "allowed"
 
 // Returns `allowed`, or the name of the rule that refuses this edit by `user_id`. At first Ann has
-// Rex, Bo has Pip, and there's one run.
+// Rex, Bo has Pip, there's one run, and Ann has invited Di.
 fn verdict(
   user_id: Str,
   role: Role = :handler,
@@ -21,6 +21,7 @@ fn verdict(
   before.dogs.insert("rex", dog_of("ann", "Rex"))
   before.dogs.insert("pip", dog_of("bo", "Pip"))
   before.runs.insert("spring", run)
+  before.inviters.insert("di", "ann")
   var after = copy before, tx = saved_state.fake_tx(user_id, Moment.epoch(), role.rank())
   make_edit(edit after)
   saved_state.run_rules(before, after, edit tx)
@@ -124,6 +125,19 @@ test "a payment belongs to the handler that it's filed under, who has an order i
     closed(),
     current => current.progress.put(("spring", filed_under), paid),
   ) == "a payment or a pickup belongs to a handler who ordered"
+}
+
+test "an invitation only passes to the coordinator who is changing it" {
+  rule = "an invitation only passes to the coordinator who is changing it"
+  expect verdict("ann", :coordinator, current => current.inviters.put("cy", "ann")) == allowed
+  expect verdict("ann", :admin, current => current.inviters.put("cy", "bo")) == rule
+  expect verdict("ann", :handler, current => current.inviters.put("cy", "ann")) == rule
+}
+
+// A fake Tx has no accounts, so Di's sender couldn't send anything.
+test "nobody gets in by an invitation that its owner could no longer send" {
+  expect verdict("di", current => current.inviters.remove("di"))
+    == "nobody gets in by an invitation that its owner could no longer send"
 }
 
 test "a new name has to show, but a run that was saved with one that doesn't still works" {
