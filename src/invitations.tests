@@ -1,10 +1,15 @@
 // What becomes of someone's invitations when they're disabled or demoted.
 import test_tabs { css }
-import server/scenarios { anonymous, checkpoint, wait }
-import ./account { joined, signed_in }
-import ./main { play }
+import server/rules
+import server/saved_state
+import server/scenarios {
+  Call, TestClient, anonymous, checkpoint, kill, main_host, start, stored_rows, wait,
+}
+import ./account { joined, mailed_code, signed_in }
+import ./main { play, race }
 import ./people { invited, names_on_list, send_invitation }
 import ./reset
+import ./roles { Role }
 
 with scenarios
 
@@ -86,5 +91,125 @@ test "an invitation belongs to whoever last changed its role" {
     admin.send(Server.people.set_disabled(ann_id, true))
     expect not link_works(code)
     expect names_on_list(admin) == ["Admin", "ann", "bo"]
+  })
+}
+
+// A screen that's out of date can offer the role that they already have.
+test "an invitation doesn't change hands when it's given the same role, disabled or enabled" {
+  play(() => {
+    (admin, (ann, ann_id)) = (signed_in("admin"), invited("ann", :admin))
+    (cy_id, _) = send_invitation(ann, "cy", :admin)
+    admin.send(Server.people.set_role(cy_id, :admin))
+    admin.send(Server.people.set_disabled(cy_id, true))
+    if each(false, true) { admin.send(Server.people.set_disabled(cy_id, false)) }
+    admin.send(Server.people.set_disabled(ann_id, true))
+    expect names_on_list(admin) == ["Admin", "ann"]
+  })
+}
+
+test "a link that came by a password reset ends with its invitation" {
+  play(() => {
+    (ann, ann_id) = invited("ann", :admin)
+    _ = send_invitation(ann, "a", :admin)
+    wait(11m)
+    since = checkpoint()
+    anonymous().send(Server.reset.send_link("a@example.com"))
+    code = mailed_code("a", since)
+    signed_in("admin").send(Server.people.set_disabled(ann_id, true))
+    expect not link_works(code)
+  })
+}
+
+// ## Invitations from before senders were recorded
+
+// Leaves the data as an earlier release would have saved it.
+fn forget_senders() {
+  kill()
+  main_host().run_function(() => {
+    with saved_state.Store = database.open(state.store_options) {
+      database.change(rules.no_caller(), (db, _) => {
+        for id in db.inviters.all().keys() { db.inviters.remove(id) }
+      })
+
+      database.close()
+    }
+  })
+
+  start([])
+}
+
+test "an invitation with no known sender is nobody's, until it's resent or its role is changed" {
+  play(() => {
+    (admin, (ann, ann_id)) = (signed_in("admin"), invited("ann", :admin))
+    (_, kept_code) = send_invitation(ann, "kept", :admin)
+    (_, (changed_id, _)) = (send_invitation(ann, "resent"), send_invitation(ann, "changed"))
+    forget_senders()
+
+    _ = send_invitation(ann, "resent")
+    ann.send(Server.people.set_role(changed_id, :coordinator))
+    admin.send(Server.people.set_disabled(ann_id, true))
+    expect names_on_list(admin) == ["Admin", "ann", "kept"]
+    expect link_works(kept_code) and signed_in("kept").send(Server.account.is_admin())
+  })
+}
+
+// ## Races and faults
+
+fn removal_of(id: Str, admin: TestClient) -> Call {
+  if each(false, true) {
+    admin.new_call(Server.people.set_role(id, :coordinator))
+  } else {
+    admin.new_call(Server.people.set_disabled(id, true))
+  }
+}
+
+test "an admin who invites an admin just as they're removed leaves no invitation" {
+  play(() => {
+    (admin, (ann, ann_id)) = (signed_in("admin"), invited("ann", :admin))
+    inviting = ann.new_call(Server.people.invite("a", "a@example.com", :admin))
+    expect race([removal_of(ann_id, admin), inviting])[0].status() == 200
+    expect names_on_list(admin) == ["Admin", "ann"]
+  })
+}
+
+test "an admin who promotes an invitee just as they're removed leaves no admin's invitation" {
+  play(() => {
+    (admin, (ann, ann_id)) = (signed_in("admin"), invited("ann", :admin))
+    promoting = ann.new_call(Server.people.set_role(send_invitation(admin, "cy").0, :admin))
+    replies = race([removal_of(ann_id, admin), promoting])
+    expect replies[0].status() == 200
+    left = admin.send(Server.people.list()).filter(it => it.is_invited).map(it => it.role)
+    expect left == if replies[1].status() == 200 { [] } else { [Role.handler] }
+  })
+}
+
+test "an invitation that's accepted as its sender is removed leaves a whole account, or none" {
+  play(() => {
+    (admin, (ann, ann_id)) = (signed_in("admin"), invited("ann", :admin))
+    (_, code) = send_invitation(ann, "cy", :admin)
+    accepting = anonymous().new_call(Server.reset.set_password(code, "a-password"))
+    replies = race([removal_of(ann_id, admin), accepting])
+    expect replies[0].status() == 200
+    if replies[1].status() == 200 {
+      expect signed_in("cy").send(Server.account.my_name()) == "cy"
+    } else {
+      expect 400 <= replies[1].status() < 500
+      expect names_on_list(admin) == ["Admin", "ann"] and stored_rows("names").size == 2
+    }
+
+    expect stored_rows("inviters").is_empty()
+  })
+}
+
+test "whatever fails as someone is disabled, their link ends just if they are" {
+  set_time_limit(2m)
+  play(() => {
+    (admin, (ann, ann_id)) = (signed_in("admin"), invited("ann", :admin))
+    (_, code) = send_invitation(ann, "cy", :admin)
+    reply = simulate(() => admin.post_call(Server.people.set_disabled(ann_id, true)))
+    wait(5m)
+    is_disabled = admin.send(Server.people.list()).any(person => person.is_disabled)
+    expect is_disabled or reply.end is not :status(200)
+    expect link_works(code) == not is_disabled
   })
 }

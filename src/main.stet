@@ -10,6 +10,7 @@ import server/compression
 import server/config
 import server/earlier_pages
 import server/http
+import server/members
 import server/private_rows
 import server/saved_state
 import ./access
@@ -21,6 +22,9 @@ import ./state { database }
 // Only access.progress can open a record of who has paid. Any code can still see that one exists,
 // or compare it with a guess, so access.tests tries that secret on every route too.
 claim never uses private_rows.read_as except [access.progress]
+
+// An account is only ever removed as an invitation, which Stet refuses once it has been accepted.
+claim never uses members.remove_account except [members.withdraw_invitation]
 
 fn main() {
   system.private_file_modes()  // so that this machine's other users can't read what it saves
