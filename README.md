@@ -38,6 +38,8 @@ Every change that the server can make, including any that's added later (src/sta
 - Only a coordinator records a payment or a pickup, and only for a handler who ordered in a closed run.
 - Only a dog's handler changes the dog, or places or changes its order.
 - No dog is added for a handler who already has 250.
+- An invitation only ever passes to the coordinator or admin who is making the change.
+- No account is removed except by withdrawing its invitation (src/main.stet), which Stet refuses once it has been accepted.
 
 What today's queries reply (src/runs.stet, src/handouts.stet and src/privacy.stet):
 - A run is shown with its own orders, and each dog's spaces, cards, extras and share follow from its layout. For an open run that's the layout and the shares above, and for a closed one those that were saved.
@@ -46,9 +48,10 @@ What today's queries reply (src/runs.stet, src/handouts.stet and src/privacy.ste
 - The list by handler has everyone who ordered, once each, for a coordinator. Anyone else gets only their own row.
 - No run's lines name a handler, except to a coordinator. When a handler asks for one run or one dog, neither the reply nor the refusal depends on which other person handles a dog.
 
-Two more are about one function each, and the code around them is only tested:
+Three more are about one function each, and the code around them is only tested:
 - An open run accepts an order just when the dog has none in it, and there are fewer dogs than spaces.
 - The function that opens a record of who has paid answers just that handler and coordinators. Other code could still find out, by comparing the record with a guess, so it's only tested that none does.
+- The function that ends a disabled or demoted person's invitations takes just those of theirs that fail the test of who may invite whom, and nobody else's. That test itself, and that the function is called each time, are only tested.
 
 ### Where the proofs stop
 - They take on trust Stet's store, its way of splitting a sum, and that sign-in found the right person and role. They say nothing of a call that panics, which saves nothing.
@@ -58,6 +61,7 @@ Two more are about one function each, and the code around them is only tested:
 ## What's only checked or tested
 Checked at run time:
 - Every rule about a change above is also checked before that change is saved.
+- Accepting an invitation is refused if it belongs to someone who could no longer send it.
 - A change that gives a dog, a run or a person a name of only spaces and invisible characters is refused.
 - A release checks the first two of those rules on all the saved rows when it first starts, and won't start if one is broken.
 
@@ -68,9 +72,9 @@ Only tested:
 - That no other reply or refusal gives away whose dog is whose, who has paid, or an email address. A scene is played with and without each secret, and every route's replies are compared. Timing isn't compared.
 - That the Paid and Has cards ticks are saved for the right run and handler, and that they, the names and the order of the lists are shown as they were saved.
 - The limit on an account's saves in a day.
-- Accounts, roles and invitations, including that two admins can't remove each other at once.
+- Accounts, roles and invitations, including that two admins can't remove each other at once. Generated games of invitations, role changes and disablings are compared with a plain model, which covers whose an invitation is and when its link ends.
 - The page and the mail. Tests read back their totals, tables and sheet, and cover stale screens, lost replies, restarts and direct calls by strangers. A closing and its mail are tried under about half of the single faults that the simulator offers.
-- Ten races, each in over a hundred orders under `--thorough`.
+- Thirteen races, each in over a hundred orders under `--thorough`.
 - The printout has been checked by hand to fit one page of Chromium's PDF, for 25 sizes of sheet from 1 to 200 spaces. It hasn't been tried on paper, or in another browser.
 
 ## Ready-made parts

@@ -23,10 +23,25 @@ pub fn withdraw(edit db: State, edit tx: Tx, staff: Staff, invitee_id: Str) {
 // Withdraws those of someone's invitations that they could no longer send. Call it in the change
 // that disables or demotes them.
 pub fn end_lapsed(edit db: State, edit tx: Tx, staff: Staff, sender_id: Str) {
-  // Nobody else's invitation is touched.
+  claim if succeeds {
+    every id: Text {
+      owner = (old db).inviters.row(id)
+      has_lapsed = owner == sender_id and not could_send((old tx).members, sender_id, id)
+      db.inviters.row(id) == if has_lapsed { none } else { owner }
+    }
+  }
+
+  // No account is removed but those that they invited.
   claim before members.withdraw_invitation(_, id, _, _) { (old db).inviters.row(id) == sender_id }
 
-  for id in db.inviters.all_with_key(it => it.sender, sender_id).keys() {
-    if not could_send(tx.members, sender_id, id) { withdraw(edit db, edit tx, staff, id) }
+  theirs = db.inviters.all_with_key(it => it.sender, sender_id).keys()
+  lapsed = theirs.filter(id => not could_send(tx.members, sender_id, id))
+  for done, id in lapsed {
+    invariant every other: Text {
+      db.inviters.row(other)
+        == if lapsed[..done].has(other) { none } else { (old db).inviters.row(other) }
+    }
+
+    withdraw(edit db, edit tx, staff, id)
   }
 }
