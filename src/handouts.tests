@@ -1,9 +1,11 @@
+import calls { Edit }
 import test_tabs { css }
-import server/scenarios { TestClient }
-import ./account { joined }
+import server/scenarios { TestClient, checkpoint, wait }
+import ./account { UserName, joined, signed_in }
 import ./main { play, race }
+import ./orders { order_for }
 import ./people { invited }
-import ./runs { close_run }
+import ./runs { close_run, open_run }
 import ./shown_run { rows, team_with_orders }
 
 with scenarios
@@ -76,5 +78,65 @@ test "two coordinators tick a handler's two boxes at once, and both ticks stay" 
     expect race(ticks).all(reply => reply.status() == 200)
     handout = first_handout(team.bo, team.run)
     expect handout.is_paid and handout.is_collected
+  })
+}
+
+// ## Handlers who have the same name
+
+// Returns someone who has joined as `user`@example.com, and then called themselves `name`.
+fn joined_as(user: UserName, name: UserName) -> TestClient {
+  handler = joined(user)
+  _ = handler.send(Server.account.rename(Edit.of(user, name)))
+  handler
+}
+
+// Returns the first Pat and the run, which has ten spaces at $3.25 a sheet.
+fn run_with_two_pats() -> (TestClient, Text) {
+  (first, second) = (joined_as("pat1", "Pat"), joined_as("pat2", "Pat"))
+  run = open_run(signed_in("admin"), 10)
+  _ = (order_for(first, run, "Bella", 100), order_for(second, run, "Bella", 300))
+  (first, run)
+}
+
+test "a coordinator tells two Pats apart by their addresses, and ticks the right one"
+    with test_tabs {
+  play(() => {
+    (admin, (_, run)) = (signed_in("admin"), run_with_two_pats())
+    office = admin.open_tab("/runs/{run}")
+    expect rows(office, "handouts") == [
+      "Pat pat1@example.com | Bella | 129 | 29 | $34.94",
+      "Pat pat2@example.com | Bella | 301 | 1 | $104.81",
+    ]
+
+    close_run(admin, run)
+    office.reload()
+    expect office.is_visible("43") and office.is_visible("$139.75")
+    expect rows(office, "handouts") == [
+      "Pat pat1@example.com | Bella | 129 | 29 | $34.94 |  | ",
+      "Pat pat2@example.com | Bella | 301 | 1 | $104.81 |  | ",
+    ]
+
+    office.click("Pat (pat2@example.com) has paid")
+    office.click("Pat (pat1@example.com) has their cards")
+    expect office.is_visible("$104.81 paid, and $34.94 still owed. Cards handed to 1 of 2.")
+    expect admin.send(Server.handouts.list(run)).map(it => (it.is_paid, it.is_collected))
+      == [(false, true), (true, false)]
+  })
+}
+
+test "one Pat is never shown, sent or mailed the other's address" with test_tabs {
+  play(() => {
+    ((pat, run), since) = (run_with_two_pats(), checkpoint())
+    tab = pat.open_tab("/runs/{run}")
+    close_run(signed_in("admin"), run)
+    wait(1m)
+    expect pat.send(Server.handouts.list(run)).map(it => (it.is_mine, it.printed)) == [(true, 129)]
+    for address in ["/", "/runs/{run}", "/runs/{run}/print", "/people"] {
+      tab.visit(address)
+      expect not tab.screen().contains("pat2") and not tab.received_text().contains("pat2")
+    }
+
+    mails = since.outgoing_calls("MAIL pat1@example.com")
+    expect mails.size == 1 and not mails[0].contains("pat2")
   })
 }
