@@ -140,3 +140,44 @@ test "one Pat is never shown, sent or mailed the other's address" with test_tabs
     expect mails.size == 1 and not mails[0].contains("pat2")
   })
 }
+
+// Whatever two handlers call themselves, even after the closing, and however alike their addresses
+// are, a coordinator who knows an address can find that person's boxes by eye or by ear.
+test "each row and each box says whose it is, on a wide screen and on a phone" with test_tabs {
+  (start, name) = each(
+    ("pat", "Pat"),
+    ("pat", "pat2@example.com"),
+    ("pat", "Pat (pat2@example.com) has paid"),
+    ("w".repeat(63), "W".repeat(100)),
+  )
+  play(() => {
+    (admin, users) = (signed_in("admin"), [UserName("{start}1"), UserName("{start}2")])
+    (run, handlers) = (open_run(admin, 10), users.map(user => joined(user)))
+    for handler in handlers { _ = order_for(handler, run, "Bella", 100) }
+    close_run(admin, run)
+    for i, user in users {
+      _ = handlers[i].send(Server.account.rename(Edit.of(user, UserName(name))))
+    }
+
+    office = admin.open_tab("/runs/{run}")
+    office.resize(each(1280, 320), 900)
+    expect not office.overflows_horizontally(css("html"))
+    expect not office.overflows_horizontally(css("#handouts"))
+    for i, user in users {
+      // The headings are row 1.
+      (address, row) = ("{user}@example.com", "#handouts tbody tr[aria-rowindex='{i + 2}']")
+      expect office.texts(css("{row} td:first-child"))[0].ends_with(address)
+      expect not office.overflows_horizontally(css("{row} td:first-child"))
+      for column in [6, 7] {
+        box = css("{row} td:nth-child({column}) input")
+        expect office.name_of(box).strip_prefix(name)?.contains(address) == true
+        office.click(box)
+      }
+
+      ticks = handlers
+        .map(handler => first_handout(handler, run))
+        .map(it => (it.is_paid, it.is_collected))
+      expect ticks == [(true, true), (i == 1, i == 1)]
+    }
+  })
+}
