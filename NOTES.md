@@ -8,7 +8,6 @@ The brief is silent on these. Each has the answer that the app gives today.
 - **What happens to spaces that no order needs?** They're printed too, since the paper is paid for. Each goes to the dog with the fewest spaces for the size of its order, and in a tie to the earlier order.
 - **Can a closed run be reopened?** No, not even by a coordinator, since its sheet may be at the printer's. A late order goes in the next run.
 - **Who counts as a handler?** Anyone who joins with a confirmed email address. So a stranger can see every card, take every free space, or fill the server by making many accounts. A coordinator can remove their orders, one at a time, and disable them. To let in only those who are invited, set `anyone_may_join` to false in share/joining.stet.
-- **Can two handlers have the same name?** Yes, and either can change theirs after a run has closed. The list by handler then tells them apart only by their dogs, so a payment could be ticked for the wrong one. It could show coordinators each email address too.
 - **What if a mail about a run can't be sent?** It's tried for three days, or just once if the relay refuses the address, and then only the log says so. The handler's share is still on the run's screen. Coordinators could be shown who wasn't reached.
 - **Which currency?** US dollars.
 
@@ -27,7 +26,8 @@ Who may see and do what
 - A visitor can only join, sign in or reset a password.
 - A handler adds, edits and removes their own dogs, and nobody else's.
 - A handler orders only for their own dogs, and changes or withdraws only their own orders.
-- A handler sees every run's sheet, with each dog's card, order and spaces. They don't see who handles another dog, or whether anyone else has paid.
+- A handler sees every run's sheet, with each dog's card, order and spaces. They don't see who handles another dog.
+- A handler who isn't a coordinator never learns anyone else's email address, or whether they've paid.
 - A coordinator is a handler who also opens, edits, closes and deletes runs. They can remove anyone's order from an open run, but can't place or change it.
 - Only a coordinator records who has paid and who has their cards, and only for a handler who ordered in a closed run.
 - A coordinator invites and disables handlers. An admin is a coordinator who also gives out roles.
@@ -43,6 +43,7 @@ Who may see and do what
 - Closing is refused if the run, or the name of a handler in it, has changed since the coordinator pressed Close.
 - A cent that can't be shared evenly falls to the order that lost the most by rounding down, and in a tie to the earlier one.
 - A new name for a dog, a run or a person needs at least one character that shows.
+- Two people can have the same name, and can change it at any time. So the list by handler shows a coordinator each handler's whole email address with their name, in every run, and the labels of the Paid and Has cards boxes have both.
 - Editing a dog's card changes it in open runs, and not in closed ones.
 - A handler can have up to 250 dogs. Anyone who had more before that limit keeps them.
 - An account can save 5,000 changes in a day. After that it can still read, and its saves are refused until older ones are a day old.

@@ -2,6 +2,7 @@
 import calls
 import fields
 import server/backend { Staff, User }
+import server/members { Members }
 import server/private_rows { Private }
 import ../share/costs { Money }
 import ./access
@@ -9,7 +10,7 @@ import ./account
 import ./roles { Role }
 import ./saved_run { Run }
 import ./shown_run { ShownRun }
-import ./state { Progress, State }
+import ./state { database, Progress, State }
 import ./totals { Totals }
 
 pub data HandoutId { run_id: Text, handler_id: Text }
@@ -17,6 +18,7 @@ pub data HandoutId { run_id: Text, handler_id: Text }
 pub data Handout {
   id: HandoutId,
   handler: Text,
+  email: Text,  // This tells apart two handlers who have the same name.
   is_mine: Bool,
   dogs: Text,
   printed: Int,
@@ -41,11 +43,25 @@ spec fn may_see(user: User, handler_id: Str) -> Bool {
   handler_id == user.id or user.role >= Role.coordinator.rank()
 }
 
+export query list(user: User, run_id: Text) -> List<Handout> {
+  // The accounts are read second, so that they include everyone who has ordered.
+  db = database.state()
+  visible_to(user, db, database.members(), run_id)
+}
+
 // A coordinator gets every handler's, and anyone else only their own.
-export query list(user: User, db: State, run_id: Text) -> List<Handout> {
+fn visible_to(user: User, db: State, accounts: Members, run_id: Text) -> List<Handout> {
   claim succeeds == (db.runs.row(run_id) is not none)
   claim if succeeds and db.runs.row(run_id) is some(run) {
     every handout in result { handout.adds_up(run) }
+  }
+
+  // A row has its own handler's address, so nobody but a coordinator is sent anyone else's.
+  claim if succeeds {
+    every handout in result {
+      handout.email == accounts.get(handout.id.handler_id)?.name
+        and may_see(user, handout.id.handler_id)
+    }
   }
 
   // Each handler whom the user may see is listed once, so no share is missed or counted twice.
@@ -66,7 +82,9 @@ export query list(user: User, db: State, run_id: Text) -> List<Handout> {
         == if handler_ids.has(id) and not _rest.has(id) and may_see(user, id) { 1 } else { 0 }
     }
 
-    invariant every handout in handouts { handout.adds_up(run) }
+    invariant every handout in handouts {
+      if run.outcome() returns _ { handout.adds_up(run) }
+    }
 
     progress = access.progress(db, user, run_id, handler_id) else continue
     theirs = run.orders.filter(order => order.handler_id == handler_id)
@@ -74,6 +92,7 @@ export query list(user: User, db: State, run_id: Text) -> List<Handout> {
     handouts.push(Handout {
       id: HandoutId { run_id, handler_id },
       handler: account.name_of(db, handler_id),
+      email: account.email_of(accounts, handler_id),
       is_mine: handler_id == user.id,
       dogs: theirs.map(order => Text(order.card.name)).join(", "),
       printed,

@@ -17,8 +17,10 @@ pub fn first_handout(viewer: TestClient, run_id: Str) -> Handout {
 test "a coordinator sees each handler's cards, extras and share" with test_tabs {
   play(() => {
     team = team_with_orders()
-    expect rows(team.admin.open_tab("/runs/{team.run}"), "handouts")
-      == ["ann | Rex, Ada | 140 | 10 | $46.94", "bo | Pip | 60 | 10 | $18.06"]
+    expect rows(team.admin.open_tab("/runs/{team.run}"), "handouts") == [
+      "ann ann@example.com | Rex, Ada | 140 | 10 | $46.94",
+      "bo bo@example.com | Pip | 60 | 10 | $18.06",
+    ]
     expect not team.ann.open_tab("/runs/{team.run}").is_visible("By handler")
   })
 }
@@ -29,7 +31,8 @@ test "a coordinator ticks off payments and pickups, and each handler sees their 
     team = team_with_orders()
     close_run(team.admin, team.run)
     office = team.admin.open_tab("/runs/{team.run}")
-    for box in ["ann has paid", "bo has paid", "bo has their cards", "bo has paid"] {
+    (ann, bo) = ("ann (ann@example.com)", "bo (bo@example.com)")
+    for box in ["{ann} has paid", "{bo} has paid", "{bo} has their cards", "{bo} has paid"] {
       office.click(box)
     }
 
@@ -109,7 +112,7 @@ test "a coordinator tells two Pats apart by their addresses, and ticks the right
     ]
 
     close_run(admin, run)
-    office.reload()
+    wait(2s)
     expect office.is_visible("43") and office.is_visible("$139.75")
     expect rows(office, "handouts") == [
       "Pat pat1@example.com | Bella | 129 | 29 | $34.94 |  | ",

@@ -36,7 +36,7 @@ pub InviterIndexes is store.Indexes<Text, Text> {
 pub data Progress { is_paid: Bool = false, is_collected: Bool = false }
 
 pub type State {
-  // By user id. Show these to others, and not email addresses.
+  // By user id. Two may be the same, so coordinators are shown email addresses too.
   pub names: store.Table<Text, UserName> = store.Table(),
   pub dogs: store.Table<Text, Dog, store.InMemory, DogIndexes> = store.Table(),  // by id
   pub runs: store.Table<Text, Run> = store.Table(),  // by id, which puts the oldest first

@@ -6,8 +6,8 @@ import ./wording
 
 pub view HandoutsTable(handouts: List<Handout>, is_closed: Bool) {
   live columns = [
-    data_table.column("handler", "Handler", width: 200),
-    data_table.column("dogs", "Dogs", width: 280, cell_class: "wrap"),
+    data_table.column("handler", "Handler", width: 260, cell_class: "wrap"),
+    data_table.column("dogs", "Dogs", width: 220, cell_class: "wrap"),
     data_table.column("printed", "Gets"),
     data_table.column("extra", "Extra"),
     data_table.column("share", "Share"),
@@ -20,6 +20,9 @@ pub view HandoutsTable(handouts: List<Handout>, is_closed: Bool) {
   <data_table.Table table={@table} label="By handler" id="handouts">
     view cell(handout, field) {
       match field {
+        "handler" => <div class="handler">
+          "{handout.handler} " <small class="muted">{handout.email}</small>
+        </div>
         "share" => "{wording.money(handout.share)}"
         "is_paid" => <PaidBox handout={handout}/>
         "is_collected" => <CollectedBox handout={handout}/>
@@ -36,11 +39,13 @@ fn summary(handouts: [Handout]) -> Text {
   "{wording.money(paid)} paid, and {wording.money(owed)} still owed. Cards handed to {collected} of {handouts.size}."
 }
 
+fn who(handout: Handout) -> Text { "{handout.handler} ({handout.email})" }
+
 // A tick shows at once, and goes back if it can't be saved.
 view PaidBox(handout: Handout) {
   <input
     type="checkbox"
-    aria-label="{handout.handler} has paid"
+    aria-label="{who(handout)} has paid"
     checked={Server.handouts.set_paid.pending_for(handout.id)?.is_paid else handout.is_paid}
     on.change={Server.handouts.set_paid(handout.id, checked)}
   />
@@ -51,7 +56,7 @@ view CollectedBox(handout: Handout) {
 
   <input
     type="checkbox"
-    aria-label="{handout.handler} has their cards"
+    aria-label="{who(handout)} has their cards"
     checked={@pending?.is_collected else handout.is_collected}
     on.change={Server.handouts.set_collected(handout.id, checked)}
   />
