@@ -184,3 +184,16 @@ test "each row and each box says whose it is, on a wide screen and on a phone" w
     }
   })
 }
+
+test "before removing an order, a coordinator is told which Pat's it is" with test_tabs {
+  play(() => {
+    (pat, run) = run_with_two_pats()
+    office = signed_in("admin").open_tab("/runs/{run}")
+    for (row, address) in [(3, "pat2@example.com"), (2, "pat1@example.com")] {
+      office.click(css("#lines tbody tr[aria-rowindex='{row}'] button"))
+      expect office.texts(css("dialog"))[0].contains("It was placed by Pat ({address}).")
+      office.click(css("dialog button", text: "Remove"))
+      expect pat.send(Server.handouts.list(run)).is_empty() == (address == "pat1@example.com")
+    }
+  })
+}
