@@ -29,7 +29,7 @@
 fieldset[name=code] { display: contents }
 
 .dog-name { display: inline-flex; align-items: center; gap: 0.625rem; vertical-align: middle }
-h1, .dog-name { overflow-wrap: anywhere }
+h1, .dog-name, dialog p { overflow-wrap: anywhere }
 
 @media print {
   html, body { background: white }

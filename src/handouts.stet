@@ -21,6 +21,7 @@ pub data Handout {
   email: Text,  // This tells apart two handlers who have the same name.
   is_mine: Bool,
   dogs: Text,
+  dog_ids: List<Text>,
   printed: Int,
   extra: Int,
   share: Money,
@@ -95,6 +96,7 @@ fn visible_to(user: User, db: State, accounts: Members, run_id: Text) -> List<Ha
       email: account.email_of(accounts, handler_id),
       is_mine: handler_id == user.id,
       dogs: theirs.map(order => Text(order.card.name)).join(", "),
+      dog_ids: theirs.map(order => order.dog_id),
       printed,
       extra,
       share,

@@ -197,3 +197,15 @@ test "before removing an order, a coordinator is told which Pat's it is" with te
     }
   })
 }
+
+test "the question before removing an order fits a phone, even with a long address" with test_tabs {
+  play(() => {
+    admin = signed_in("admin")
+    run = open_run(admin, 10)
+    _ = order_for(joined("w".repeat(64)), run, "Bella", 100)
+    office = admin.open_tab("/runs/{run}")
+    office.resize(320, 700)
+    office.click("Remove Bella's order")
+    expect not office.overflows_horizontally(css("dialog p"))
+  })
+}

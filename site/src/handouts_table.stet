@@ -39,7 +39,8 @@ fn summary(handouts: [Handout]) -> Text {
   "{wording.money(paid)} paid, and {wording.money(owed)} still owed. Cards handed to {collected} of {handouts.size}."
 }
 
-fn who(handout: Handout) -> Text { "{handout.handler} ({handout.email})" }
+// Names a handler so that they can't be taken for another.
+pub fn who(handout: Handout) -> Text { "{handout.handler} ({handout.email})" }
 
 // A tick shows at once, and goes back if it can't be saved.
 view PaidBox(handout: Handout) {

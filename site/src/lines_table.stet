@@ -1,11 +1,13 @@
 // Each dog's order, spaces, extras and cost.
 import extra/data_table { Column }
+import ../../src/handouts { Handout }
 import ../../src/shown_run { Line, ShownRun }
+import ./handouts_table { who }
 import ./order_panel { WithdrawButton }
 import ./portrait { DogName }
 import ./wording
 
-pub view LinesTable(run: ShownRun, is_coordinator: Bool) {
+pub view LinesTable(run: ShownRun, handouts: List<Handout>, is_coordinator: Bool) {
   live columns = [
     data_table.column("card.name", "Dog", width: 320),
     data_table.column("handler", "Handler", hidden: not is_coordinator),
@@ -26,7 +28,7 @@ pub view LinesTable(run: ShownRun, is_coordinator: Bool) {
       match field {
         "card.name" => <DogCell line={line}/>
         "cost" => "{wording.money(line.cost)}"
-        "actions" => <WithdrawButton run_id={run.id} line={line} verb="Remove"/>
+        "actions" => <WithdrawButton run_id={run.id} line={line} verb="Remove" placed_by={handouts.first_where(it => it.dog_ids.has(line.dog_id)).map(it => who(it))}/>
         else => "{@table.cell_text(line, field)}"
       }
     }

@@ -100,7 +100,7 @@ view QuantityField(name: Str, edit quantity: Draft<Quantity>) {
   </div>
 }
 
-pub view WithdrawButton(run_id: Text, line: Line, verb: Str) {
+pub view WithdrawButton(run_id: Text, line: Line, verb: Str, placed_by: Text? = none) {
   live decision = calls.deciding_on(line.ordered)
   live what = "{verb} {line.card.name}'s order"
 
@@ -109,7 +109,8 @@ pub view WithdrawButton(run_id: Text, line: Line, verb: Str) {
     class="ghost"
     aria-label={@what}
     on.click={
-      detail = "The other dogs will share {line.card.name}'s spaces."
+      whose = if placed_by is some(handler) { "It was placed by {handler}. " } else { "" }
+      detail = "{whose}The other dogs will share {line.card.name}'s spaces."
       if await dialog.confirm("{@what}?", detail: detail, accept: verb, is_destructive: true) {
         await Server.orders.withdraw(run_id, line.dog_id, @decision.seen)
       }

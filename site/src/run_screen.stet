@@ -55,6 +55,6 @@ view RunScreen(id: Text) at "/runs/{id}" in Shell {
   }
   <section>
     <h2>"Every dog's order"</h2>
-    <LinesTable run={@run} is_coordinator={@is_coordinator}/>
+    <LinesTable run={@run} handouts={@handouts} is_coordinator={@is_coordinator}/>
   </section>
 }
