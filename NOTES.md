@@ -1,16 +1,5 @@
 # Notes
 
-## Open questions
-The brief is silent on these. Each has the answer that the app gives today.
-
-- **Who pays what?** A run's cost is split in proportion to the cards ordered, so extra cards are free. Splitting it by spaces would charge a handler for extras that they never asked for. **Please decide this before a real run,** since small orders can multiply a large one's cost. On 10 spaces at $3.25, 1,000 cards cost $325. If nine dogs then order one card each, those 1,000 cost $3,221.01, and each of the nine gets 1,000 cards for about $3.22. Splitting by spaces would charge all ten $325, and a smallest order would narrow the gap.
-- **Does a handler agree to what they end up owing?** No. Their share follows other orders and any new price until the run closes, the first mail about it comes after that, and by then they can't withdraw. They could instead name the most that they'll pay, or be mailed before the closing.
-- **What happens to spaces that no order needs?** They're printed too, since the paper is paid for. Each goes to the dog with the fewest spaces for the size of its order, and in a tie to the earlier order.
-- **Can a closed run be reopened?** No, not even by a coordinator, since its sheet may be at the printer's. A late order goes in the next run.
-- **Who counts as a handler?** Anyone who joins with a confirmed email address. So a stranger can see every card, take every free space, or fill the server by making many accounts. A coordinator can remove their orders, one at a time, and disable them. To let in only those who are invited, set `anyone_may_join` to false in share/joining.stet.
-- **What if a mail about a run can't be sent?** It's tried for three days, or just once if the relay refuses the address, and then only the log says so. The handler's share is still on the run's screen. Coordinators could be shown who wasn't reached.
-- **Which currency?** US dollars.
-
 ## Rules that always hold
 The sheet
 - Every dog gets at least the cards that were ordered for it.
@@ -35,6 +24,12 @@ Who may see and do what
 - Disabling or demoting someone never removes a person who has already accepted, or an invitation that belongs to someone else.
 
 ## Other rules that a user would notice
+- Anyone who confirms an email address can join as a handler, and so see every card and order in any open run. A coordinator can remove their orders, one at a time, and disable them. Setting `anyone_may_join` to false in share/joining.stet lets in only those who are invited.
+- Money is in US dollars.
+- A run's bill is split by the cards ordered, so extra cards are free, and there's no smallest order. Splitting it by spaces could charge $325 for an order of one card.
+- A share follows the other orders and the price until the run closes. A handler isn't asked to agree to it, and can't withdraw after that.
+- Spaces that no order needs are printed too. Each goes to the dog with the fewest spaces for the size of its order, and in a tie to the earlier order.
+- A closed run can't be reopened, even by a coordinator. A late order goes in the next run.
 - A sheet has 1 to 200 spaces and costs up to $10,000. An order is for 1 to 10,000 cards.
 - Several runs can be open at once. When a sheet is full, the next dog is refused, and there's no waiting list.
 - The "order by" date is only a reminder. A run takes orders until a coordinator closes it.
@@ -49,6 +44,7 @@ Who may see and do what
 - An account can save 5,000 changes in a day. After that it can still read, and its saves are refused until older ones are a day old.
 - A dog can't be removed while it has an order in an open run.
 - A handler is mailed when a coordinator removes their order.
+- A mail about a run that can't be sent is tried for three days, or just once if the relay refuses the address, and then only the log says so. The handler's share is still on the run's screen.
 - A coordinator can withdraw an invitation until it's accepted, which ends its link and frees the address. Only an admin can withdraw a coordinator's or an admin's.
 - An unaccepted invitation belongs to whoever last sent it or last changed its role. Giving it the role that it already has, or disabling or enabling it, doesn't change whose it is.
 - When someone is disabled or demoted, each invitation of theirs that they could no longer send is withdrawn at that moment. An admin who becomes a coordinator keeps only their invitations of handlers, and anyone who is disabled or becomes a handler keeps none. A password reset doesn't bring one back, and nor does enabling or promoting its sender.

@@ -5,6 +5,8 @@ Therapy dog handlers order their dogs' keepsake cards, and Card Run shares the s
 - **Handlers** design a card for each dog and order a quantity. As they type, they see how many cards they'd get, how many are extra, and their share of the bill.
 - **A coordinator** opens a run with the cards per sheet and the price, and closes it when the orders are in. That fixes the layout for good, and mails each handler their part. The coordinator then prints the sheet, and ticks off who has paid and picked up.
 
+**A handler's share can change a lot before the run closes.** The bill is split by cards ordered, and each share follows the other orders and the price. On 10 spaces at $3.25 a sheet, an order of 1,000 cards costs $325. If nine other dogs then order one card each, those same 1,000 cards cost $3,221.01. Nobody is mailed or asked before the closing, so look over the list by handler first.
+
 SPEC.md is the brief. NOTES.md has the rules, and what was decided where the brief is silent.
 
 ## Starting it
@@ -14,7 +16,7 @@ It needs Stet, and Node 22.15 or later.
 
 Open http://127.0.0.1:8081 and sign in. The admin is a coordinator, and can appoint others under People. Admins can also demote or disable each other. Handlers create their own accounts, with a code that's mailed to them, which `stet run` prints instead.
 
-Disabling or demoting someone withdraws the invitations that they could no longer send. **An invitation from before the app recorded senders belongs to nobody,** and keeps working whoever is removed, until it's sent again or its role is changed. So after upgrading, look under People for those marked "invited", and withdraw or resend each.
+Disabling or demoting someone withdraws the invitations that they could no longer send. **An invitation from before the app recorded senders belongs to nobody,** and keeps working whoever is removed, until it's sent again or its role is changed. So after upgrading, look under People for those marked "invited", and withdraw or resend each. A release from before then won't start on data that records a sender.
 
     stet prove            # proves the claims
     stet test --scripts   # runs the tests, and tries the built server

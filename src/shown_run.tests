@@ -102,3 +102,15 @@ test "no screen is wider than a phone, even with the longest names" {
     }
   })
 }
+
+// README.md warns of this.
+test "nine orders of one card take an order of 1,000 from $325 to $3,221.01" {
+  play(() => {
+    (admin, ann, bo) = (signed_in("admin"), joined("ann"), joined("bo"))
+    run = open_run(admin, 10)
+    _ = order_for(ann, run, "Rex", 1_000)
+    expect ann.send(Server.runs.one(run)).lines[0].cost == 325
+    for _ in 0..9 { _ = order_for(bo, run, "Pip", 1) }
+    expect ann.send(Server.runs.one(run)).lines[0].cost == 3221.01
+  })
+}
