@@ -73,7 +73,7 @@ Only tested:
 - Which order takes an odd cent, and that a larger order never costs less. Stet's library doesn't claim that, so it's compared with a model, on generated bills and on thousands of small ones that tie.
 - That no other reply or refusal gives away whose dog is whose, who has paid, or an email address. A scene is played with and without each secret, and every route's replies are compared. Timing isn't compared.
 - That the Paid and Has cards ticks are saved for the right run and handler, and that they, the names and the order of the lists are shown as they were saved.
-- That the list by handler is worked out for the person who asked, from the saved runs and accounts, and that two handlers with one name can be told apart in it, by a screen reader and on a phone too.
+- That the list by handler is worked out from the latest saved runs and accounts, and that two handlers with one name can be told apart in it, by a screen reader and on a phone too.
 - The limit on an account's saves in a day.
 - Accounts, roles and invitations, including that two admins can't remove each other at once. Generated games of invitations, role changes and disablings are compared with a plain model, which covers whose an invitation is and when its link ends.
 - The page and the mail. Tests read back their totals, tables and sheet, and cover stale screens, lost replies, restarts and direct calls by strangers. A closing and its mail are tried under about half of the single faults that the simulator offers.

@@ -45,6 +45,8 @@ spec fn may_see(user: User, handler_id: Str) -> Bool {
 }
 
 export query list(user: User, run_id: Text) -> List<Handout> {
+  claim if succeeds { visible_to(user, _, _, run_id) returned result }
+
   // The accounts are read second, so that they include everyone who has ordered.
   db = database.state()
   visible_to(user, db, database.members(), run_id)

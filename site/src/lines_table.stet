@@ -28,11 +28,20 @@ pub view LinesTable(run: ShownRun, handouts: List<Handout>, is_coordinator: Bool
       match field {
         "card.name" => <DogCell line={line}/>
         "cost" => "{wording.money(line.cost)}"
-        "actions" => <WithdrawButton run_id={run.id} line={line} verb="Remove" placed_by={handouts.first_where(it => it.dog_ids.has(line.dog_id)).map(it => who(it))}/>
+        "actions" => <WithdrawButton
+          run_id={run.id}
+          line={line}
+          verb="Remove"
+          placed_by={handler_of(line, handouts)}
+        />
         else => "{@table.cell_text(line, field)}"
       }
     }
   </data_table.Table>
+}
+
+fn handler_of(line: Line, handouts: [Handout]) -> Text? {
+  who(try handouts.first_where(it => it.dog_ids.has(line.dog_id)))
 }
 
 view DogCell(line: Line) {
