@@ -62,10 +62,10 @@ Three more are about one function each, and the code around them is only tested:
 
 ## What's only checked or tested
 Checked at run time:
-- Every rule about a change above is also checked before that change is saved.
+- Every rule about a change above is also checked before that change is saved, apart from the one about removing accounts, which the compiler checks.
 - Accepting an invitation is refused if it belongs to someone who could no longer send it.
 - A change that gives a dog, a run or a person a name of only spaces and invisible characters is refused.
-- A release checks the first two of those rules on all the saved rows when it first starts, and won't start if one is broken.
+- A release checks the first two of the proved rules on all the saved rows when it first starts, and won't start if one is broken.
 
 Only tested:
 - That a fair request is accepted and saves what was asked. Generated games of orders, edits and closings are compared with a plain model.
