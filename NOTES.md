@@ -2,40 +2,56 @@
 
 ## Rules that always hold
 The sheet
-- Every dog gets at least the cards that were ordered for it.
-- No way of sharing the spaces fills every order on fewer sheets.
+- Every dog on the sheet gets at least the cards that were ordered for it.
+- No way of sharing the spaces fills the sheet's orders on fewer sheets.
 - Every sheet in a run is the same, and never holds more cards than it has spaces.
-- A run never has more dogs than its sheet has spaces, and a dog has at most one order in a run.
+- A sheet never has more dogs than spaces. A run's line never has more than 300 orders, or two for one dog.
+- An open run's sheet always follows from its current orders, spaces and price. Every other order waits, and gets no cards, pays nothing and counts in none of the sheet's figures.
+- No order's share, shown or charged, is ever above its limit.
+- No order waits that could join the sheet, with a space for it and nobody over their limit.
+- A closed run holds only the orders on its sheet.
 - Once a run is closed, nothing changes its orders, its cards, its layout or its costs.
 - The handlers' shares add up to the printer's bill, to the cent, and each order's is less than a cent from its exact proportion.
-- A run with orders has no blank space on its sheet, and is never deleted.
-- An open run's order is for a dog that still exists, and has that dog's current card.
+- A sheet with any dog on it has no blank space. A run with orders, even waiting ones, is never deleted.
+- An open run's order, even a waiting one, is for a dog that still exists, and has that dog's current card.
 
 Who may see and do what
 - A visitor can only join, sign in or reset a password.
 - A handler adds, edits and removes their own dogs, and nobody else's.
-- A handler orders only for their own dogs, and changes or withdraws only their own orders.
-- A handler sees every run's sheet, with each dog's card, order and spaces. They don't see who handles another dog.
+- A handler orders only for their own dogs, and changes or withdraws only their own orders. Only they set, change or clear an order's limit.
+- A handler sees every run's sheet, with each dog's card, order and spaces. They don't see who handles another dog. Of the waiting orders they see only their own, and how many there are.
+- Nobody but its handler and the coordinators is shown, sent or mailed an order's limit.
 - A handler who isn't a coordinator never learns anyone else's email address, or whether they've paid.
-- A coordinator is a handler who also opens, edits, closes and deletes runs. They can remove anyone's order from an open run, but can't place or change it.
-- Only a coordinator records who has paid and who has their cards, and only for a handler who ordered in a closed run.
+- A coordinator is a handler who also opens, edits, closes and deletes runs. They can remove anyone's order from an open run, but can't change it. They only place it by moving a waiting order, as it is, from a run that they're closing.
+- Only a coordinator records who has paid and who has their cards, and only for a handler who is on a closed run's sheet.
 - A coordinator invites and disables handlers. An admin is a coordinator who also gives out roles.
 - Nobody gets in through an invitation that belongs to someone who could no longer send it.
 - Disabling or demoting someone never removes a person who has already accepted, or an invitation that belongs to someone else.
 
 ## Other rules that a user would notice
-- Anyone who confirms an email address can join as a handler, and so see every card and order in any open run. A coordinator can remove their orders, one at a time, and disable them. Setting `anyone_may_join` to false in share/joining.stet lets in only those who are invited.
+- Anyone who confirms an email address can join as a handler, and so see every card and order on any run's sheet. A coordinator can remove their orders, one at a time, and disable them. Setting `anyone_may_join` to false in share/joining.stet lets in only those who are invited.
 - Money is in US dollars.
 - A run's bill is split by the cards ordered, so extra cards are free, and there's no smallest order. Splitting it by spaces could charge $325 for an order of one card.
-- A share follows the other orders and the price until the run closes. A handler isn't asked to agree to it, and can't withdraw after that.
+- A share follows the other orders and the price until the run closes, up to the order's limit if it has one. A handler isn't asked to agree to it, and can't withdraw after that.
+- A limit is from $0 to $100,000, and a share that equals it is within it.
+- A run's line has its orders as they were placed, and changing one keeps its place. The sheet is chosen from it in three steps:
+  1. Take the first orders that aren't set aside, as many as there are spaces, and work out their shares.
+  2. If any are over their limits, set aside the one of those with the lowest limit per card ordered, or in a tie the latest, and go back to step 1.
+  3. Then, while some set-aside order could join, with a space for it and nobody over their limit, the earliest such order joins.
+- An order that was set aside is said to wait because of its limit, even if the sheet has since filled, or it's someone else's limit that stops it joining in step 3. Any other waits because the sheet is full.
+- The first time that someone else's change takes an order off the sheet, its handler gets a mail about that order, and never again. A coordinator's edit of the run counts, and so do orders that a closing moves in. A handler's own change, even to another dog's order or to the run, sends no mail and doesn't use up the one that's due.
 - Spaces that no order needs are printed too. Each goes to the dog with the fewest spaces for the size of its order, and in a tie to the earlier order.
 - A closed run can't be reopened, even by a coordinator. A late order goes in the next run.
 - A sheet has 1 to 200 spaces and costs up to $10,000. An order is for 1 to 10,000 cards.
-- Several runs can be open at once. When a sheet is full, the next dog is refused, and there's no waiting list.
+- Several runs can be open at once. When a sheet is full the next dog waits, and when a line has 300 orders the next is refused.
 - The "order by" date is only a reminder. A run takes orders until a coordinator closes it.
-- While a run is open, a coordinator can change its price and its spaces, but not to fewer spaces than it has dogs.
-- A run with no orders can be deleted but not closed. One with orders can be closed but not deleted.
-- Closing is refused if the run, or the name of a handler in it, has changed since the coordinator pressed Close.
+- While a run is open, a coordinator can change its price and its spaces, but not to fewer spaces than there are dogs on the sheet before that change.
+- A run can only be deleted if it has no orders, and only be closed if someone is on its sheet.
+- Closing is refused if the run, a limit, a waiting order or the name of a handler in it has changed since the coordinator pressed Close.
+- At a closing the waiting orders end, unless the coordinator chooses another open run for them. They then join the end of its line, in order, as new orders with the same quantities and limits, so each can be mailed about once more. A dog that already has an order there keeps that one. A disabled handler's orders move like any others.
+- If the chosen run is no longer open, or would pass 300 orders, the closing is refused and nothing changes.
+- A handler's one closing mail says what became of each waiting order of theirs. Someone who only waited isn't sent the run's note, since they have nothing to pay or collect.
+- A closed run keeps the limits of the orders on its sheet, and coordinators still see them.
 - A cent that can't be shared evenly falls to the order that lost the most by rounding down, and in a tie to the earlier one.
 - A new name for a dog, a run or a person needs at least one character that shows.
 - Two people can have the same name, and can change it at any time. So the list by handler shows a coordinator each handler's whole email address with their name, in every run, and the labels of the Paid and Has cards boxes have both. So does the question that's asked before a coordinator removes an order.
