@@ -1,0 +1,114 @@
+import random
+
+fn order(quantity: Quantity, limit: Limit? = none) -> Terms { Terms { quantity, limit } }
+
+// A letter for each order: S is on the sheet, L waits for its limit, and F for a full sheet.
+fn letters(line: [Terms], capacity: Capacity, price: Price) -> Text {
+  standings(line, capacity, price).map(letter).join("")
+}
+
+pub table letter(standing: Standing) -> Text {
+  :on_sheet             => "S"
+  :waiting(:limit)      => "L"
+  :waiting(:full_sheet) => "F"
+}
+
+expect letters([], 3, 1) == ""
+expect letters([order(100), order(100), order(50)], 2, 1) == "SSF"
+expect letters([order(100, 0), order(100), order(50), order(5)], 2, 1) == "LSSF"
+expect letters([order(100, 0), order(100, 0)], 2, 0) == "SS"
+
+test "a share that equals its limit is within it, and the odd cent counts" {
+  expect letters([order(100, 66.67), order(100), order(100, 66.66)], 4, 2) == "SSS"
+  expect letters([order(100, 66.66), order(100), order(100, 66.66)], 4, 2) == "LSS"
+}
+
+test "of equal limits per card, the latest is set aside first" {
+  nine = List.filled(9, order(100, 30))
+  expect letters(nine + [order(100)], 10, 2.40) == "SSSSSSSSSS"
+  expect letters(nine + [order(1_000)], 10, 2.40) == "SSSSLLLLLS"
+}
+
+test "the lowest limit per card is set aside first, and not the lowest limit" {
+  expect letters([order(100, 45), order(110, 46), order(200)], 3, 1) == "SLS"
+}
+
+test "an order that was set aside joins again if it can" {
+  expect letters([order(100, 40), order(100, 160), order(200, 80)], 3, 1) == "LSS"
+}
+
+test "a higher price can set aside everyone who has a limit" {
+  line = [order(100, 40), order(100, 45), order(200)]
+  expect letters(line, 3, 1) == "LSS" and letters(line, 3, 1.50) == "LLS"
+  expect letters(line[..2], 3, 1.50) == "LL"
+}
+
+// ## A plain model
+
+// Each of these orders' shares, by its place in line.
+pub fn model_shares(
+  line: [Terms],
+  places: [Int],
+  spaces: Capacity,
+  price: Price,
+) -> Map<Int, Money> {
+  in_line = places.sorted()
+  quantities = in_line.map(at => line[at].quantity)
+  shares = costs.split(price * planning.best_plan(quantities, spaces).sheets, quantities)
+  Map.of(List.filled_by(in_line.size, i => (in_line[i], shares[i])), it => it)
+}
+
+fn over_limit(line: [Terms], places: [Int], spaces: Capacity, price: Price) -> List<Int> {
+  shares = model_shares(line, places, spaces, price)
+  places.filter(at => line[at].limit is some(limit) and shares.get(at) is some(it) and it > limit)
+}
+
+// Follows the ticket's three steps word for word, and gives a letter for each order.
+pub fn model_letters(line: [Terms], spaces: Capacity, price: Price) -> List<Text> {
+  everyone = List.filled_by(line.size, at => Int(at))
+  var aside = List<Int>(), sheet = List<Int>()
+  loop {
+    sheet = everyone.filter(at => not aside.has(at))
+    sheet.truncate(spaces)
+    over = over_limit(line, sheet, spaces, price)
+    per_card =
+      over.map(at => ((line[at].limit?.units else 0) * 1_000_000_000 / line[at].quantity, -at))
+    (_, latest) = per_card.min() else break
+    aside.push(-latest)
+  }
+
+  while sheet.size < spaces {
+    could_join = aside.filter(at => over_limit(line, sheet + [at], spaces, price).is_empty())
+    earliest = could_join.min() else break
+    sheet.push(earliest)
+    aside.retain(at => at != earliest)
+  }
+
+  everyone.map(at => if sheet.has(at) { "S" } else if aside.has(at) { "L" } else { "F" })
+}
+
+test "any line is sorted out as the model does it" (
+  line: List<Terms>,
+  capacity: Capacity,
+  price: Price,
+) {
+  expect letters(line, capacity, price) == model_letters(line, capacity, price).join("")
+}
+
+// Limits that are drawn at random are seldom near their shares, and seldom tie.
+test "lines whose limits are close to their shares are sorted out as the model does it" (
+  seed: u64,
+) {
+  var rng = random.new(seed)
+  for _ in 0..40 {
+    (capacity, price) = (Capacity(1 + rng.below(8)), Price(Money.units(rng.below(4) * 50 + 1)))
+    var line = List<Terms>()
+    for _ in 0..rng.below(12) {
+      quantity = Quantity([1, 2, 3, 5, 10, 20][rng.below(6)])
+      cents = price.units * quantity * (3 + rng.below(6)) / (4 * capacity) + rng.below(2)
+      line.push(order(quantity, if rng.below(5) > 0 { Limit(Money.units(cents)) } else { none }))
+    }
+
+    expect letters(line, capacity, price) == model_letters(line, capacity, price).join("")
+  }
+}
