@@ -1,5 +1,4 @@
-// Sharing one sheet's spaces among the orders, so that the fewest sheets fill them all. The server
-// decides with this, and the page uses it to preview an order.
+// Sharing one sheet's spaces among the orders, so that the fewest sheets fill them all.
 
 const max_capacity = 200
 const max_quantity = 10_000

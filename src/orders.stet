@@ -1,7 +1,8 @@
 // Placing, changing and withdrawing a dog's order in a run.
 import calls { Edit, Seen }
 import server/backend { Tx, User }
-import ../share/planning { Quantity }
+import ../share/costs { Money }
+import ../share/planning { Quantity, SheetCount }
 import ./access
 import ./notices
 import ./saved_run { Order, Run }
@@ -62,4 +63,27 @@ export mutation withdraw(
   order = run.orders.remove(at)
   if not access.is_own(user, order) { notices.order_removed(edit tx, run_id, run, order) }
   db.runs.put(run_id, run)
+}
+
+pub data Preview { printed: Int, cost: Money, sheets: SheetCount }
+
+// What the dog would get if its order were placed, or changed, just now.
+export query preview(
+  user: User,
+  db: State,
+  run_id: Text,
+  dog_id: Text,
+  quantity: Quantity,
+) -> Preview {
+  dog = access.own_dog(db, user, dog_id)
+  var run = access.run_to_change(db, run_id)
+  at = run.position_of(dog_id) else run.orders.size
+  if at < run.orders.size {
+    run.orders[at].quantity = quantity
+  } else {
+    add_order(edit run, Order { dog_id, handler_id: user.id, card: dog.card, quantity })
+  }
+
+  (plan, shares) = run.outcome()
+  Preview { printed: plan.spaces[at] * plan.sheets, cost: shares[at], sheets: plan.sheets }
 }

@@ -85,6 +85,18 @@ test "a coordinator can remove someone's order, but only its handler can place o
   })
 }
 
+test "a preview saves nothing, and is only for one's own dog in an open run" {
+  play(() => {
+    team = team_with_orders()
+    previewing = Server.orders.preview(team.run, team.rex, 80)
+    expect team.ann.send(previewing) == Preview { printed: 85, cost: 27.62, sheets: 17 }
+    expect layout_of(team.ann, team.run) == "20 sheets: Rex 5 +0, Pip 3 +10, Ada 2 +10"
+    expect each(team.bo, team.admin).send(previewing) fails e and e.kind is :not_found
+    close_run(team.admin, team.run)
+    expect team.ann.send(previewing) fails e and e.message.contains("has been closed")
+  })
+}
+
 test "an order isn't changed or withdrawn from a screen that's out of date" {
   play(() => {
     (ann, run) = (joined("ann"), open_run(signed_in("admin"), 10))

@@ -6,7 +6,7 @@ import ../../share/planning { Quantity }
 import ../../src/dogs { OwnDog }
 import ../../src/orders
 import ../../src/shown_run { Line, ShownRun }
-import ./order_preview
+import ./order_preview { OrderPreview }
 import ./portrait { DogName }
 import ./wording
 
@@ -53,7 +53,9 @@ view NewOrder(run: ShownRun, dog: OwnDog) {
         <button class="primary" aria-label="Order for {dog.card.name}">"Order"</button>
       </div>
       <output>
-        if @draft.value() is some(quantity) { "{order_preview.describe(run, dog.id, quantity)}" }
+        if @draft.value() is some(quantity) {
+          <OrderPreview run={run} dog_id={dog.id} quantity={quantity}/>
+        }
       </output>
     }
   </form>
@@ -85,7 +87,7 @@ view PlacedOrder(run: ShownRun, line: Line) {
       if not @is_edited {
         "Gets {wording.outcome(line.printed, line.extra)} for {wording.money(line.cost)}."
       } else if @draft.value() is some(quantity) {
-        "{order_preview.describe(run, line.dog_id, quantity)}"
+        <OrderPreview run={run} dog_id={line.dog_id} quantity={quantity}/>
       }
     </output>
   </form>

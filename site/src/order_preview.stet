@@ -1,18 +1,18 @@
-// What an order would come to, worked out as it's typed, in the way that the server will.
-import ../../share/costs
+// What an order would come to, as it's typed. The server works that out, since it depends on other
+// people's limits.
 import ../../share/planning { Quantity }
+import ../../src/orders { Preview }
 import ../../src/shown_run { ShownRun }
 import ./wording
 
-// The dog has to have an order in the run already, or else room for one.
-pub fn describe(run: ShownRun, dog_id: Str, quantity: Quantity) -> Text {
-  var quantities = run.lines.map(line => line.ordered)
-  at = run.lines.find_where(line => line.dog_id == dog_id) else quantities.size
-  if at < quantities.size { quantities[at] = quantity } else { quantities.push(quantity) }
+pub view OrderPreview(run: ShownRun, dog_id: Text, quantity: Quantity) {
+  live preview = Server.orders.preview(run.id, dog_id, quantity)
 
-  plan = planning.best_plan(quantities, run.details.capacity)
-  printed = plan.spaces[at] * plan.sheets
-  cost = costs.split(costs.bill(run.details.price, plan.sheets), quantities)[at]
-  effect = if plan.sheets == run.sheets { "stay at" } else { "take" }
-  "Would get {wording.outcome(printed, printed - quantity)} for {wording.money(cost)}. The run would {effect} {wording.sheets(plan.sheets)}."
+  if @preview is some(preview) { "{describe(preview, quantity, run.sheets)}" }
+}
+
+fn describe(preview: Preview, quantity: Quantity, sheets_now: Int) -> Text {
+  Preview { printed, cost, sheets } = preview
+  effect = if sheets == sheets_now { "stay at" } else { "take" }
+  "Would get {wording.outcome(printed, printed - quantity)} for {wording.money(cost)}. The run would {effect} {wording.sheets(sheets)}."
 }
