@@ -50,9 +50,14 @@ pub fn runs_newest_first(db: State) -> List<(Text, Run)> {
 }
 
 // ## Orders
-// Everyone sees each order's card and quantity, since those decide the sheet that they all share.
+// Everyone sees the card and quantity of each order on the sheet, since they all share it.
 
 pub fn is_own(user: User, order: Order) -> Bool { order.handler_id == user.id }
+
+// Whether the user may see the order even while it waits.
+pub fn may_see_in_full(user: User, order: Order) -> Bool {
+  is_own(user, order) or is_coordinator(user)
+}
 
 // Only a coordinator is told whose dog is whose.
 pub fn handler_name(db: State, user: User, order: Order) -> Text? {
@@ -63,9 +68,16 @@ pub type OrderAction = change | withdraw
 
 // Returns the position of a dog's order in the run, if the user may do `action` to it.
 pub fn order_position(run: Run, user: User, dog_id: Str, action: OrderAction) -> Size {
-  at = run.position_of(dog_id) else fail calls.not_found("That order has been withdrawn.")
-  if is_own(user, run.orders[at]) or (action is :withdraw and is_coordinator(user)) { return at }
-  fail calls.forbidden("That's another handler's order.")
+  if run.position_of(dog_id) is some(at) {
+    if is_own(user, run.orders[at]) or (action is :withdraw and is_coordinator(user)) { return at }
+
+    // For a waiting order, this refusal would give away which dog it's for.
+    if run.outcome().place_on_sheet(dog_id) is not none {
+      fail calls.forbidden("That's another handler's order.")
+    }
+  }
+
+  fail calls.not_found("That order has been withdrawn.")
 }
 
 // ## Payments and pickups

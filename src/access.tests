@@ -65,6 +65,7 @@ test "a handler can't tell whether another has paid" with scenarios {
     _ = team.bo.post_call(Server.runs.delete(team.run, Seen.of(details)))
     _ = invited("cy")
     next_run = open_run(team.admin, 4)
+    _ = team.bo.send(Server.orders.preview(next_run, team.pip, 5))
     team.bo.send(
       Server.orders.withdraw(next_run, order_for(team.bo, next_run, "Moss", 5), Seen.of(5))
     )
@@ -93,6 +94,10 @@ test "a handler can't tell whose dog is whose, in an open run or a closed one" w
     _ = team.bo.post_call(Server.dogs.change(moss.dog_id, Edit.of(moss.card, moss.card)))
     _ = team.bo.post_call(Server.dogs.remove(Seen.of(OwnDog { id: moss.dog_id, card: moss.card })))
     for run in runs {
+      for dog_id in [copy team.pip, copy moss.dog_id] {
+        _ = team.bo.post_call(Server.orders.preview(run, dog_id, 5))
+      }
+
       _ = team.bo.post_call(Server.orders.change(run, moss.dog_id, Edit.of(20, 5)))
       _ = team.bo.post_call(Server.orders.withdraw(run, moss.dog_id, Seen.of(20)))
     }

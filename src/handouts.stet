@@ -8,8 +8,7 @@ import ../share/costs { Money }
 import ./access
 import ./account
 import ./roles { Role }
-import ./saved_run { Run }
-import ./shown_run { ShownRun }
+import ./saved_run { Outcome, handlers_of }
 import ./state { database, Progress, State }
 import ./totals { Totals }
 
@@ -32,8 +31,8 @@ pub data Handout {
 pub Handout is fields.Fields
 pub HandoutId is fields.Fields
 
-spec fn Handout.adds_up(self, run: Run) -> Bool {
-  Totals { printed: @printed, extra: @extra, share: @share }.are_for(run, @id.handler_id)
+spec fn Handout.adds_up(self, outcome: Outcome) -> Bool {
+  Totals { printed: @printed, extra: @extra, share: @share }.are_for(outcome, @id.handler_id)
 }
 
 spec fn times_listed(handouts: [Handout], handler_id: Str) -> Int {
@@ -52,11 +51,11 @@ export query list(user: User, run_id: Text) -> List<Handout> {
   visible_to(user, db, database.members(), run_id)
 }
 
-// A coordinator gets every handler's, and anyone else only their own.
+// A coordinator gets that of every handler on the sheet, and anyone else only their own.
 fn visible_to(user: User, db: State, accounts: Members, run_id: Text) -> List<Handout> {
   claim succeeds == (db.runs.row(run_id) is not none)
   claim if succeeds and db.runs.row(run_id) is some(run) {
-    every handout in result { handout.adds_up(run) }
+    every handout in result { handout.adds_up(run.outcome()) }
   }
 
   // A row has its own handler's address, so nobody but a coordinator is sent anyone else's.
@@ -71,27 +70,28 @@ fn visible_to(user: User, db: State, accounts: Members, run_id: Text) -> List<Ha
   claim if succeeds and db.runs.row(run_id) is some(run) {
     every id: Text {
       times_listed(result, id)
-        == if run.orders.any(order => order.handler_id == id) and may_see(user, id) { 1 } else { 0 }
+        == if run.outcome().on_sheet.any(order => order.handler_id == id) and may_see(user, id) {
+          1
+        } else {
+          0
+        }
     }
   }
 
-  run = access.run(db, run_id)
-  shown = ShownRun(db, user, run_id, run)
+  outcome = access.run(db, run_id).outcome()
   var handouts = List<Handout>()
-  handler_ids = run.handler_ids()
+  handler_ids = handlers_of(outcome.on_sheet)
   for handler_id in handler_ids {
     invariant every id: Text {
       times_listed(handouts, id)
         == if handler_ids.has(id) and not _rest.has(id) and may_see(user, id) { 1 } else { 0 }
     }
 
-    invariant every handout in handouts {
-      if run.outcome() returns _ { handout.adds_up(run) }
-    }
+    invariant every handout in handouts { handout.adds_up(outcome) }
 
     progress = access.progress(db, user, run_id, handler_id) else continue
-    theirs = run.orders.filter(order => order.handler_id == handler_id)
-    Totals { printed, extra, share } = Totals(run, shown, handler_id)
+    theirs = outcome.on_sheet.filter(order => order.handler_id == handler_id)
+    Totals { printed, extra, share } = Totals(outcome, handler_id)
     handouts.push(Handout {
       id: HandoutId { run_id, handler_id },
       handler: account.name_of(db, handler_id),
@@ -126,7 +126,7 @@ fn progress_to_change(db: State, staff: Staff, id: HandoutId) -> Progress {
     fail calls.invalid("Close the run first, since shares can still change.")
   }
 
-  if not run.handler_ids().has(id.handler_id) {
+  if not handlers_of(run.orders).has(id.handler_id) {
     fail calls.not_found("They didn't order in this run.")
   }
 

@@ -1,5 +1,6 @@
 // What's true of all the saved rows. `hold` says it for proofs, and the other functions check it on
 // the rows that one change has touched.
+import ../share/waiting { max_orders }
 import ./saved_run { Order, Run }
 import ./state { State }
 
@@ -10,7 +11,7 @@ pub spec fn hold(db: State) -> Bool {
 }
 
 pub spec fn is_sound(db: State, run: Run) -> Bool {
-  run.orders.size <= run.details.capacity
+  has_room_for_its_orders(run)
     and run.orders.all_distinct(order => order.dog_id)
     and if run.closing is none {
       every order in run.orders {
@@ -29,18 +30,23 @@ pub fn hold_for_every_run(db: State) -> Bool {
   claim if result { hold(db) }
 
   for (_, run) in db.runs.all().to_list() {
-    if run.orders.size > run.details.capacity or not are_dogs_distinct(run.orders) { return false }
+    if not has_room_for_its_orders(run) or not are_dogs_distinct(run.orders) { return false }
     if not follows_its_dogs(db, run) { return false }
   }
 
   true
 }
 
-pub fn dogs_fit(before: State, after: State) -> Bool {
+pub fn orders_fit(before: State, after: State) -> Bool {
   after.runs.all_changes(before.runs, (_, _, new_run) => {
     run = new_run else return true
-    run.orders.size <= run.details.capacity
+    has_room_for_its_orders(run)
   })
+}
+
+// All of a closed run's orders are on its sheet.
+fn has_room_for_its_orders(run: Run) -> Bool {
+  run.orders.size <= if run.closing is none { max_orders } else { run.details.capacity }
 }
 
 pub fn one_order_each(before: State, after: State) -> Bool {

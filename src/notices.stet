@@ -7,7 +7,7 @@ import server/backend { Tx }
 import server/jobs
 import server/mail
 import ./mail_settings { Mailer }
-import ./saved_run { Order, Run }
+import ./saved_run { Order, Outcome, Run, handlers_of }
 import ./state { database }
 
 data Notice { handler_id: Text, run_id: Text, subject: Text, text: Text }
@@ -20,30 +20,34 @@ Notices is jobs.Queue {
   Value = Notice
 }
 
-pub fn run_closed(edit tx: Tx, run_id: Str, run: Run) {
-  for handler_id in run.handler_ids() {
-    subject = "Your cards from {run.details.title}"
-    Notices {}.add(edit tx, handler_id, Notice {
-      handler_id,
-      run_id,
-      subject,
-      text: receipt(run, handler_id),
-    })
+// Each handler gets one mail, about their orders on the sheet and those that were left waiting.
+pub fn run_closed(edit tx: Tx, run_id: Str, run: Run, left: [Order]) {
+  (title, outcome) = (run.details.title, run.outcome())
+  for handler_id in handlers_of(run.orders + left) {
+    gets_cards = run.orders.any(order => order.handler_id == handler_id)
+    var text = "{title} has closed, and is going to the printer.\n\n{receipt(outcome, handler_id)}"
+    for order in left {
+      if order.handler_id != handler_id { continue }
+      text.add(
+        "{order.card.name}'s order was waiting, and wasn't printed. You owe nothing for it.\n"
+      )
+    }
+
+    // The note is about paying and picking up.
+    if gets_cards and not run.details.note.is_blank() { text.add("\n{run.details.note}\n") }
+    subject = if gets_cards { "Your cards from {title}" } else { "{title} has closed" }
+    Notices {}.add(edit tx, handler_id, Notice { handler_id, run_id, subject, text })
   }
 }
 
-fn receipt(run: Run, handler_id: Str) -> Text {
-  (plan, shares) = run.outcome()
-  var text = "{run.details.title} has closed, and is going to the printer.\n\n"
-  for i, order in run.orders {
+fn receipt(outcome: Outcome, handler_id: Str) -> Text {
+  var text = ""
+  for i, order in outcome.on_sheet {
     if order.handler_id != handler_id { continue }
-    printed = plan.spaces[i] * plan.sheets
-    text.add(
-      "{order.card.name} gets {printed} ({printed - order.quantity} extra) for ${shares[i]}.\n"
-    )
+    (printed, share) = (outcome.printed(i), outcome.shares[i])
+    text.add("{order.card.name} gets {printed} ({printed - order.quantity} extra) for ${share}.\n")
   }
 
-  if not run.details.note.is_blank() { text.add("\n{run.details.note}\n") }
   text
 }
 

@@ -3,6 +3,7 @@ import calls { Edit, Seen }
 import server/backend { Tx, User }
 import ../share/costs { Money }
 import ../share/planning { Quantity, SheetCount }
+import ../share/waiting { Reason, max_orders }
 import ./access
 import ./notices
 import ./saved_run { Order, Run }
@@ -15,10 +16,10 @@ export mutation place(user: User, edit db: State, run_id: Text, dog_id: Text, qu
   db.runs.put(run_id, run)
 }
 
-// The rules would all hold if every order were refused, so this claims just when one is accepted.
+// The rules would all hold if every order were refused, so this claims just when one is taken.
 fn add_order(edit run: Run, order: Order) {
   spec is_new = every other in old run.orders { other.dog_id != order.dog_id }
-  claim succeeds == (is_new and old run.orders.size < run.details.capacity)
+  claim succeeds == (is_new and old run.orders.size < 300)
   claim if succeeds { run.orders == old run.orders + [order] }
 
   name = order.card.name
@@ -26,8 +27,8 @@ fn add_order(edit run: Run, order: Order) {
     fail calls.invalid("{name} already has an order in this run. You can change that one.")
   }
 
-  if run.orders.size >= run.details.capacity {
-    fail calls.invalid("Every space on this sheet is taken, so there's no room for {name}.")
+  if run.orders.size >= max_orders {
+    fail calls.invalid("A run takes up to {max_orders} orders, so there's no room for {name}.")
   }
 
   run.orders.push(order)
@@ -65,7 +66,7 @@ export mutation withdraw(
   db.runs.put(run_id, run)
 }
 
-pub data Preview { printed: Int, cost: Money, sheets: SheetCount }
+pub type Preview = gets(printed: Int, cost: Money, sheets: SheetCount) | waits(Reason)
 
 // What the dog would get if its order were placed, or changed, just now.
 export query preview(
@@ -77,13 +78,17 @@ export query preview(
 ) -> Preview {
   dog = access.own_dog(db, user, dog_id)
   var run = access.run_to_change(db, run_id)
-  at = run.position_of(dog_id) else run.orders.size
-  if at < run.orders.size {
+  if run.position_of(dog_id) is some(at) {
     run.orders[at].quantity = quantity
   } else {
     add_order(edit run, Order { dog_id, handler_id: user.id, card: dog.card, quantity })
   }
 
-  (plan, shares) = run.outcome()
-  Preview { printed: plan.spaces[at] * plan.sheets, cost: shares[at], sheets: plan.sheets }
+  outcome = run.outcome()
+  if outcome.waiting.first_where(it => it.order.dog_id == dog_id) is some(waiting_order) {
+    return :waits(waiting_order.reason)
+  }
+
+  at = outcome.place_on_sheet(dog_id) else panic("an order that doesn't wait is on the sheet")
+  :gets(outcome.printed(at), outcome.shares[at], outcome.plan.sheets)
 }

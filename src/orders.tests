@@ -5,8 +5,9 @@ import ../share/run_details { RunDetails }
 import ./account { joined, signed_in }
 import ./dogs { OwnDog, add_dog }
 import ./main { only_winner, play, race }
-import ./runs { close_run, open_run }
+import ./runs { close_run, open_run, set_spaces }
 import ./shown_run { cards_on_sheet, team_with_orders }
+import ./handouts
 
 with scenarios
 
@@ -38,7 +39,7 @@ test "the layout follows each order, change and withdrawal" {
   })
 }
 
-test "five handlers race for three spaces, and exactly three get one" {
+test "five handlers race for three spaces, and exactly three get one while the others wait" {
   play(() => {
     run = open_run(signed_in("admin"), 3)
     handlers = ["bo", "cy", "di", "ed", "flo"].map(name => joined(name))
@@ -46,9 +47,11 @@ test "five handlers race for three spaces, and exactly three get one" {
       handler.new_call(Server.orders.place(run, add_dog(handler, "Rex"), 10))
     }))
 
-    expect replies.count(reply => reply.status() == 200) == 3
-    expect replies.count(reply => reply.contains("there's no room for Rex")) == 2
-    expect handlers[0].send(Server.runs.one(run)).lines.size == 3
+    expect replies.all(reply => reply.status() == 200)
+    views = handlers.map(handler => handler.send(Server.runs.one(run)))
+    expect views.all(it => it.lines.size == 3 and it.waiting_count == 2)
+    expect views.count(it => it.lines.any(line => line.is_mine)) == 3
+    expect views.count(it => it.waiting.size == 1) == 2
   })
 }
 
@@ -89,7 +92,7 @@ test "a preview saves nothing, and is only for one's own dog in an open run" {
   play(() => {
     team = team_with_orders()
     previewing = Server.orders.preview(team.run, team.rex, 80)
-    expect team.ann.send(previewing) == Preview { printed: 85, cost: 27.62, sheets: 17 }
+    expect team.ann.send(previewing) == :gets(85, 27.62, 17)
     expect layout_of(team.ann, team.run) == "20 sheets: Rex 5 +0, Pip 3 +10, Ada 2 +10"
     expect each(team.bo, team.admin).send(previewing) fails e and e.kind is :not_found
     close_run(team.admin, team.run)
@@ -119,7 +122,7 @@ test "a run with orders can't be deleted, or given fewer spaces than it has dogs
     expect admin.send(Server.runs.change(run, Edit.of(was, RunDetails {
       ..was,
       capacity: 1,
-    }))) fails e and e.message == "2 dogs have orders, and each needs a space."
+    }))) fails e and e.message == "2 dogs are on the sheet, and each needs a space."
 
     _ = admin.send(Server.runs.change(run, Edit.of(was, RunDetails { ..was, capacity: 2 })))
     expect layout_of(ann, run) == "20 sheets: Rex 1 +0, Ada 1 +15"
@@ -138,7 +141,7 @@ test "an ordered dog's new card goes on the sheet, and the dog can't be removed"
 }
 
 // ## At the same moment
-// In each of these, one call has to be refused, and not with an error of the server's.
+// In each of these, one call has to give way, and not with an error of the server's.
 
 test "an order races a coordinator who takes away the last free space" {
   play(() => {
@@ -147,9 +150,12 @@ test "an order races a coordinator who takes away the last free space" {
     (_, ada) = (order_for(ann, run, "Rex", 10), add_dog(ann, "Ada"))
     was = admin.send(Server.runs.one(run)).details
     shrinking = Server.runs.change(run, Edit.of(was, RunDetails { ..was, capacity: 1 }))
-    winner =
-      only_winner([ann.new_call(Server.orders.place(run, ada, 4)), admin.new_call(shrinking)])
-    expect layout_of(ann, run) == ["10 sheets: Rex 1 +0, Ada 1 +6", "10 sheets: Rex 1 +0"][winner]
+    replies = race([ann.new_call(Server.orders.place(run, ada, 4)), admin.new_call(shrinking)])
+    is_cut = replies[1].status() == 200
+    expect replies[0].status() == 200 and (is_cut or replies[1].contains("2 dogs are on the sheet"))
+    expect layout_of(ann, run)
+      == if is_cut { "10 sheets: Rex 1 +0" } else { "10 sheets: Rex 1 +0, Ada 1 +6" }
+    expect ann.send(Server.runs.one(run)).waiting_count == if is_cut { 1 } else { 0 }
   })
 }
 
@@ -227,7 +233,7 @@ test "only a coordinator's table has buttons to remove an order" with test_tabs 
   })
 }
 
-test "of two handlers who both see the last space, the slower is told that it's gone"
+test "of two handlers who both see the last space, the slower is told that they're waiting"
     with test_tabs {
   play(() => {
     (ann, bo, run) = (joined("ann"), joined("bo"), open_run(signed_in("admin"), 1))
@@ -237,8 +243,9 @@ test "of two handlers who both see the last space, the slower is told that it's 
     tab.set_network(:late_request(2s))
     tab.click("Order for Rex")
     _ = order_for(bo, run, "Pip", 5)
-    refusal = "Every space on this sheet is taken, so there's no room for Rex."
-    expect becomes_true(10s, () => tab.is_visible(refusal))
+    status =
+      "Waiting because the sheet is full. While it waits, it gets no cards and costs nothing."
+    expect becomes_true(10s, () => tab.is_visible(status))
     expect layout_of(ann, run) == "5 sheets: Pip 1 +0"
   })
 }
@@ -268,5 +275,75 @@ test "an edit that arrives just after the closing is refused, and says why" with
     refusal = "Spring has been closed, so it can't be changed any more."
     expect becomes_true(10s, () => tab.is_visible(refusal))
     expect layout_of(team.ann, team.run) == "20 sheets: Rex 5 +0, Pip 3 +10, Ada 2 +10"
+  })
+}
+
+// ## Waiting
+
+// Who is on the sheet and what they pay, and then the waiting orders that the viewer may see.
+pub fn line_of(viewer: TestClient, run_id: Str) -> Text {
+  run = viewer.send(Server.runs.one(run_id))
+  on_sheet = run.lines.map(line => "{line.card.name} ${line.cost}")
+  others = run.waiting.map(line => "{line.card.name} waits ({line.reason.name})")
+  "{run.sheets} sheets: {(on_sheet + others).join(", ")}"
+}
+
+test "a dog waits while the sheet is full, and gets on when there's a space" {
+  play(() => {
+    (admin, ann, bo, cy) = (signed_in("admin"), joined("ann"), joined("bo"), joined("cy"))
+    run = open_run(admin, 2, price: 1)
+    (a, _, _) =
+      (order_for(ann, run, "A", 100), order_for(bo, run, "B", 100), order_for(cy, run, "C", 50))
+    expect line_of(admin, run) == "100 sheets: A $50.00, B $50.00, C waits (full_sheet)"
+    ann.send(Server.orders.withdraw(run, a, Seen.of(100)))
+    expect line_of(admin, run) == "100 sheets: B $66.67, C $33.33"
+    ann.send(Server.orders.place(run, a, 100))
+    expect line_of(admin, run) == "100 sheets: B $66.67, C $33.33, A waits (full_sheet)"
+    set_spaces(admin, run, 3)
+    expect line_of(admin, run) == "100 sheets: B $40.00, C $20.00, A $40.00"
+    expect set_spaces(admin, run, 2) fails e
+      and e.message == "3 dogs are on the sheet, and each needs a space."
+  })
+}
+
+test "a waiting order follows its dog's card, keeps the dog, and is changed like any other" {
+  play(() => {
+    (admin, ann, bo) = (signed_in("admin"), joined("ann"), joined("bo"))
+    run = open_run(admin, 1, price: 1)
+    (_, id) = (order_for(ann, run, "Rex", 10), order_for(bo, run, "Pip", 5))
+    _ = order_for(ann, run, "Ada", 5)
+    card = bo.send(Server.dogs.change(id, Edit.of(Card { name: "Pip" }, Card { name: "Mud" })))
+    _ = bo.send(Server.orders.change(run, id, Edit.of(5, 50)))
+    expect line_of(admin, run)
+      == "10 sheets: Rex $10.00, Mud waits (full_sheet), Ada waits (full_sheet)"
+    expect bo.send(Server.dogs.remove(Seen.of(OwnDog { id, card }))) fails e
+      and e.message == "Withdraw Mud's order from Spring first."
+    expect bo.send(Server.handouts.list(run)).is_empty()
+
+    // Ann can't see it, or tell it from an order that isn't there.
+    withdrawing = Server.orders.withdraw(run, id, Seen.of(50))
+    expect line_of(ann, run) == "10 sheets: Rex $10.00, Ada waits (full_sheet)"
+    expect ann.send(withdrawing) fails e and e.message == "That order has been withdrawn."
+    each(bo, admin).send(withdrawing)
+    expect ann.send(Server.runs.one(run)).waiting_count == 1
+  })
+}
+
+test "a handler is told that their order would wait, and then sees it get on" with test_tabs {
+  play(() => {
+    (ann, bo, run) = (joined("ann"), joined("bo"), open_run(signed_in("admin"), 1, price: 1))
+    (pip, _) = (order_for(bo, run, "Pip", 5), add_dog(ann, "Rex"))
+    tab = ann.open_tab("/runs/{run}")
+    tab.type("Cards for Rex", "10")
+    expect tab.is_visible("This order would wait, because the sheet is full.")
+    tab.click("Order for Rex")
+    expect tab.texts(css("aside .badge")) == ["Waiting"] and cards_on_sheet(tab) == "Pip"
+
+    tab.type("Cards for Rex", "12")
+    bo.send(Server.orders.withdraw(run, pip, Seen.of(5)))
+    preview = "Would get 12 cards (no extra) for $12.00. The run would take 12 sheets."
+    expect becomes_true(15s, () => tab.is_visible(preview))
+    tab.click("Update Rex's order")
+    expect tab.texts(css("aside .badge")) == ["Ordered"] and cards_on_sheet(tab) == "Rex"
   })
 }

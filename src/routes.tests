@@ -40,13 +40,15 @@ data Model { dogs: List<ModelDog>, runs: List<ModelRun> }
 
 fn ModelRun.place_of(self, pet: Pet) -> Size? { @orders.find_where(order => order.pet == pet) }
 
+fn ModelRun.on_sheet(self) -> List<ModelOrder> { @orders[..min(@orders.size, @spaces)] }
+
 // Returns whether the step is allowed, and takes it if so.
 fn Model.apply(edit self, by: Person, step: Step) -> Bool {
   match step {
     :place(n, pet, cards) => {
       edit run = @runs[n]
       if by != pet.handler or @dogs[Int(pet)].is_removed or run.status is not :open { return false }
-      if run.place_of(pet) is not none or run.orders.size == run.spaces { return false }
+      if run.place_of(pet) is not none { return false }
       run.orders.push(ModelOrder { pet, name: @dogs[Int(pet)].name, cards })
     }
     :change(n, pet, cards) => {
@@ -73,11 +75,12 @@ fn Model.apply(edit self, by: Person, step: Step) -> Bool {
       @dogs[Int(pet)].is_removed = true
     }
     :resize(n, spaces) => {
-      if not @runs[n].is_open_to(by) or spaces < @runs[n].orders.size { return false }
+      if not @runs[n].is_open_to(by) or spaces < @runs[n].on_sheet().size { return false }
       @runs[n].spaces = spaces
     }
     :close(n) => {
       if not @runs[n].is_open_to(by) or @runs[n].orders.is_empty() { return false }
+      @runs[n].orders = @runs[n].on_sheet()
       @runs[n].status = :closed
     }
     :delete(n) => {
@@ -152,7 +155,7 @@ fn Model.check_runs(self, viewer: Person, client: TestClient) {
     shown = client.send(Server.runs.one(run.id))
     expect shown.details == run.details() and (shown.closed_at is none) == (run.status is :open)
     expect shown.lines.map(line => "{line.card.name} {line.ordered} {line.is_mine}")
-      == run.orders.map(order => "{order.name} {order.cards} {order.pet.handler == viewer}")
+      == run.on_sheet().map(order => "{order.name} {order.cards} {order.pet.handler == viewer}")
   }
 }
 

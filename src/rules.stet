@@ -3,7 +3,7 @@ import unicode
 import server/members { Members }
 import ../share/costs
 import ./invitations
-import ./saved_run { Order, Run }
+import ./saved_run { Order, Run, quantities_of }
 import ./state { State, max_dogs_per_handler }
 
 pub fn only_own_name(before: State, after: State, user_id: Str) -> Bool {
@@ -49,7 +49,7 @@ pub fn closes_well(before: State, after: State) -> Bool {
   after.runs.all_changes(before.runs, (_, _, new_run) => {
     run = new_run else return true
     closing = run.closing else return true
-    closing.plan.is_best_for(run.quantities(), run.details.capacity)
+    closing.plan.is_best_for(quantities_of(run.orders), run.details.capacity)
       and closing.plan.spaces.sum() == run.details.capacity
   })
 }
@@ -59,7 +59,11 @@ pub fn closes_fairly(before: State, after: State) -> Bool {
   after.runs.all_changes(before.runs, (_, _, new_run) => {
     run = new_run else return true
     closing = run.closing else return true
-    costs.is_fair_split(closing.shares, run.details.price * closing.plan.sheets, run.quantities())
+    costs.is_fair_split(
+      closing.shares,
+      run.details.price * closing.plan.sheets,
+      quantities_of(run.orders),
+    )
   })
 }
 

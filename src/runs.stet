@@ -7,7 +7,7 @@ import ../share/run_details { RunDetails }
 import ./access
 import ./notices
 import ./shown_run { ShownRun }
-import ./saved_run { Closing, Run }
+import ./saved_run { Closing, Outcome, Run }
 import ./state { State }
 import ./totals { Totals }
 
@@ -24,13 +24,14 @@ pub data ClosedRun {
 
 pub ClosedRun is fields.Fields
 
-fn ClosedRun.new(run: ShownRun, closed_at: Moment, mine: Totals) -> ClosedRun {
+fn ClosedRun.new(user: User, id: Str, run: Run, closing: Closing) -> ClosedRun {
+  mine = Totals(run.outcome(), user.id)
   ClosedRun {
-    id: run.id,
+    id,
     title: run.details.title,
-    closed_at,
-    dogs: run.lines.size,
-    sheets: run.sheets,
+    closed_at: closing.at,
+    dogs: run.orders.size,
+    sheets: closing.plan.sheets,
     my_cards: mine.printed,
     my_share: mine.share,
   }
@@ -41,7 +42,7 @@ spec fn ClosedRun.sums_up(self, run: Run, user: User) -> Bool {
     and @dogs == run.orders.size
     and @sheets == closing.plan.sheets
     and any mine: Totals {
-      mine.are_for(run, user.id) and @my_cards == mine.printed and @my_share == mine.share
+      mine.are_for(run.outcome(), user.id) and @my_cards == mine.printed and @my_share == mine.share
     }
 }
 
@@ -71,10 +72,9 @@ export query list(user: User, db: State) -> RunList {
         and if saved.outcome() returns _ { listed.shows(saved, user) }
     }
 
-    shown = ShownRun(db, user, id, run)
-    match shown.closed_at {
-      some(closed_at) => found.closed.push(ClosedRun(shown, closed_at, Totals(run, shown, user.id)))
-      none => found.open.push(shown)
+    match run.closing {
+      some(closing) => found.closed.push(ClosedRun(user, id, run, closing))
+      none => found.open.push(ShownRun(db, user, id, run))
     }
   }
 
@@ -104,9 +104,10 @@ export mutation change(
 ) -> RunDetails {
   var run = access.run_to_change(db, id)
   new_details = details.over(run.details)
-  if new_details.capacity < run.orders.size {
+  dogs = run.outcome().on_sheet.size
+  if new_details.capacity < dogs {
     fail calls.invalid(
-      "{run.orders.size} dogs have orders, and each needs a space.",
+      "{dogs} dogs are on the sheet, and each needs a space.",
       field: "details.capacity",
     )
   }
@@ -127,17 +128,17 @@ export mutation close(staff: Staff, edit db: State, edit tx: Tx, seen: Seen<Show
   }
 
   id = seen.value.id
-  var run = access.run_to_change(db, id)
+  run = access.run_to_change(db, id)
   seen.check_unchanged(
     ShownRun(db, User.of_staff(staff), id, run),
     message: "The run has just changed, so it's still open. Look it over, and close it again.",
   )
-  if run.orders.is_empty() { fail calls.invalid("There's nothing to print yet.") }
+  Outcome { on_sheet, plan, shares, waiting } = run.outcome()
+  if on_sheet.is_empty() { fail calls.invalid("There's nothing to print yet.") }
 
-  (plan, shares) = run.outcome()
-  run.closing = Closing { at: tx.now, plan, shares }
-  notices.run_closed(edit tx, id, run)
-  db.runs.put(id, run)
+  closed = Run { ..run, orders: on_sheet, closing: Closing { at: tx.now, plan, shares } }
+  notices.run_closed(edit tx, id, closed, waiting.map(it => it.order))
+  db.runs.put(id, closed)
 }
 
 export mutation delete(_: Staff, edit db: State, id: Text, seen: Seen<RunDetails>) {

@@ -22,6 +22,11 @@ pub fn close_run(coordinator: TestClient, id: Str) {
   coordinator.send(Server.runs.close(Seen.of(coordinator.send(Server.runs.one(id)))))
 }
 
+pub fn set_spaces(coordinator: TestClient, id: Str, capacity: Capacity) {
+  was = coordinator.send(Server.runs.one(id)).details
+  _ = coordinator.send(Server.runs.change(id, Edit.of(was, RunDetails { ..was, capacity })))
+}
+
 test "a coordinator opens a run, edits it and deletes it" with test_tabs {
   play(() => {
     tab = invited("cora", :coordinator).0.open_tab("/")
@@ -206,7 +211,7 @@ test "too few spaces for the dogs is explained at that field, and what was typed
     tab = team.admin.open_tab("/runs/{team.run}/edit")
     tab.type("Cards per sheet", "2")
     tab.click("Save run")
-    expect tab.texts(css(".field-error")) == ["3 dogs have orders, and each needs a space."]
+    expect tab.texts(css(".field-error")) == ["3 dogs are on the sheet, and each needs a space."]
     expect tab.value("Cards per sheet") == "2"
   })
 }

@@ -3,6 +3,7 @@ import ../share/cards { Card }
 import ../share/costs { Money }
 import ../share/planning { Plan, Quantity }
 import ../share/run_details { RunDetails }
+import ../share/waiting { Reason, Terms }
 
 // An order has its own copy of the dog's card, so that a run's row holds all that's printed.
 pub data Order { dog_id: Text, handler_id: Text, card: Card, quantity: Quantity }
@@ -12,44 +13,75 @@ pub data Order { dog_id: Text, handler_id: Text, card: Card, quantity: Quantity 
 pub data Closing { at: Moment, plan: Plan, shares: List<Money> }
   where shares.size == plan.spaces.size
 
-// The orders are in the order that they were placed.
+// The orders are in line, as they were placed. An open run's include those that wait.
 pub data Run { details: RunDetails, orders: List<Order> = [], closing: Closing? = none }
   where (closing?.shares.size else orders.size) == orders.size
 
-pub fn Run.quantities(self) -> List<Quantity> {
+pub fn quantities_of(orders: [Order]) -> List<Quantity> {
   // The rules and the code both call this, so only these claims would notice a mistake in it.
-  claim result.size == @orders.size
-  claim every i in 0..@orders.size { result[i] == @orders[i].quantity }
+  claim result.size == orders.size
+  claim every i in 0..orders.size { result[i] == orders[i].quantity }
 
-  @orders.map(order => order.quantity)
+  orders.map(order => order.quantity)
 }
 
-// The plan, and each order's share of the bill. Until the run is closed, they follow its orders.
-pub fn Run.outcome(self) -> (Plan, List<Money>) {
-  claim if @closing is some(saved) {
-    result == (saved.plan, saved.shares)
-  } else {
-    planning.is_best(result.0, @quantities(), @details.capacity)
-      and (@orders.is_empty() or result.0.spaces.sum() == @details.capacity)
-      and planning.spares_go_to_neediest(result.0.sheets, result.0.spaces, @quantities())
-      and costs.is_fair(result.1, @details.price.units * result.0.sheets, @quantities())
+// Everyone who has one of these orders, once each.
+pub fn handlers_of(orders: [Order]) -> Set<Text> {
+  claim every id: Text {
+    result.has(id) == orders.any(order => order.handler_id == id)
   }
 
-  if @closing is some(closing) { return (closing.plan, closing.shares) }
-  plan = planning.best_plan(@quantities(), @details.capacity)
-  shares = costs.split(costs.bill(@details.price, plan.sheets), @quantities())
-  (plan, shares)
+  Set.of(orders.map(order => order.handler_id))
 }
+
+pub fn Order.terms(self) -> Terms { Terms { quantity: @quantity } }
 
 pub fn Run.position_of(self, dog_id: Str) -> Size? {
   @orders.find_where(order => order.dog_id == dog_id)
 }
 
-// Everyone who has an order, once each.
-pub fn Run.handler_ids(self) -> Set<Text> {
-  claim every id: Text {
-    result.has(id) == @orders.any(order => order.handler_id == id)
+pub data WaitingOrder { order: Order, reason: Reason }
+
+// What a run's line comes to. The plan and the shares are those of the orders on the sheet.
+pub data Outcome {
+  on_sheet: List<Order>,
+  plan: Plan,
+  shares: List<Money>,
+  waiting: List<WaitingOrder> = [],
+}
+
+// Until the run is closed, this follows its orders, its spaces and its price.
+pub fn Run.outcome(self) -> Outcome {
+  claim if @closing is some(saved) {
+    result == Outcome { on_sheet: @orders, plan: saved.plan, shares: saved.shares }
+  } else {
+    quantities = quantities_of(result.on_sheet)
+    planning.is_best(result.plan, quantities, @details.capacity)
+      and (quantities.is_empty() or result.plan.spaces.sum() == @details.capacity)
+      and planning.spares_go_to_neediest(result.plan.sheets, result.plan.spaces, quantities)
+      and costs.is_fair(result.shares, @details.price.units * result.plan.sheets, quantities)
   }
 
-  Set.of(@orders.map(order => order.handler_id))
+  if @closing is some(closing) {
+    return Outcome { on_sheet: @orders, plan: closing.plan, shares: closing.shares }
+  }
+
+  RunDetails { capacity, price, .. } = @details
+  standings = waiting.standings(@orders.map(order => order.terms()), capacity, price)
+  on_sheet = waiting.places_on_sheet(standings).map(at => @orders[at])
+  plan = planning.best_plan(quantities_of(on_sheet), capacity)
+  shares = costs.split(costs.bill(price, plan.sheets), quantities_of(on_sheet))
+  var others = List<WaitingOrder>()
+  for at, order in @orders {
+    if standings[at] is :waiting(reason) { others.push(WaitingOrder { order, reason }) }
+  }
+
+  Outcome { on_sheet, plan, shares, waiting: others }
 }
+
+pub fn Outcome.place_on_sheet(self, dog_id: Str) -> Size? {
+  @on_sheet.find_where(order => order.dog_id == dog_id)
+}
+
+// How many cards the order at this place on the sheet gets.
+pub fn Outcome.printed(self, at: Size) -> Int { @plan.spaces[at] * @plan.sheets }

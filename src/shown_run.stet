@@ -5,12 +5,13 @@ import ../share/cards { Card }
 import ../share/costs { Money }
 import ../share/planning { Capacity, Quantity, SheetCount }
 import ../share/run_details { RunDetails }
+import ../share/waiting { Reason }
 import ./access
 import ./roles { Role }
-import ./saved_run { Run }
+import ./saved_run { Outcome, Run, WaitingOrder }
 import ./state { State }
 
-// One dog's part in a run.
+// One dog's part in a sheet.
 pub data Line {
   key dog_id: Text,
   card: Card,
@@ -25,6 +26,17 @@ pub data Line {
 
 pub Line is fields.Fields
 
+pub data WaitingLine {
+  key dog_id: Text,
+  card: Card,
+  handler: Text?,
+  is_mine: Bool,
+  ordered: Quantity,
+  reason: Reason,
+}
+
+pub WaitingLine is fields.Fields
+
 pub data ShownRun {
   key id: Text,
   details: RunDetails,
@@ -32,18 +44,20 @@ pub data ShownRun {
   sheets: SheetCount,
   bill: Money,
   lines: List<Line>,
+  waiting: List<WaitingLine>,  // Just those that this person may see.
+  waiting_count: Int,
 }
 
-// Whether these are the run's own orders, with the figures that follow from its outcome.
+// Whether these are the orders on the run's sheet, with the figures that follow from its outcome.
 pub spec fn ShownRun.has_figures_of(self, run: Run) -> Bool {
-  (plan, shares) = run.outcome()
+  Outcome { on_sheet, plan, shares, .. } = run.outcome()
   @details == run.details
     and @closed_at == run.closing?.at
     and @sheets == plan.sheets
     and @bill.units == run.details.price.units * plan.sheets
-    and @lines.size == run.orders.size
+    and @lines.size == on_sheet.size
     and every i in 0..@lines.size {
-      (line, order) = (@lines[i], run.orders[i])
+      (line, order) = (@lines[i], on_sheet[i])
       line.dog_id == order.dog_id
         and line.card == order.card
         and line.ordered == order.quantity
@@ -56,7 +70,7 @@ pub spec fn ShownRun.has_figures_of(self, run: Run) -> Bool {
 
 pub spec fn ShownRun.shows(self, run: Run, user: User) -> Bool {
   @has_figures_of(run) and every i in 0..@lines.size {
-    @lines[i].is_mine == (run.orders[i].handler_id == user.id)
+    @lines[i].is_mine == (run.outcome().on_sheet[i].handler_id == user.id)
       and (@lines[i].handler is none or user.role >= Role.coordinator.rank())
   }
 }
@@ -71,21 +85,33 @@ pub fn ShownRun.new(db: State, user: User, id: Str, run: Run) -> ShownRun {
       and result.lines.sum(line => line.cost.units) == result.bill.units
   }
 
-  (plan, shares) = run.outcome()
-  bill = costs.bill(run.details.price, plan.sheets)
+  outcome = run.outcome()
   var lines = List<Line>()
-  for i, order in run.orders {
-    printed = plan.spaces[i] * plan.sheets
+  for i, order in outcome.on_sheet {
+    printed = outcome.printed(i)
     lines.push(Line {
       dog_id: order.dog_id,
       card: order.card,
       handler: access.handler_name(db, user, order),
       is_mine: access.is_own(user, order),
       ordered: order.quantity,
-      spaces: plan.spaces[i],
+      spaces: outcome.plan.spaces[i],
       printed,
       extra: printed - order.quantity,
-      cost: shares[i],
+      cost: outcome.shares[i],
+    })
+  }
+
+  var waiting_lines = List<WaitingLine>()
+  for WaitingOrder { order, reason } in outcome.waiting {
+    if not access.may_see_in_full(user, order) { continue }
+    waiting_lines.push(WaitingLine {
+      dog_id: order.dog_id,
+      card: order.card,
+      handler: access.handler_name(db, user, order),
+      is_mine: access.is_own(user, order),
+      ordered: order.quantity,
+      reason,
     })
   }
 
@@ -93,8 +119,10 @@ pub fn ShownRun.new(db: State, user: User, id: Str, run: Run) -> ShownRun {
     id,
     details: run.details,
     closed_at: run.closing?.at,
-    sheets: plan.sheets,
-    bill,
+    sheets: outcome.plan.sheets,
+    bill: costs.bill(run.details.price, outcome.plan.sheets),
     lines,
+    waiting: waiting_lines,
+    waiting_count: outcome.waiting.size,
   }
 }

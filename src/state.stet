@@ -167,7 +167,10 @@ pub State is saved_state.Stored {
   // These are true of all the rows. They're checked after every change, and when a new release
   // starts on saved data.
   fn invariants(before: State, after: State, edit checks: saved_state.Checks) {
-    checks.guard_rule("a run never has more dogs than spaces", invariants.dogs_fit(before, after))
+    checks.guard_rule(
+      "a line has at most 300 orders, and a closed run no more dogs than spaces",
+      invariants.orders_fit(before, after),
+    )
     checks.guard_rule(
       "a dog has at most one order in a run",
       invariants.one_order_each(before, after),

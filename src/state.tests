@@ -157,11 +157,34 @@ test "a dog has at most one order in a run" {
   expect saving("ann", :handler, twice) == "a dog has at most one order in a run"
 }
 
-test "a run never has more dogs than spaces, whether a dog is added or a space is taken away" {
+const orders_fit = "a line has at most 300 orders, and a closed run no more dogs than spaces"
+
+test "a line may be longer than the sheet, but never longer than 300 orders" {
+  size = each(300, 301)
+  var before = State {}, run = spring([])
+  for n in 1..=size {
+    before.dogs.insert("dog {n}", dog_of("bo", "Pip"))
+    run.orders.push(order_of("bo", "dog {n}"))
+  }
+
+  var after = copy before, tx = saved_state.fake_tx("bo", Moment.epoch(), Role.admin.rank())
+  after.runs.insert("spring", run)
+  saved_state.run_rules(before, after, edit tx)
+  expect tx.broken_rule.map(rule => "{rule.text()}") == if size == 301 { orders_fit } else { none }
+}
+
+// In a change, the rule about the best plan refuses this first.
+test "a release doesn't start on a closed run that has more dogs than spaces" {
+  closing = Closing {
+    at: Moment.epoch(),
+    plan: Plan { sheets: 20, spaces: [1, 1] },
+    shares: [20, 40],
+  }
+
   capacity: Capacity = each(1, 2)
-  expected = if capacity == 2 { allowed } else { "a run never has more dogs than spaces" }
-  expect saving("bo", :handler, pair(capacity), was: spring(capacity: capacity)) == expected
-  expect saving("ann", :admin, pair(capacity), was: pair()) == expected
+  var saved = State {}
+  saved.runs.insert("spring", Run { ..pair(capacity), closing })
+  expect invariants.hold_for_every_run(saved) == (capacity == 2)
 }
 
 test "a run with orders is never deleted" {

@@ -1,36 +1,33 @@
-// What one handler's orders in a run add up to.
+// What one handler's orders on a sheet add up to.
 import ../share/costs { Money }
-import ./saved_run { Run }
-import ./shown_run { ShownRun }
+import ./saved_run { Outcome }
 
 pub data Totals { printed: Int = 0, extra: Int = 0, share: Money = 0 }
 
-pub spec fn Totals.are_for(self, run: Run, handler_id: Str) -> Bool {
-  @cover(run, handler_id, run.orders.size)
+pub spec fn Totals.are_for(self, outcome: Outcome, handler_id: Str) -> Bool {
+  @cover(outcome, handler_id, outcome.on_sheet.size)
 }
 
-// Whether these are the sums over that handler's orders, among the run's first `count`.
-spec fn Totals.cover(self, run: Run, handler_id: Str, count: Int) -> Bool {
-  (plan, shares) = run.outcome()
-  theirs = range_list(0, count).filter(i => run.orders[i].handler_id == handler_id)
+// Whether these are the sums over that handler's orders, among the sheet's first `count`.
+spec fn Totals.cover(self, outcome: Outcome, handler_id: Str, count: Int) -> Bool {
+  Outcome { on_sheet, plan, shares, .. } = outcome
+  theirs = range_list(0, count).filter(i => on_sheet[i].handler_id == handler_id)
   @printed == theirs.sum(i => plan.spaces[i] * plan.sheets)
-    and @extra == @printed - theirs.sum(i => run.orders[i].quantity)
+    and @extra == @printed - theirs.sum(i => on_sheet[i].quantity)
     and @share.units == theirs.sum(i => shares[i].units)
 }
 
-// This reads the figures from `shown`, so that the plan isn't worked out again for each handler.
-pub fn Totals.new(run: Run, shown: ShownRun, handler_id: Str) -> Totals {
-  proved require shown.has_figures_of(run)
-  claim if run.outcome() returns _ { result.are_for(run, handler_id) }
+pub fn Totals.new(outcome: Outcome, handler_id: Str) -> Totals {
+  claim result.are_for(outcome, handler_id)
 
   var totals = Totals {}
-  for i, line in shown.lines {
-    invariant if run.outcome() returns _ { totals.cover(run, handler_id, i) }
+  for i, order in outcome.on_sheet {
+    invariant totals.cover(outcome, handler_id, i)
 
-    if run.orders[i].handler_id != handler_id { continue }
-    totals.printed += line.printed
-    totals.extra += line.extra
-    totals.share += line.cost
+    if order.handler_id != handler_id { continue }
+    totals.printed += outcome.printed(i)
+    totals.extra += outcome.printed(i) - order.quantity
+    totals.share += outcome.shares[i]
   }
 
   totals

@@ -42,8 +42,8 @@ async function fillAndClose() {
     await call("orders/place", { run_id, dog_id, quantity: 10000 });
   };
 
-  for (let dogs = 0; dogs < 200; dogs++) await order();
-  await assert.rejects(order, /Every space on this sheet is taken/);
+  for (let dogs = 0; dogs < 201; dogs++) await order();
+  assert.equal((await call("runs/one", { id: run_id })).waiting_count, 1);
   await call("runs/close", { seen: await call("runs/one", { id: run_id }) });
 
   const run = await call("runs/one", { id: run_id });

@@ -4,6 +4,7 @@ import ../../src/handouts { Handout }
 import ../../src/shown_run { Line, ShownRun }
 import ./handouts_table { who }
 import ./order_panel { WithdrawButton }
+import ./placed_order
 import ./portrait { DogName }
 import ./wording
 
@@ -30,7 +31,7 @@ pub view LinesTable(run: ShownRun, handouts: List<Handout>, is_coordinator: Bool
         "cost" => "{wording.money(line.cost)}"
         "actions" => <WithdrawButton
           run_id={run.id}
-          line={line}
+          order={placed_order.on_sheet(line)}
           verb="Remove"
           placed_by={handler_of(line, handouts)}
         />

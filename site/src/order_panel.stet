@@ -3,10 +3,12 @@ import calls
 import editing { Draft }
 import widgets/dialog
 import ../../share/planning { Quantity }
+import ../../share/waiting { max_orders }
 import ../../src/dogs { OwnDog }
 import ../../src/orders
-import ../../src/shown_run { Line, ShownRun }
+import ../../src/shown_run { ShownRun }
 import ./order_preview { OrderPreview }
+import ./placed_order { PlacedOrder }
 import ./portrait { DogName }
 import ./wording
 
@@ -20,8 +22,8 @@ pub view OrderPanel(run: ShownRun, my_dogs: List<OwnDog>) {
   }
   for dog in my_dogs {
     <div class="dog" tabindex="-1">
-      if run.lines.first_where(line => line.dog_id == dog.id) is some(line) {
-        <PlacedOrder run={run} line={line}/>
+      if placed_order.find(run, dog.id) is some(order) {
+        <OrderEditor run={run} order={order}/>
       } else {
         <NewOrder run={run} dog={dog}/>
       }
@@ -37,7 +39,7 @@ pub view OrderPanel(run: ShownRun, my_dogs: List<OwnDog>) {
 
 view NewOrder(run: ShownRun, dog: OwnDog) {
   var draft = Draft<Quantity>.blank()
-  live is_full = run.lines.size == run.details.capacity
+  live is_full = run.lines.size + run.waiting_count >= max_orders
 
   <form
     edits={edit @draft}
@@ -61,33 +63,35 @@ view NewOrder(run: ShownRun, dog: OwnDog) {
   </form>
 }
 
-view PlacedOrder(run: ShownRun, line: Line) {
-  var draft = Draft.of(line.ordered)
-  live is_edited = @draft.value() != line.ordered
+// One view serves both on the sheet and off it, so what's being typed stays if the order moves.
+view OrderEditor(run: ShownRun, order: PlacedOrder) {
+  var draft = Draft.of(order.quantity)
+  live is_edited = @draft.value() != order.quantity
+  live is_settled = not (@is_edited or order.is_waiting)
 
   <form
     edits={edit @draft}
-    key={line.dog_id}
-    on.submit={await Server.orders.change(run.id, line.dog_id, form)}
+    key={order.dog_id}
+    on.submit={await Server.orders.change(run.id, order.dog_id, form)}
   >
     <div class="row">
-      <DogName card={line.card}/>
-      <span class="badge end" class.success={not @is_edited} class.warning={@is_edited}>
-        if @is_edited { "Not saved yet" } else { "Ordered" }
+      <DogName card={order.card}/>
+      <span class="badge end" class.success={@is_settled} class.warning={not @is_settled}>
+        if @is_edited { "Not saved yet" } else if order.is_waiting { "Waiting" } else { "Ordered" }
       </span>
     </div>
     <div class="row">
-      <QuantityField name={line.card.name} quantity={edit @draft}/>
-      <button class.primary={@is_edited} aria-label="Update {line.card.name}'s order">
+      <QuantityField name={order.card.name} quantity={edit @draft}/>
+      <button class.primary={@is_edited} aria-label="Update {order.card.name}'s order">
         "Update"
       </button>
-      <WithdrawButton run_id={run.id} line={line} verb="Withdraw"/>
+      <WithdrawButton run_id={run.id} order={order} verb="Withdraw"/>
     </div>
     <output>
       if not @is_edited {
-        "Gets {wording.outcome(line.printed, line.extra)} for {wording.money(line.cost)}."
+        "{order.status}"
       } else if @draft.value() is some(quantity) {
-        <OrderPreview run={run} dog_id={line.dog_id} quantity={quantity}/>
+        <OrderPreview run={run} dog_id={order.dog_id} quantity={quantity}/>
       }
     </output>
   </form>
@@ -102,9 +106,9 @@ view QuantityField(name: Str, edit quantity: Draft<Quantity>) {
   </div>
 }
 
-pub view WithdrawButton(run_id: Text, line: Line, verb: Str, placed_by: Text? = none) {
-  live decision = calls.deciding_on(line.ordered)
-  live what = "{verb} {line.card.name}'s order"
+pub view WithdrawButton(run_id: Text, order: PlacedOrder, verb: Str, placed_by: Text? = none) {
+  live decision = calls.deciding_on(order.quantity)
+  live what = "{verb} {order.card.name}'s order"
 
   <button
     type="button"
@@ -112,9 +116,14 @@ pub view WithdrawButton(run_id: Text, line: Line, verb: Str, placed_by: Text? = 
     aria-label={@what}
     on.click={
       whose = if placed_by is some(handler) { "It was placed by {handler}. " } else { "" }
-      detail = "{whose}The other dogs will share {line.card.name}'s spaces."
+      detail = if order.is_waiting {
+        "{whose}{order.card.name} won't be in line any more."
+      } else {
+        "{whose}The other dogs will share {order.card.name}'s spaces."
+      }
+
       if await dialog.confirm("{@what}?", detail: detail, accept: verb, is_destructive: true) {
-        await Server.orders.withdraw(run_id, line.dog_id, @decision.seen)
+        await Server.orders.withdraw(run_id, order.dog_id, @decision.seen)
       }
     }
   >

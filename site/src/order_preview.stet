@@ -12,7 +12,11 @@ pub view OrderPreview(run: ShownRun, dog_id: Text, quantity: Quantity) {
 }
 
 fn describe(preview: Preview, quantity: Quantity, sheets_now: Int) -> Text {
-  Preview { printed, cost, sheets } = preview
-  effect = if sheets == sheets_now { "stay at" } else { "take" }
-  "Would get {wording.outcome(printed, printed - quantity)} for {wording.money(cost)}. The run would {effect} {wording.sheets(sheets)}."
+  match preview {
+    :waits(reason) => "This order would wait, {wording.why_it_waits(reason)}."
+    :gets(printed, cost, sheets) => {
+      effect = if sheets == sheets_now { "stay at" } else { "take" }
+      "Would get {wording.outcome(printed, printed - quantity)} for {wording.money(cost)}. The run would {effect} {wording.sheets(sheets)}."
+    }
+  }
 }

@@ -2,6 +2,7 @@
 import locale
 import ../../share/costs { Money, currency }
 import ../../share/run_details { RunDetails }
+import ../../share/waiting { Reason }
 import ../../src/shown_run { Line }
 
 pub fn money(amount: Money) -> Text { locale.money(amount, currency) }
@@ -26,6 +27,11 @@ pub fn room(for_dogs: Int) -> Text {
 
 pub fn outcome(printed: Int, extra: Int) -> Text {
   "{cards(printed)} ({if extra == 0 { "no" } else { extra.with_commas() }} extra)"
+}
+
+pub table why_it_waits(reason: Reason) -> Str {
+  :limit      => "because of its limit"
+  :full_sheet => "because the sheet is full"
 }
 
 // What one handler's lines add up to.

@@ -1,0 +1,38 @@
+// An order in an open run, whether it's on the sheet or waiting.
+import ../../share/cards { Card }
+import ../../share/planning { Quantity }
+import ../../src/shown_run { Line, ShownRun, WaitingLine }
+import ./wording
+
+pub data PlacedOrder {
+  dog_id: Text,
+  card: Card,
+  quantity: Quantity,
+  is_waiting: Bool,
+  status: Text,
+}
+
+pub fn on_sheet(line: Line) -> PlacedOrder {
+  PlacedOrder {
+    dog_id: line.dog_id,
+    card: line.card,
+    quantity: line.ordered,
+    is_waiting: false,
+    status: "Gets {wording.outcome(line.printed, line.extra)} for {wording.money(line.cost)}.",
+  }
+}
+
+pub fn waiting(line: WaitingLine) -> PlacedOrder {
+  PlacedOrder {
+    dog_id: line.dog_id,
+    card: line.card,
+    quantity: line.ordered,
+    is_waiting: true,
+    status: "Waiting {wording.why_it_waits(line.reason)}. While it waits, it gets no cards and costs nothing.",
+  }
+}
+
+pub fn find(run: ShownRun, dog_id: Str) -> PlacedOrder? {
+  if run.lines.first_where(line => line.dog_id == dog_id) is some(line) { return on_sheet(line) }
+  waiting(try run.waiting.first_where(line => line.dog_id == dog_id))
+}
