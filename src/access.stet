@@ -3,6 +3,7 @@
 import calls
 import server/backend { User }
 import server/private_rows
+import ../share/waiting { Limit }
 import ./roles { Role }
 import ./saved_run { Order, Run }
 import ./state { Dog, Progress, State }
@@ -54,9 +55,13 @@ pub fn runs_newest_first(db: State) -> List<(Text, Run)> {
 
 pub fn is_own(user: User, order: Order) -> Bool { order.handler_id == user.id }
 
-// Whether the user may see the order even while it waits.
+// Whether the user may see the order's limit, and see the order at all while it waits.
 pub fn may_see_in_full(user: User, order: Order) -> Bool {
   is_own(user, order) or is_coordinator(user)
+}
+
+pub fn limit(user: User, order: Order) -> Limit? {
+  if may_see_in_full(user, order) { order.limit } else { none }
 }
 
 // Only a coordinator is told whose dog is whose.

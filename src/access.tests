@@ -9,7 +9,7 @@ import ./dogs { OwnDog, add_dog }
 import ./handouts { HandoutId, first_handout }
 import ./shown_run { team_with_orders }
 import ./main { play }
-import ./orders { order_for }
+import ./orders { order_for, terms }
 import ./people { invited, send_invitation }
 import ./runs { close_run, open_run }
 import ./reset
@@ -65,7 +65,7 @@ test "a handler can't tell whether another has paid" with scenarios {
     _ = team.bo.post_call(Server.runs.delete(team.run, Seen.of(details)))
     _ = invited("cy")
     next_run = open_run(team.admin, 4)
-    _ = team.bo.send(Server.orders.preview(next_run, team.pip, 5))
+    _ = team.bo.send(Server.orders.preview(next_run, team.pip, terms(5)))
     team.bo.send(
       Server.orders.withdraw(next_run, order_for(team.bo, next_run, "Moss", 5), Seen.of(5))
     )
@@ -78,8 +78,8 @@ test "a handler can't tell whose dog is whose, in an open run or a closed one" w
   two_worlds.run(play, worlds => {
     (team, (cy, _)) = (team_with_orders(), invited("cy"))
     earlier_run = open_run(team.admin, 4)
-    team.ann.send(Server.orders.place(earlier_run, team.rex, 10))
-    team.bo.send(Server.orders.place(earlier_run, team.pip, 10))
+    team.ann.send(Server.orders.place(earlier_run, team.rex, terms(10)))
+    team.bo.send(Server.orders.place(earlier_run, team.pip, terms(10)))
     runs = [copy team.run, copy earlier_run]
     _ = worlds.secretly_either(
       owner: team.admin,
@@ -95,10 +95,10 @@ test "a handler can't tell whose dog is whose, in an open run or a closed one" w
     _ = team.bo.post_call(Server.dogs.remove(Seen.of(OwnDog { id: moss.dog_id, card: moss.card })))
     for run in runs {
       for dog_id in [copy team.pip, copy moss.dog_id] {
-        _ = team.bo.post_call(Server.orders.preview(run, dog_id, 5))
+        _ = team.bo.post_call(Server.orders.preview(run, dog_id, terms(5)))
       }
 
-      _ = team.bo.post_call(Server.orders.change(run, moss.dog_id, Edit.of(20, 5)))
+      _ = team.bo.post_call(Server.orders.change(run, moss.dog_id, Edit.of(terms(20), terms(5))))
       _ = team.bo.post_call(Server.orders.withdraw(run, moss.dog_id, Seen.of(20)))
     }
   })
@@ -106,7 +106,7 @@ test "a handler can't tell whose dog is whose, in an open run or a closed one" w
 
 fn order_for_moss(handler: TestClient, run_ids: [Text]) -> Reply {
   moss = add_dog(handler, "Moss")
-  for run_id in run_ids { handler.send(Server.orders.place(run_id, moss, 20)) }
+  for run_id in run_ids { handler.send(Server.orders.place(run_id, moss, terms(20))) }
   handler.post_call(Server.dogs.one(moss))
 }
 
@@ -145,7 +145,7 @@ fn set_up_users(name: Str) -> Customer {
 fn use_each_route(name: Str, user: TestClient, admin: TestClient) {
   (run, earlier_run) = (open_run(admin, 4), open_run(admin, 4))
   dog = order_for(user, run, DogName("{name}'s dog"), 10)
-  _ = user.send(Server.orders.change(run, dog, Edit.of(10, 20)))
+  _ = user.send(Server.orders.change(run, dog, Edit.of(terms(10), terms(20))))
   user.send(Server.orders.withdraw(run, order_for(user, run, "Pip", 5), Seen.of(5)))
   spare = OwnDog { id: add_dog(user, "Ada"), card: Card { name: "Ada" } }
   user.send(Server.dogs.remove(Seen.of(spare)))

@@ -3,16 +3,16 @@ import calls { Edit, Seen }
 import server/backend { Tx, User }
 import ../share/costs { Money }
 import ../share/planning { Quantity, SheetCount }
-import ../share/waiting { Reason, max_orders }
+import ../share/waiting { Reason, Terms, max_orders }
 import ./access
 import ./notices
 import ./saved_run { Order, Run }
 import ./state { State }
 
-export mutation place(user: User, edit db: State, run_id: Text, dog_id: Text, quantity: Quantity) {
+export mutation place(user: User, edit db: State, run_id: Text, dog_id: Text, terms: Terms) {
   dog = access.own_dog(db, user, dog_id)
   var run = access.run_to_change(db, run_id)
-  add_order(edit run, Order { dog_id, handler_id: user.id, card: dog.card, quantity })
+  add_order(edit run, Order(dog_id, user.id, dog.card, terms))
   db.runs.put(run_id, run)
 }
 
@@ -39,15 +39,15 @@ export mutation change(
   edit db: State,
   run_id: Text,
   dog_id: Text,
-  quantity: Edit<Quantity>,
-) -> Quantity {
+  terms: Edit<Terms>,
+) -> Terms {
   _ = access.own_dog(db, user, dog_id)
   var run = access.run_to_change(db, run_id)
   at = access.order_position(run, user, dog_id, :change)
-  new_quantity = quantity.over(run.orders[at].quantity)
-  run.orders[at].quantity = new_quantity
+  new_terms = terms.over(run.orders[at].terms())
+  run.orders[at].set_terms(new_terms)
   db.runs.put(run_id, run)
-  new_quantity
+  new_terms
 }
 
 export mutation withdraw(
@@ -69,19 +69,13 @@ export mutation withdraw(
 pub type Preview = gets(printed: Int, cost: Money, sheets: SheetCount) | waits(Reason)
 
 // What the dog would get if its order were placed, or changed, just now.
-export query preview(
-  user: User,
-  db: State,
-  run_id: Text,
-  dog_id: Text,
-  quantity: Quantity,
-) -> Preview {
+export query preview(user: User, db: State, run_id: Text, dog_id: Text, terms: Terms) -> Preview {
   dog = access.own_dog(db, user, dog_id)
   var run = access.run_to_change(db, run_id)
   if run.position_of(dog_id) is some(at) {
-    run.orders[at].quantity = quantity
+    run.orders[at].set_terms(terms)
   } else {
-    add_order(edit run, Order { dog_id, handler_id: user.id, card: dog.card, quantity })
+    add_order(edit run, Order(dog_id, user.id, dog.card, terms))
   }
 
   outcome = run.outcome()

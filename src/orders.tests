@@ -1,20 +1,29 @@
 import test_tabs { css }
-import server/scenarios { TestClient, anonymous, becomes_true, kill, start, wait }
+import server/scenarios { TestClient, anonymous, becomes_true, checkpoint, kill, start, wait }
 import ../share/cards { Card, DogName }
 import ../share/run_details { RunDetails }
+import ../share/waiting { Limit }
 import ./account { joined, signed_in }
 import ./dogs { OwnDog, add_dog }
 import ./main { only_winner, play, race }
-import ./runs { close_run, open_run, set_spaces }
-import ./shown_run { cards_on_sheet, team_with_orders }
+import ./runs { close_run, open_run, set_price, set_spaces }
+import ./shown_run { Team, cards_on_sheet, rows, team_with_orders }
 import ./handouts
 
 with scenarios
 
+pub fn terms(quantity: Quantity, limit: Limit? = none) -> Terms { Terms { quantity, limit } }
+
 // Adds a dog, orders its cards, and returns its id.
-pub fn order_for(handler: TestClient, run_id: Str, name: DogName, quantity: Quantity) -> Text {
+pub fn order_for(
+  handler: TestClient,
+  run_id: Str,
+  name: DogName,
+  quantity: Quantity,
+  limit: Limit? = none,
+) -> Text {
   dog_id = add_dog(handler, name)
-  handler.send(Server.orders.place(run_id, dog_id, quantity))
+  handler.send(Server.orders.place(run_id, dog_id, terms(quantity, limit)))
   dog_id
 }
 
@@ -32,7 +41,7 @@ test "the layout follows each order, change and withdrawal" {
     expect layout_of(ann, run) == "10 sheets: Rex 10 +0"
     (pip, _) = (order_for(bo, run, "Pip", 50), order_for(ann, run, "Ada", 30))
     expect layout_of(bo, run) == "20 sheets: Rex 5 +0, Pip 3 +10, Ada 2 +10"
-    _ = ann.send(Server.orders.change(run, rex, Edit.of(100, 80)))
+    _ = ann.send(Server.orders.change(run, rex, Edit.of(terms(100), terms(80))))
     expect layout_of(bo, run) == "17 sheets: Rex 5 +5, Pip 3 +1, Ada 2 +4"
     bo.send(Server.orders.withdraw(run, pip, Seen.of(50)))
     expect layout_of(bo, run) == "12 sheets: Rex 7 +4, Ada 3 +6"
@@ -44,7 +53,7 @@ test "five handlers race for three spaces, and exactly three get one while the o
     run = open_run(signed_in("admin"), 3)
     handlers = ["bo", "cy", "di", "ed", "flo"].map(name => joined(name))
     replies = race(handlers.map(handler => {
-      handler.new_call(Server.orders.place(run, add_dog(handler, "Rex"), 10))
+      handler.new_call(Server.orders.place(run, add_dog(handler, "Rex"), terms(10)))
     }))
 
     expect replies.all(reply => reply.status() == 200)
@@ -58,8 +67,10 @@ test "five handlers race for three spaces, and exactly three get one while the o
 test "a dog is ordered once, even if the call is repeated after the server is killed" {
   play(() => {
     (ann, run) = (joined("ann"), open_run(signed_in("admin"), 10))
-    (ordering, same_call) =
-      (Server.orders.place(run, add_dog(ann, "Rex"), 20), ann.with_header("idempotency-key", "k1"))
+    (ordering, same_call) = (
+      Server.orders.place(run, add_dog(ann, "Rex"), terms(20)),
+      ann.with_header("idempotency-key", "k1"),
+    )
     same_call.send(ordering)
     kill()
     start([])
@@ -75,8 +86,8 @@ test "a coordinator can remove someone's order, but only its handler can place o
     run = open_run(admin, 10)
     (rex, ada) = (order_for(ann, run, "Rex", 20), add_dog(ann, "Ada"))
     for other in [copy bo, copy admin] {
-      expect other.send(Server.orders.place(run, ada, 5)) fails e and e.kind is :not_found
-      expect other.send(Server.orders.change(run, rex, Edit.of(20, 5))) fails e
+      expect other.send(Server.orders.place(run, ada, terms(5))) fails e and e.kind is :not_found
+      expect other.send(Server.orders.change(run, rex, Edit.of(terms(20), terms(5)))) fails e
         and e.kind is :not_found
     }
 
@@ -91,7 +102,7 @@ test "a coordinator can remove someone's order, but only its handler can place o
 test "a preview saves nothing, and is only for one's own dog in an open run" {
   play(() => {
     team = team_with_orders()
-    previewing = Server.orders.preview(team.run, team.rex, 80)
+    previewing = Server.orders.preview(team.run, team.rex, terms(80))
     expect team.ann.send(previewing) == :gets(85, 27.62, 17)
     expect layout_of(team.ann, team.run) == "20 sheets: Rex 5 +0, Pip 3 +10, Ada 2 +10"
     expect each(team.bo, team.admin).send(previewing) fails e and e.kind is :not_found
@@ -104,7 +115,7 @@ test "an order isn't changed or withdrawn from a screen that's out of date" {
   play(() => {
     (ann, run) = (joined("ann"), open_run(signed_in("admin"), 10))
     rex = order_for(ann, run, "Rex", 20)
-    expect ann.send(Server.orders.change(run, rex, Edit.of(10, 5))) fails e
+    expect ann.send(Server.orders.change(run, rex, Edit.of(terms(10), terms(5)))) fails e
       and e.code == "changed_elsewhere"
     expect ann.send(Server.orders.withdraw(run, rex, Seen.of(10))) fails e
       and e.code == "changed_elsewhere"
@@ -150,7 +161,8 @@ test "an order races a coordinator who takes away the last free space" {
     (_, ada) = (order_for(ann, run, "Rex", 10), add_dog(ann, "Ada"))
     was = admin.send(Server.runs.one(run)).details
     shrinking = Server.runs.change(run, Edit.of(was, RunDetails { ..was, capacity: 1 }))
-    replies = race([ann.new_call(Server.orders.place(run, ada, 4)), admin.new_call(shrinking)])
+    replies =
+      race([ann.new_call(Server.orders.place(run, ada, terms(4))), admin.new_call(shrinking)])
     is_cut = replies[1].status() == 200
     expect replies[0].status() == 200 and (is_cut or replies[1].contains("2 dogs are on the sheet"))
     expect layout_of(ann, run)
@@ -164,7 +176,8 @@ test "a run's first order races its deletion" {
     (admin, ann) = (signed_in("admin"), joined("ann"))
     (run, rex) = (open_run(admin, 2), add_dog(ann, "Rex"))
     deleting = Server.runs.delete(run, Seen.of(admin.send(Server.runs.one(run)).details))
-    winner = only_winner([ann.new_call(Server.orders.place(run, rex, 4)), admin.new_call(deleting)])
+    winner =
+      only_winner([ann.new_call(Server.orders.place(run, rex, terms(4))), admin.new_call(deleting)])
     expect ann.send(Server.runs.list()).open.map(it => it.lines.size)
       == if winner == 0 { [1] } else { [] }
   })
@@ -175,8 +188,10 @@ test "an order races its dog's removal" {
     (ann, run) = (joined("ann"), open_run(signed_in("admin"), 2))
     rex = OwnDog { id: add_dog(ann, "Rex"), card: Card { name: "Rex" } }
     removing = Server.dogs.remove(Seen.of(rex))
-    winner =
-      only_winner([ann.new_call(Server.orders.place(run, rex.id, 4)), ann.new_call(removing)])
+    winner = only_winner([
+      ann.new_call(Server.orders.place(run, rex.id, terms(4))),
+      ann.new_call(removing),
+    ])
     expect layout_of(ann, run) == ["2 sheets: Rex 2 +0", "0 sheets: "][winner]
     expect ann.send(Server.dogs.mine()).size == 1 - winner
   })
@@ -297,7 +312,7 @@ test "a dog waits while the sheet is full, and gets on when there's a space" {
     expect line_of(admin, run) == "100 sheets: A $50.00, B $50.00, C waits (full_sheet)"
     ann.send(Server.orders.withdraw(run, a, Seen.of(100)))
     expect line_of(admin, run) == "100 sheets: B $66.67, C $33.33"
-    ann.send(Server.orders.place(run, a, 100))
+    ann.send(Server.orders.place(run, a, terms(100)))
     expect line_of(admin, run) == "100 sheets: B $66.67, C $33.33, A waits (full_sheet)"
     set_spaces(admin, run, 3)
     expect line_of(admin, run) == "100 sheets: B $40.00, C $20.00, A $40.00"
@@ -313,7 +328,7 @@ test "a waiting order follows its dog's card, keeps the dog, and is changed like
     (_, id) = (order_for(ann, run, "Rex", 10), order_for(bo, run, "Pip", 5))
     _ = order_for(ann, run, "Ada", 5)
     card = bo.send(Server.dogs.change(id, Edit.of(Card { name: "Pip" }, Card { name: "Mud" })))
-    _ = bo.send(Server.orders.change(run, id, Edit.of(5, 50)))
+    _ = bo.send(Server.orders.change(run, id, Edit.of(terms(5), terms(50))))
     expect line_of(admin, run)
       == "10 sheets: Rex $10.00, Mud waits (full_sheet), Ada waits (full_sheet)"
     expect bo.send(Server.dogs.remove(Seen.of(OwnDog { id, card }))) fails e
@@ -345,5 +360,96 @@ test "a handler is told that their order would wait, and then sees it get on" wi
     expect becomes_true(15s, () => tab.is_visible(preview))
     tab.click("Update Rex's order")
     expect tab.texts(css("aside .badge")) == ["Ordered"] and cards_on_sheet(tab) == "Rex"
+  })
+}
+
+// ## Limits
+
+test "a share may equal its limit, and an order whose limit is a cent lower waits" with test_tabs {
+  play(() => {
+    (admin, ann, bo, cy) = (signed_in("admin"), joined("ann"), joined("bo"), joined("cy"))
+    (run, since) = (open_run(admin, 4, price: 2), checkpoint())
+    _ = add_dog(ann, "A")
+    tab = ann.open_tab("/runs/{run}")
+    tab.type("Cards for A", "100")
+    tab.type("Limit ($) for A", "66.67")
+    tab.click("Order for A")
+    (_, c) = (order_for(bo, run, "B", 100), order_for(cy, run, "C", 100))
+    all_three = "100 sheets: A $66.67, B $66.67, C $66.66"
+    expect line_of(admin, run) == all_three
+    _ = cy.send(Server.orders.change(run, c, Edit.of(terms(100), terms(100, 66.66))))
+    expect line_of(admin, run) == all_three
+
+    tab.type("Limit ($) for A", "66.66")
+    expect tab.is_visible("This order would wait, because of its limit.")
+    expect line_of(admin, run) == all_three
+    tab.click("Update A's order")
+    expect tab.texts(css("aside output"))
+      == ["Waiting because of its limit. While it waits, it gets no cards and costs nothing."]
+    expect line_of(admin, run) == "50 sheets: B $50.00, C $50.00, A waits (limit)"
+
+    tab.type("Limit ($) for A", "")
+    expect tab.is_visible(
+      "Would get 200 cards (100 extra) for $66.67. The run would take 100 sheets."
+    )
+    tab.click("Update A's order")
+    expect rows(tab, "lines")[0] == "A Yours | 100 | 2 | 200 | 100 | $66.67"
+    wait(1m)
+    expect since.outgoing_calls("MAIL *").is_empty()
+  })
+}
+
+test "a limit is from $0 to $100,000, and only its handler sets it" with test_tabs {
+  play(() => {
+    team = team_with_orders()
+    tab = team.ann.open_tab("/runs/{team.run}")
+    for limit in ["-0.01", "100000.01"] {
+      tab.type("Limit ($) for Rex", limit)
+      tab.click("Update Rex's order")
+      expect tab.is_visible("Enter a limit from 0 to 100,000.")
+    }
+
+    for (typed, limit) in [("0", Limit(0)), ("100000", Limit(100_000))] {
+      tab.type("Limit ($) for Rex", typed)
+      tab.click("Update Rex's order")
+      shown = team.admin.send(Server.runs.one(team.run))
+      expect (shown.waiting.map(it => it.limit) + shown.lines.map(it => it.limit))[0] == limit
+    }
+
+    limiting = Server.orders.change(team.run, team.pip, Edit.of(terms(50), terms(50, 5)))
+    expect team.admin.send(limiting) fails e and e.kind is :not_found
+  })
+}
+
+test "a limit that's set on one device isn't lost to an edit from another" {
+  play(() => {
+    Team { ann, run, rex, .. } = team_with_orders()
+    edits = [terms(100, 40), terms(500)]
+    winner = only_winner(
+      edits.map(now => ann.new_call(Server.orders.change(run, rex, Edit.of(terms(100), now))))
+    )
+    line = copy ann.send(Server.runs.one(run)).lines[0]
+    expect terms(line.ordered, line.limit) == edits[winner]
+  })
+}
+
+test "a run whose orders all wait can be neither closed nor deleted" {
+  play(() => {
+    (admin, ann, bo, cy) = (signed_in("admin"), joined("ann"), joined("bo"), joined("cy"))
+    run = open_run(admin, 3, price: 1)
+    (a, _) = (order_for(ann, run, "A", 100, limit: 40), order_for(bo, run, "B", 100, limit: 45))
+    c = order_for(cy, run, "C", 200)
+    expect line_of(admin, run) == "100 sheets: B $33.33, C $66.67, A waits (limit)"
+    set_price(admin, run, 1.50)
+    expect line_of(admin, run) == "67 sheets: C $100.50, A waits (limit), B waits (limit)"
+    expect ann.send(Server.dogs.remove(Seen.of(OwnDog { id: a, card: Card { name: "A" } }))) fails e
+      and e.message == "Withdraw A's order from Spring first."
+
+    cy.send(Server.orders.withdraw(run, c, Seen.of(200)))
+    expect line_of(admin, run) == "0 sheets: A waits (limit), B waits (limit)"
+    expect close_run(admin, run) fails e and e.message == "There's nothing to print yet."
+    details = admin.send(Server.runs.one(run)).details
+    expect admin.send(Server.runs.delete(run, Seen.of(details))) fails e
+      and e.message.contains("has orders")
   })
 }

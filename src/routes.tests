@@ -8,6 +8,7 @@ import ../share/run_details { RunDetails }
 import ./account { joined, signed_in }
 import ./dogs { OwnDog, add_dog }
 import ./main { play }
+import ./orders { terms }
 import ./runs { open_run }
 
 type Person = ann | bo | admin
@@ -110,9 +111,9 @@ fn ModelRun.details(self) -> RunDetails {
 fn Model.send(self, client: TestClient, step: Step) -> Reply {
   match step {
     :place(n, pet, cards) =>
-      client.post_call(Server.orders.place(@runs[n].id, @dogs[Int(pet)].id, cards))
+      client.post_call(Server.orders.place(@runs[n].id, @dogs[Int(pet)].id, terms(cards)))
     :change(n, pet, cards) => {
-      typed = Edit<Quantity>.of(@runs[n].cards_for(pet), cards)
+      typed = Edit.of(terms(@runs[n].cards_for(pet)), terms(cards))
       client.post_call(Server.orders.change(@runs[n].id, @dogs[Int(pet)].id, typed))
     }
     :withdraw(n, pet) => {

@@ -67,6 +67,18 @@ pub fn closes_fairly(before: State, after: State) -> Bool {
   })
 }
 
+pub fn closes_within_limits(before: State, after: State) -> Bool {
+  after.runs.all_changes(before.runs, (_, _, new_run) => {
+    run = new_run else return true
+    closing = run.closing else return true
+    for i, order in run.orders {
+      if order.limit is some(limit) and closing.shares[i] > limit { return false }
+    }
+
+    true
+  })
+}
+
 // Each order that's new or different is the user's, and is for a dog of theirs.
 pub fn only_own_orders(before: State, after: State, user_id: Str) -> Bool {
   after.runs.all_changes(before.runs, (_, old_run, new_run) => {

@@ -117,8 +117,8 @@ export mutation change(
   run.details
 }
 
-// `seen` is the whole run as the coordinator was shown it, so an order that has just arrived or
-// changed can't be printed, and paid for, unseen.
+// `seen` is the whole run as the coordinator was shown it, with its limits and waiting orders, so
+// an order that has just arrived or changed can't be printed, paid for or left out unseen.
 export mutation close(staff: Staff, edit db: State, edit tx: Tx, seen: Seen<ShownRun>) {
   // What's saved for the printer is what the coordinator was shown.
   claim if succeeds {

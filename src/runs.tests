@@ -7,7 +7,7 @@ import ../share/planning { Capacity }
 import ./account { joined, signed_in }
 import ./dogs { OwnDog, add_dog }
 import ./main { only_winner, play, race }
-import ./orders { layout_of, order_for }
+import ./orders { layout_of, order_for, terms }
 import ./people { invited }
 import ./shown_run { Team, rows, team_with_orders }
 
@@ -25,6 +25,11 @@ pub fn close_run(coordinator: TestClient, id: Str) {
 pub fn set_spaces(coordinator: TestClient, id: Str, capacity: Capacity) {
   was = coordinator.send(Server.runs.one(id)).details
   _ = coordinator.send(Server.runs.change(id, Edit.of(was, RunDetails { ..was, capacity })))
+}
+
+pub fn set_price(coordinator: TestClient, id: Str, price: Price) {
+  was = coordinator.send(Server.runs.one(id)).details
+  _ = coordinator.send(Server.runs.change(id, Edit.of(was, RunDetails { ..was, price })))
 }
 
 test "a coordinator opens a run, edits it and deletes it" with test_tabs {
@@ -108,8 +113,8 @@ test "once a run is closed, no edit or power cut changes it" {
     as_closed = ann.send(Server.runs.one(run))
     was = as_closed.details
     refusals = [
-      ann.post_call(Server.orders.place(run, add_dog(ann, "Moss"), 5)),
-      ann.post_call(Server.orders.change(run, rex, Edit.of(100, 500))),
+      ann.post_call(Server.orders.place(run, add_dog(ann, "Moss"), terms(5))),
+      ann.post_call(Server.orders.change(run, rex, Edit.of(terms(100), terms(500)))),
       ann.post_call(Server.orders.withdraw(run, rex, Seen.of(100))),
       admin.post_call(Server.orders.withdraw(run, rex, Seen.of(100))),
       admin.post_call(Server.runs.change(run, Edit.of(was, RunDetails { ..was, capacity: 20 }))),
@@ -140,7 +145,7 @@ test "of a closing and an edit at the same moment, just one goes through" {
   play(() => {
     Team { admin, ann, run, rex, .. } = team_with_orders()
     closing = admin.new_call(Server.runs.close(Seen.of(admin.send(Server.runs.one(run)))))
-    editing = ann.new_call(Server.orders.change(run, rex, Edit.of(100, 80)))
+    editing = ann.new_call(Server.orders.change(run, rex, Edit.of(terms(100), terms(80))))
     is_closed = only_winner([closing, editing]) == 0
     after = ann.send(Server.runs.one(run))
     expect is_closed == (after.closed_at is not none)

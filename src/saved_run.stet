@@ -3,10 +3,16 @@ import ../share/cards { Card }
 import ../share/costs { Money }
 import ../share/planning { Plan, Quantity }
 import ../share/run_details { RunDetails }
-import ../share/waiting { Reason, Terms }
+import ../share/waiting { Limit, Reason, Terms }
 
 // An order has its own copy of the dog's card, so that a run's row holds all that's printed.
-pub data Order { dog_id: Text, handler_id: Text, card: Card, quantity: Quantity }
+pub data Order {
+  dog_id: Text,
+  handler_id: Text,
+  card: Card,
+  quantity: Quantity,
+  limit: Limit? = none,
+}
 
 // The plan and each order's share of the bill are saved, so that even a later version of the app
 // shows a closed run as it was printed.
@@ -34,7 +40,15 @@ pub fn handlers_of(orders: [Order]) -> Set<Text> {
   Set.of(orders.map(order => order.handler_id))
 }
 
-pub fn Order.terms(self) -> Terms { Terms { quantity: @quantity } }
+pub fn Order.new(dog_id: Str, handler_id: Str, card: Card, terms: Terms) -> Order {
+  Order { dog_id, handler_id, card, quantity: terms.quantity, limit: terms.limit }
+}
+
+pub fn Order.terms(self) -> Terms { Terms { quantity: @quantity, limit: @limit } }
+
+pub fn Order.set_terms(edit self, terms: Terms) {
+  (@quantity, @limit) = (terms.quantity, terms.limit)
+}
 
 pub fn Run.position_of(self, dog_id: Str) -> Size? {
   @orders.find_where(order => order.dog_id == dog_id)

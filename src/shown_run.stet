@@ -5,7 +5,7 @@ import ../share/cards { Card }
 import ../share/costs { Money }
 import ../share/planning { Capacity, Quantity, SheetCount }
 import ../share/run_details { RunDetails }
-import ../share/waiting { Reason }
+import ../share/waiting { Limit, Reason }
 import ./access
 import ./roles { Role }
 import ./saved_run { Outcome, Run, WaitingOrder }
@@ -18,6 +18,7 @@ pub data Line {
   handler: Text?,
   is_mine: Bool,
   ordered: Quantity,
+  limit: Limit?,  // None too for someone who may not see it.
   spaces: Capacity,
   printed: Int,
   extra: Int,
@@ -32,6 +33,7 @@ pub data WaitingLine {
   handler: Text?,
   is_mine: Bool,
   ordered: Quantity,
+  limit: Limit?,
   reason: Reason,
 }
 
@@ -95,6 +97,7 @@ pub fn ShownRun.new(db: State, user: User, id: Str, run: Run) -> ShownRun {
       handler: access.handler_name(db, user, order),
       is_mine: access.is_own(user, order),
       ordered: order.quantity,
+      limit: access.limit(user, order),
       spaces: outcome.plan.spaces[i],
       printed,
       extra: printed - order.quantity,
@@ -111,6 +114,7 @@ pub fn ShownRun.new(db: State, user: User, id: Str, run: Run) -> ShownRun {
       handler: access.handler_name(db, user, order),
       is_mine: access.is_own(user, order),
       ordered: order.quantity,
+      limit: order.limit,
       reason,
     })
   }

@@ -115,6 +115,12 @@ pub State is saved_state.Stored {
     kept_shares = tx.keeps_rule("a run closes with fair shares", rules.closes_fairly(before, after))
     proved require kept_shares
 
+    kept_limits = tx.keeps_rule(
+      "nobody is charged more than their limit",
+      rules.closes_within_limits(before, after),
+    )
+    proved require kept_limits
+
     kept_own_orders = tx.keeps_rule(
       "only a dog's handler can place or change its order",
       rules.only_own_orders(before, after, tx.user_id),

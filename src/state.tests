@@ -5,6 +5,7 @@ import ../share/cards { DogName }
 import ../share/costs { Money }
 import ../share/planning { Capacity, Plan, Quantity }
 import ../share/run_details { RunDetails }
+import ../share/waiting { Limit }
 import ./saved_run { Closing, Order }
 
 const allowed = "allowed"
@@ -100,6 +101,14 @@ test "only a dog's handler can place or change its order" {
   expect saving("bo", each(Role.handler, Role.admin), more) == rule
   expect saving("bo", :admin, spring([order_of("bo", "rex")])) == rule
   expect saving("ann", :handler, spring([order_of("bo", "rex")])) == rule
+}
+
+test "only a dog's handler can set or clear its order's limit" {
+  var limited = spring()
+  limited.orders[0].limit = 20
+  (was, now) = each((spring(), limited), (limited, spring()))
+  expect saving("ann", :handler, now, was: was) == allowed
+  expect saving("bo", :admin, now, was: was) == "only a dog's handler can place or change its order"
 }
 
 test "only a coordinator can remove someone else's order" {
@@ -248,6 +257,14 @@ test "a run doesn't close a cent out, or with shares that add up but are out of 
   expect saving("ann", :admin, closed(share: each(14.99, 15.01))) == rule
   expect closing_pair(shares: [5.01, 9.99]) == rule and closing_pair(shares: [4.99, 10.01]) == rule
   expect closing_pair(shares: [15, 0]) == rule and closing_pair(shares: [-1, 16]) == rule
+}
+
+test "a run doesn't close with a share that's a cent above its limit" {
+  limit: Limit = each(15, 14.99)
+  var was = spring(), run = closed()
+  (was.orders[0].limit, run.orders[0].limit) = (limit, limit)
+  expect saving("bo", :admin, run, was: was)
+    == if limit == 15 { allowed } else { "nobody is charged more than their limit" }
 }
 
 test "a closed run never changes, even for an admin whose order it is" {

@@ -39,7 +39,7 @@ async function fillAndClose() {
   const run_id = await call("runs/open", { details });
   const order = async () => {
     const dog_id = await call("dogs/add", { card: { name: text(24), breed: text(32), motto: text(60) } });
-    await call("orders/place", { run_id, dog_id, quantity: 10000 });
+    await call("orders/place", { run_id, dog_id, terms: { quantity: 10000 } });
   };
 
   for (let dogs = 0; dogs < 201; dogs++) await order();

@@ -9,6 +9,7 @@ import ./portrait { DogName }
 import ./wording
 
 pub view LinesTable(run: ShownRun, handouts: List<Handout>, is_coordinator: Bool) {
+  live shows_limits = is_coordinator and run.lines.any(line => line.limit is not none)
   live columns = [
     data_table.column("card.name", "Dog", width: 320),
     data_table.column("handler", "Handler", hidden: not is_coordinator),
@@ -17,6 +18,7 @@ pub view LinesTable(run: ShownRun, handouts: List<Handout>, is_coordinator: Bool
     data_table.column("printed", "Gets"),
     data_table.column("extra", "Extra"),
     data_table.column("cost", "Share"),
+    data_table.column("limit", "Limit", hidden: not @shows_limits, numeric: true),
     Column {
       ..data_table.actions_column("Remove", width: 110),
       hidden: not is_coordinator or run.closed_at is not none,
@@ -29,6 +31,7 @@ pub view LinesTable(run: ShownRun, handouts: List<Handout>, is_coordinator: Bool
       match field {
         "card.name" => <DogCell line={line}/>
         "cost" => "{wording.money(line.cost)}"
+        "limit" => "{wording.limit(line.limit)}"
         "actions" => <WithdrawButton
           run_id={run.id}
           order={placed_order.on_sheet(line)}

@@ -3,7 +3,7 @@
 form { gap: 0.625rem }
 form > .row { --gap: 0.5rem; align-items: start }
 .badge { align-self: center }
-.quantity { flex: 1 1 7rem; min-width: 0 }
-.quantity input { width: 100%; min-width: 0 }
+.terms { display: grid; grid-template-columns: repeat(2, minmax(0, 1fr)); gap: 0.5rem }
+.terms input { width: 100%; min-width: 0 }
 output { color: var(--muted-foreground) }
 output:empty { position: absolute }

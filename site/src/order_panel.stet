@@ -2,8 +2,7 @@
 import calls
 import editing { Draft }
 import widgets/dialog
-import ../../share/planning { Quantity }
-import ../../share/waiting { max_orders }
+import ../../share/waiting { Terms, max_orders }
 import ../../src/dogs { OwnDog }
 import ../../src/orders
 import ../../src/shown_run { ShownRun }
@@ -19,6 +18,11 @@ pub view OrderPanel(run: ShownRun, my_dogs: List<OwnDog>) {
   if my_dogs.is_empty() {
     <p>"Add your dog and design a card, and then come back here to order."</p>
     <a class="button primary" href="/dogs/new?run={run.id}">"Add your dog"</a>
+  }
+  if not my_dogs.is_empty() {
+    <p class="muted">
+      "A limit is the most that you'll pay for an order. If its share would be more, the order waits."
+    </p>
   }
   for dog in my_dogs {
     <div class="dog" tabindex="-1">
@@ -38,7 +42,7 @@ pub view OrderPanel(run: ShownRun, my_dogs: List<OwnDog>) {
 }
 
 view NewOrder(run: ShownRun, dog: OwnDog) {
-  var draft = Draft<Quantity>.blank()
+  var draft = Draft<Terms>.blank()
   live is_full = run.lines.size + run.waiting_count >= max_orders
 
   <form
@@ -50,13 +54,13 @@ view NewOrder(run: ShownRun, dog: OwnDog) {
     if @is_full {
       <p class="muted">"There's no room for {dog.card.name}, unless someone withdraws."</p>
     } else {
+      <TermsFields name={dog.card.name} terms={edit @draft}/>
       <div class="row">
-        <QuantityField name={dog.card.name} quantity={edit @draft}/>
         <button class="primary" aria-label="Order for {dog.card.name}">"Order"</button>
       </div>
       <output>
-        if @draft.value() is some(quantity) {
-          <OrderPreview run={run} dog_id={dog.id} quantity={quantity}/>
+        if @draft.value() is some(terms) {
+          <OrderPreview run={run} dog_id={dog.id} terms={terms}/>
         }
       </output>
     }
@@ -65,8 +69,8 @@ view NewOrder(run: ShownRun, dog: OwnDog) {
 
 // One view serves both on the sheet and off it, so what's being typed stays if the order moves.
 view OrderEditor(run: ShownRun, order: PlacedOrder) {
-  var draft = Draft.of(order.quantity)
-  live is_edited = @draft.value() != order.quantity
+  var draft = Draft.of(order.terms)
+  live is_edited = @draft.value() != order.terms
   live is_settled = not (@is_edited or order.is_waiting)
 
   <form
@@ -80,8 +84,8 @@ view OrderEditor(run: ShownRun, order: PlacedOrder) {
         if @is_edited { "Not saved yet" } else if order.is_waiting { "Waiting" } else { "Ordered" }
       </span>
     </div>
+    <TermsFields name={order.card.name} terms={edit @draft}/>
     <div class="row">
-      <QuantityField name={order.card.name} quantity={edit @draft}/>
       <button class.primary={@is_edited} aria-label="Update {order.card.name}'s order">
         "Update"
       </button>
@@ -90,24 +94,42 @@ view OrderEditor(run: ShownRun, order: PlacedOrder) {
     <output>
       if not @is_edited {
         "{order.status}"
-      } else if @draft.value() is some(quantity) {
-        <OrderPreview run={run} dog_id={order.dog_id} quantity={quantity}/>
+      } else if @draft.value() is some(terms) {
+        <OrderPreview run={run} dog_id={order.dog_id} terms={terms}/>
       }
     </output>
   </form>
 }
 
-view QuantityField(name: Str, edit quantity: Draft<Quantity>) {
-  <div class="quantity">
-    <div class="input">
-      <input aria-label="Cards for {name}" inputmode="numeric" value={edit @quantity} required/>
-      <span>"cards"</span>
+view TermsFields(name: Str, edit terms: Draft<Terms>) {
+  <div class="terms">
+    <div>
+      <label>
+        "Cards"
+        <input
+          aria-label="Cards for {name}"
+          inputmode="numeric"
+          value={edit @terms.quantity}
+          required
+        />
+      </label>
+    </div>
+    <div>
+      <label>
+        "Limit ($)"
+        <input
+          aria-label="Limit ($) for {name}"
+          inputmode="decimal"
+          placeholder="None"
+          value={edit @terms.limit}
+        />
+      </label>
     </div>
   </div>
 }
 
 pub view WithdrawButton(run_id: Text, order: PlacedOrder, verb: Str, placed_by: Text? = none) {
-  live decision = calls.deciding_on(order.quantity)
+  live decision = calls.deciding_on(order.terms.quantity)
   live what = "{verb} {order.card.name}'s order"
 
   <button

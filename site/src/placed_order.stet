@@ -1,22 +1,16 @@
 // An order in an open run, whether it's on the sheet or waiting.
 import ../../share/cards { Card }
-import ../../share/planning { Quantity }
+import ../../share/waiting { Terms }
 import ../../src/shown_run { Line, ShownRun, WaitingLine }
 import ./wording
 
-pub data PlacedOrder {
-  dog_id: Text,
-  card: Card,
-  quantity: Quantity,
-  is_waiting: Bool,
-  status: Text,
-}
+pub data PlacedOrder { dog_id: Text, card: Card, terms: Terms, is_waiting: Bool, status: Text }
 
 pub fn on_sheet(line: Line) -> PlacedOrder {
   PlacedOrder {
     dog_id: line.dog_id,
     card: line.card,
-    quantity: line.ordered,
+    terms: Terms { quantity: line.ordered, limit: line.limit },
     is_waiting: false,
     status: "Gets {wording.outcome(line.printed, line.extra)} for {wording.money(line.cost)}.",
   }
@@ -26,7 +20,7 @@ pub fn waiting(line: WaitingLine) -> PlacedOrder {
   PlacedOrder {
     dog_id: line.dog_id,
     card: line.card,
-    quantity: line.ordered,
+    terms: Terms { quantity: line.ordered, limit: line.limit },
     is_waiting: true,
     status: "Waiting {wording.why_it_waits(line.reason)}. While it waits, it gets no cards and costs nothing.",
   }

@@ -2,10 +2,14 @@
 import locale
 import ../../share/costs { Money, currency }
 import ../../share/run_details { RunDetails }
-import ../../share/waiting { Reason }
+import ../../share/waiting { Limit, Reason }
 import ../../src/shown_run { Line }
 
 pub fn money(amount: Money) -> Text { locale.money(amount, currency) }
+
+pub fn limit(most: Limit?) -> Text {
+  if most is some(amount) { money(amount) } else { "None" }
+}
 
 pub fn cards(count: Int) -> Text { counted(count, "card", "cards") }
 
