@@ -4,10 +4,11 @@ import server/request_search
 import server/scenarios { Reply, TestClient, anonymous }
 import server/two_worlds
 import ../share/cards { Card, DogName }
+import ../share/waiting { Limit, Terms }
 import ./account { joined, signed_in }
 import ./dogs { OwnDog, add_dog }
 import ./handouts { HandoutId, first_handout }
-import ./shown_run { team_with_orders }
+import ./shown_run { Team, team_with_orders }
 import ./main { play }
 import ./orders { order_for, terms }
 import ./people { invited, send_invitation }
@@ -104,6 +105,38 @@ test "a handler can't tell whose dog is whose, in an open run or a closed one" w
   })
 }
 
+// Either way, Rex stays on the sheet and Moss waits.
+test "a handler can't tell another's limit, or anything about their waiting order" with scenarios {
+  set_time_limit(5m)
+  two_worlds.run(play, worlds => {
+    team = team_with_orders()
+    (moss, nib) = (add_dog(team.ann, "Moss"), add_dog(team.ann, "Nib"))
+    _ = worlds.secretly_either(
+      owner: team.ann,
+      outsiders: [team.bo, anonymous()],
+      () => limit_and_wait(team, 90_000, moss, terms(20, 0)),
+      () => limit_and_wait(team, 100_000, nib, terms(30, 0.01)),
+    )
+
+    // It can't make up the arguments for these.
+    for dog_id in [copy team.rex, moss, nib] {
+      _ = team.bo.post_call(Server.orders.preview(team.run, dog_id, terms(5)))
+      _ = team.bo.post_call(Server.orders.change(team.run, dog_id, Edit.of(terms(20), terms(5))))
+      _ = team.bo.post_call(Server.orders.withdraw(team.run, dog_id, Seen.of(20)))
+    }
+
+    _ = team.bo.send(Server.orders.preview(team.run, team.pip, terms(60)))
+    _ = invited("cy")
+  })
+}
+
+fn limit_and_wait(team: Team, rex_limit: Limit, dog_id: Str, waiting: Terms) -> Reply {
+  _ = team.ann.send(
+    Server.orders.change(team.run, team.rex, Edit.of(terms(100), terms(100, rex_limit)))
+  )
+  team.ann.post_call(Server.orders.place(team.run, dog_id, waiting))
+}
+
 fn order_for_moss(handler: TestClient, run_ids: [Text]) -> Reply {
   moss = add_dog(handler, "Moss")
   for run_id in run_ids { handler.send(Server.orders.place(run_id, moss, terms(20))) }
@@ -134,7 +167,8 @@ fn set_up_users(name: Str) -> Customer {
     staff: [copy admin, copy clerk],  // They may see every user's data.
     staff_only: [
       "/_calls/people/*", "/_calls/handouts/set_paid", "/_calls/handouts/set_collected",
-      "/_calls/runs/open", "/_calls/runs/change", "/_calls/runs/close", "/_calls/runs/delete",
+      "/_calls/contacts/list", "/_calls/runs/open", "/_calls/runs/change", "/_calls/runs/close",
+      "/_calls/runs/delete",
     ],
     refused: [(signed_out, "/_calls/account/my_name"), (clerk, only_for_admins)],
     leavers: [(leaver, admin.new_call(Server.people.set_disabled(leaver_id, true)))],

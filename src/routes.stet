@@ -3,6 +3,7 @@ import server/backend
 import server/http
 import ./account
 import ./account_mail
+import ./contacts
 import ./dogs
 import ./handouts
 import ./notices
@@ -22,6 +23,7 @@ pub fn config() -> http.Config {
 // A file's add_routes serves its queries and mutations.
 pub fn add(edit router: backend.Router) {
   account.add_routes(edit router)
+  contacts.add_routes(edit router)
   dogs.add_routes(edit router)
   handouts.add_routes(edit router)
   orders.add_routes(edit router)

@@ -20,9 +20,7 @@ pub view HandoutsTable(handouts: List<Handout>, is_closed: Bool) {
   <data_table.Table table={@table} label="By handler" id="handouts">
     view cell(handout, field) {
       match field {
-        "handler" => <div class="handler">
-          "{handout.handler} " <small class="muted">{handout.email}</small>
-        </div>
+        "handler" => <HandlerCell name={handout.handler} email={handout.email}/>
         "share" => "{wording.money(handout.share)}"
         "is_paid" => <PaidBox handout={handout}/>
         "is_collected" => <CollectedBox handout={handout}/>
@@ -30,6 +28,10 @@ pub view HandoutsTable(handouts: List<Handout>, is_closed: Bool) {
       }
     }
   </data_table.Table>
+}
+
+pub view HandlerCell(name: Str, email: Str) {
+  <div class="handler">"{name} " <small class="muted">{email}</small></div>
 }
 
 fn summary(handouts: [Handout]) -> Text {

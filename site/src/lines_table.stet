@@ -1,5 +1,6 @@
 // Each dog's order, spaces, extras and cost.
 import extra/data_table { Column }
+import ../../share/cards { Card }
 import ../../src/handouts { Handout }
 import ../../src/shown_run { Line, ShownRun }
 import ./handouts_table { who }
@@ -26,10 +27,15 @@ pub view LinesTable(run: ShownRun, handouts: List<Handout>, is_coordinator: Bool
   ]
   live table = data_table.table(run.lines, line => line.dog_id, @columns, is_paged: false)
 
-  <data_table.Table table={@table} label="Every dog's order" id="lines" empty="No orders yet.">
+  <data_table.Table
+    table={@table}
+    label="Every dog's order"
+    id="lines"
+    empty={if run.waiting_count == 0 { "No orders yet." } else { "Nobody is on the sheet." }}
+  >
     view cell(line, field) {
       match field {
-        "card.name" => <DogCell line={line}/>
+        "card.name" => <DogCell card={line.card} is_mine={line.is_mine}/>
         "cost" => "{wording.money(line.cost)}"
         "limit" => "{wording.limit(line.limit)}"
         "actions" => <WithdrawButton
@@ -48,9 +54,9 @@ fn handler_of(line: Line, handouts: [Handout]) -> Text? {
   who(try handouts.first_where(it => it.dog_ids.has(line.dog_id)))
 }
 
-view DogCell(line: Line) {
+pub view DogCell(card: Card, is_mine: Bool) {
   <span class="dog-name">
-    <DogName card={line.card}/>
-    if line.is_mine { <span class="badge">"Yours"</span> }
+    <DogName card={card}/>
+    if is_mine { <span class="badge">"Yours"</span> }
   </span>
 }

@@ -19,10 +19,12 @@ pub view RunButtons(run: ShownRun) {
 
 view OpenRunButtons(run: ShownRun) {
   <a class="button" href="/runs/{run.id}/edit">"Edit run"</a>
-  if run.lines.is_empty() {
+  if run.lines.is_empty() and run.waiting_count == 0 {
     <DeleteButton run={run}/>
   } else {
-    <button on.click={await close(run)}><Icon name={icons.lock}/>"Close run"</button>
+    <button disabled={run.lines.is_empty()} on.click={await close(run)}>
+      <Icon name={icons.lock}/>"Close run"
+    </button>
   }
 }
 

@@ -36,6 +36,10 @@ pub view RunFigures(run: ShownRun) {
 }
 
 pub fn why_this_many(run: ShownRun) -> Text {
+  if run.sheets == 0 and run.waiting_count > 0 {
+    return "Every order is waiting, so there's nothing to print yet."
+  }
+
   if run.sheets == 0 { return "The sheet fills up as orders come in." }
   if run.sheets == 1 { return "One sheet fills every order." }
   fewer = run.sheets - 1

@@ -13,6 +13,7 @@ import ./run_buttons { RunButtons }
 import ./run_figures { RunFigures, why_this_many }
 import ./run_status { RunStatus }
 import ./sheet { Sheet }
+import ./waiting_table { WaitingTable }
 import ./wording
 
 view RunScreen(id: Text) at "/runs/{id}" in Shell {
@@ -47,6 +48,15 @@ view RunScreen(id: Text) at "/runs/{id}" in Shell {
       <figcaption class="muted">{why_this_many(@run)}</figcaption>
     </figure>
   </div>
+  if @run.waiting_count > 0 {
+    <section>
+      <h2>"Waiting list"</h2>
+      <p class="muted">
+        "{wording.how_many_wait(@run.waiting_count)}. A waiting order gets no cards, pays nothing, and isn't in the sheet's figures."
+      </p>
+      if @is_coordinator { <WaitingTable run={@run}/> }
+    </section>
+  }
   if @is_coordinator and not @handouts.is_empty() {
     <section>
       <h2>"By handler"</h2>

@@ -11,6 +11,7 @@
 .open-run h2 { font-family: var(--font-heading); font-size: 1.75rem; overflow-wrap: anywhere }
 .open-run h2 a { color: inherit; text-decoration: none }
 .open-run h2 a:hover { text-decoration: underline }
+.waiting { overflow-wrap: anywhere }
 
 @media (width < 48rem) {
   .open-run { grid-template-columns: minmax(0, 1fr) }

@@ -2,6 +2,7 @@
 import icons { Icon }
 import locale
 import extra/data_table
+import ../../share/waiting { max_orders }
 import ../../src/account
 import ../../src/runs { ClosedRun }
 import ../../src/shown_run { ShownRun }
@@ -39,6 +40,7 @@ view RunsScreen() at "/" in Shell {
 
 view OpenRun(run: ShownRun) {
   live my_lines = run.lines.filter(line => line.is_mine)
+  live my_waiting = run.waiting.filter(line => line.is_mine)
   live room = run.details.capacity - run.lines.size
 
   <article class="card open-run">
@@ -51,10 +53,18 @@ view OpenRun(run: ShownRun) {
       <p>
         "So far: {wording.dogs(run.lines.size)}, {wording.sheets(run.sheets)}, and {wording.room(@room)}."
       </p>
-      if not @my_lines.is_empty() {
-        <p><strong>{wording.total(@my_lines)}</strong></p>
+      if run.waiting_count > 0 { <p>"{wording.how_many_wait(run.waiting_count)}."</p> }
+      if not @my_lines.is_empty() { <p><strong>{wording.total(@my_lines)}</strong></p> }
+      for line in @my_waiting {
+        <p class="waiting">
+          <strong>
+            "{line.card.name}'s order is waiting {wording.why_it_waits(line.reason)}."
+          </strong>
+        </p>
+      }
+      if not (@my_lines.is_empty() and @my_waiting.is_empty()) {
         <a class="button" href="/runs/{run.id}">"See your order"</a>
-      } else if @room > 0 {
+      } else if run.lines.size + run.waiting_count < max_orders {
         <a class="button primary" href="/runs/{run.id}">"Order cards"</a>
       }
     </div>

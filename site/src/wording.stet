@@ -33,6 +33,8 @@ pub fn outcome(printed: Int, extra: Int) -> Text {
   "{cards(printed)} ({if extra == 0 { "no" } else { extra.with_commas() }} extra)"
 }
 
+pub fn how_many_wait(count: Int) -> Text { "{counted(count, "order is", "orders are")} waiting" }
+
 pub table why_it_waits(reason: Reason) -> Str {
   :limit      => "because of its limit"
   :full_sheet => "because the sheet is full"

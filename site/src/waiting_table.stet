@@ -1,0 +1,45 @@
+// The coordinator's list of the orders that wait, in line.
+import extra/data_table
+import ../../src/contacts { Contact }
+import ../../src/shown_run { ShownRun, WaitingLine }
+import ./handouts_table { HandlerCell }
+import ./lines_table { DogCell }
+import ./order_panel { WithdrawButton }
+import ./placed_order
+import ./wording
+
+pub view WaitingTable(run: ShownRun) {
+  live contacts = Server.contacts.list(run.id)
+  live columns = [
+    data_table.column("card.name", "Dog", sortable: false, width: 240),
+    data_table.column("handler", "Handler", sortable: false, width: 260, cell_class: "wrap"),
+    data_table.column("ordered", "Ordered", sortable: false),
+    data_table.column("limit", "Limit", sortable: false, numeric: true),
+    data_table.column("reason", "Reason", sortable: false),
+    data_table.actions_column("Remove", width: 110),
+  ]
+  live table = data_table.table(run.waiting, line => line.dog_id, @columns, is_paged: false)
+
+  <data_table.Table table={@table} label="Waiting orders" id="waiting">
+    view cell(line, field) {
+      name = line.handler else ""
+      email = @contacts?.first_where(it => it.dog_id == line.dog_id)?.email
+      match field {
+        "card.name" => <DogCell card={line.card} is_mine={line.is_mine}/>
+        "handler" => <HandlerCell name={name} email={email else ""}/>
+        "limit" => "{wording.limit(line.limit)}"
+        "reason" => "{if line.reason is :limit { "Its limit" } else { "Full sheet" }}"
+        // Nobody is asked about removing an order without being told whose it is.
+        "actions" => if email is some(address) {
+          <WithdrawButton
+            run_id={run.id}
+            order={placed_order.waiting(line)}
+            verb="Remove"
+            placed_by="{name} ({address})"
+          />
+        }
+        else => "{@table.cell_text(line, field)}"
+      }
+    }
+  </data_table.Table>
+}
