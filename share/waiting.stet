@@ -15,6 +15,12 @@ pub data Terms { quantity: Quantity, limit: Limit? = none }
 pub type Reason = limit | full_sheet
 pub type Standing = on_sheet | waiting(Reason)
 
+// This follows a word such as "waiting".
+pub table Reason.explanation(self) -> Str {
+  :limit      => "because of its limit"
+  :full_sheet => "because the sheet is full"
+}
+
 // A share that equals the limit is within it.
 pub fn is_within(share: Money, limit: Limit?) -> Bool {
   most = limit else return true

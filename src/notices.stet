@@ -1,4 +1,4 @@
-// Mail that tells a handler what a coordinator has done to their order. It's queued in the same
+// Mail that tells a handler what someone else has done to their order. It's queued in the same
 // change, so a crash can't lose it.
 import error
 import json { Json }
@@ -6,6 +6,7 @@ import smtp
 import server/backend { Tx }
 import server/jobs
 import server/mail
+import ../share/waiting { Reason }
 import ./mail_settings { Mailer }
 import ./saved_run { Order, Outcome, Run, handlers_of }
 import ./state { database }
@@ -57,6 +58,20 @@ pub fn order_removed(edit tx: Tx, run_id: Str, run: Run, order: Order) {
     run_id,
     subject: "An order of yours was removed",
     text: "A coordinator has removed {order.card.name}'s order from {run.details.title}.\n",
+  })
+}
+
+pub fn order_taken_off(edit tx: Tx, run_id: Str, title: Str, order: Order, reason: Reason) {
+  Notices {}.add(edit tx, order.handler_id, Notice {
+    handler_id: order.handler_id,
+    run_id,
+    subject: "An order of yours is waiting",
+    text: """
+      {title} has changed, and {order.card.name}'s order is now waiting {reason.explanation()}.
+
+      While it waits, it gets no cards and costs nothing. It keeps its place in line, and goes back on the sheet if it can. You won't get this mail again for that order, so check the run before it closes.
+
+      """,
   })
 }
 

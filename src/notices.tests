@@ -1,9 +1,13 @@
-import calls { Seen }
+import calls { Edit, Seen }
 import server/scenarios { Checkpoint, checkpoint, kill, start, wait }
-import ./main { play }
-import ./orders { order_for }
+import ../share/cards { DogName }
+import ../share/costs { Money }
+import ../share/run_details { RunDetails }
+import ./account { UserName, joined, signed_in }
+import ./main { play, race }
+import ./orders { line_of, order_for, terms }
 import ./people { invited }
-import ./runs { close_run }
+import ./runs { close_run, open_run, set_price }
 import ./shown_run { team_with_orders }
 
 with scenarios
@@ -71,5 +75,98 @@ test "someone who has been disabled isn't mailed" {
     close_run(team.admin, team.run)
     wait(1m)
     expect mail_to("cy", since).is_empty() and mail_to("bo", since).size == 1
+  })
+}
+
+// ## Leaving the sheet
+
+// The first line of each mail.
+fn news_for(name: Str, since: Checkpoint) -> List<Text> {
+  wait(1m)
+  mail_to(name, since).map(text => Text(text.lines()[0]))
+}
+
+test "those whom a large order takes off the sheet are mailed, but only the first time" {
+  play(() => {
+    admin = signed_in("admin")
+    (run, names) = (open_run(admin, 10, price: 2.40), List.filled_by(10, i => "h{i + 1}"))
+    for name in names[..9] {
+      _ = order_for(joined(UserName(name)), run, DogName(name), 100, limit: 30)
+    }
+
+    tenth = joined("h10")
+    dog = order_for(tenth, run, "h10", 100)
+    for is_first_time in [true, false] {
+      expect admin.send(Server.runs.one(run)).lines.map(it => it.cost) == List.filled(10, Money(24))
+      since = checkpoint()
+      _ = tenth.send(Server.orders.change(run, dog, Edit.of(terms(100), terms(1_000))))
+      shown = admin.send(Server.runs.one(run))
+      expect (shown.sheets, shown.bill) == (167, 400.80)
+      expect shown.lines.map(it => "{it.card.name} {it.printed} {it.cost}")
+        == ["h1 167 28.63", "h2 167 28.63", "h3 167 28.63", "h4 167 28.63", "h10 1002 286.28"]
+      expect shown.waiting.map(it => Text(it.card.name)) == names[4..9]
+      for i, name in names {
+        news = "Spring has changed, and {name}'s order is now waiting because of its limit."
+        expect news_for(name, since) == if is_first_time and 4 <= i < 9 { [news] } else { [] }
+      }
+
+      expect since.outgoing_calls("MAIL").size == if is_first_time { 5 } else { 0 }
+      _ = tenth.send(Server.orders.change(run, dog, Edit.of(terms(1_000), terms(100))))
+      kill()
+      start([])
+    }
+  })
+}
+
+test "a new price mails whoever it takes off the sheet, but not someone who already waited" {
+  play(() => {
+    (admin, ann, bo, cy) = (signed_in("admin"), joined("ann"), joined("bo"), joined("cy"))
+    run = open_run(admin, 3, price: 1)
+    _ = (order_for(ann, run, "A", 100, limit: 40), order_for(bo, run, "B", 100, limit: 45))
+    _ = order_for(cy, run, "C", 200)
+    wait(1m)
+    since = checkpoint()
+    set_price(admin, run, 1.50)
+    wait(1m)
+    expect mail_to("bo", since).map(text => text.lines()) == [
+      [
+        "Spring has changed, and B's order is now waiting because of its limit.",
+        "",
+        "While it waits, it gets no cards and costs nothing. It keeps its place in line, and goes back on the sheet if it can. You won't get this mail again for that order, so check the run before it closes.",
+        "",
+        "https://app.example/runs/{run}",
+      ],
+    ]
+    expect since.outgoing_calls("MAIL").size == 1
+  })
+}
+
+test "a handler's own change sends no mail, and doesn't use up the one that's due" {
+  play(() => {
+    (admin, ann, bo) = (signed_in("admin"), joined("ann"), joined("bo"))
+    (run, since) = (open_run(admin, 1, price: 1), checkpoint())
+    (rex, pip) = (order_for(ann, run, "Rex", 10, limit: 5), order_for(bo, run, "Pip", 10))
+    _ = bo.send(Server.orders.change(run, pip, Edit.of(terms(10), terms(10, 0))))
+    _ = bo.send(Server.orders.change(run, pip, Edit.of(terms(10, 0), terms(10))))
+    expect news_for("bo", since).is_empty()
+    _ = ann.send(Server.orders.change(run, rex, Edit.of(terms(10, 5), terms(10))))
+    expect news_for("bo", since)
+      == ["Spring has changed, and Pip's order is now waiting because the sheet is full."]
+    expect news_for("ann", since).is_empty()
+  })
+}
+
+test "two changes that each take an order off the sheet race, and its handler gets one mail" {
+  play(() => {
+    (admin, ann) = (signed_in("admin"), joined("ann"))
+    run = open_run(admin, 3, price: 1)
+    (_, rex) =
+      (order_for(joined("cy"), run, "Moss", 100, limit: 40), order_for(ann, run, "Rex", 200))
+    (was, since) = (admin.send(Server.runs.one(run)).details, checkpoint())
+    replies = race([
+      ann.new_call(Server.orders.change(run, rex, Edit.of(terms(200), terms(100)))),
+      admin.new_call(Server.runs.change(run, Edit.of(was, RunDetails { ..was, price: 2 }))),
+    ])
+    expect replies.all(reply => reply.status() == 200) and news_for("cy", since).size == 1
   })
 }

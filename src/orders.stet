@@ -6,14 +6,22 @@ import ../share/planning { Quantity, SheetCount }
 import ../share/waiting { Reason, Terms, max_orders }
 import ./access
 import ./notices
+import ./open_runs
 import ./saved_run { Order, Run }
 import ./state { State }
 
-export mutation place(user: User, edit db: State, run_id: Text, dog_id: Text, terms: Terms) {
+export mutation place(
+  user: User,
+  edit db: State,
+  edit tx: Tx,
+  run_id: Text,
+  dog_id: Text,
+  terms: Terms,
+) {
   dog = access.own_dog(db, user, dog_id)
   var run = access.run_to_change(db, run_id)
   add_order(edit run, Order(dog_id, user.id, dog.card, terms))
-  db.runs.put(run_id, run)
+  open_runs.save(edit db, edit tx, run_id, run)
 }
 
 // The rules would all hold if every order were refused, so this claims just when one is taken.
@@ -37,6 +45,7 @@ fn add_order(edit run: Run, order: Order) {
 export mutation change(
   user: User,
   edit db: State,
+  edit tx: Tx,
   run_id: Text,
   dog_id: Text,
   terms: Edit<Terms>,
@@ -46,7 +55,7 @@ export mutation change(
   at = access.order_position(run, user, dog_id, :change)
   new_terms = terms.over(run.orders[at].terms())
   run.orders[at].set_terms(new_terms)
-  db.runs.put(run_id, run)
+  open_runs.save(edit db, edit tx, run_id, run)
   new_terms
 }
 
@@ -63,7 +72,7 @@ export mutation withdraw(
   seen_quantity.check_unchanged(run.orders[at].quantity)
   order = run.orders.remove(at)
   if not access.is_own(user, order) { notices.order_removed(edit tx, run_id, run, order) }
-  db.runs.put(run_id, run)
+  open_runs.save(edit db, edit tx, run_id, run)
 }
 
 pub type Preview = gets(printed: Int, cost: Money, sheets: SheetCount) | waits(Reason)
@@ -79,10 +88,7 @@ export query preview(user: User, db: State, run_id: Text, dog_id: Text, terms: T
   }
 
   outcome = run.outcome()
-  if outcome.waiting.first_where(it => it.order.dog_id == dog_id) is some(waiting_order) {
-    return :waits(waiting_order.reason)
-  }
-
+  if outcome.reason_to_wait(dog_id) is some(reason) { return :waits(reason) }
   at = outcome.place_on_sheet(dog_id) else panic("an order that doesn't wait is on the sheet")
   :gets(outcome.printed(at), outcome.shares[at], outcome.plan.sheets)
 }

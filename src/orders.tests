@@ -395,7 +395,7 @@ test "a share may equal its limit, and an order whose limit is a cent lower wait
     tab.click("Update A's order")
     expect rows(tab, "lines")[0] == "A Yours | 100 | 2 | 200 | 100 | $66.67"
     wait(1m)
-    expect since.outgoing_calls("MAIL *").is_empty()
+    expect since.outgoing_calls("MAIL").is_empty()
   })
 }
 

@@ -82,8 +82,9 @@ pub fn closes_within_limits(before: State, after: State) -> Bool {
 // Each order that's new or different is the user's, and is for a dog of theirs.
 pub fn only_own_orders(before: State, after: State, user_id: Str) -> Bool {
   after.runs.all_changes(before.runs, (_, old_run, new_run) => {
+    old_orders = orders_in(old_run)
     orders_in(new_run).all(order => {
-      orders_in(old_run).has(order)
+      old_orders.any(it => it.is_same_as(order))
         or (order.handler_id == user_id and after.dogs.get(order.dog_id)?.handler_id == user_id)
     })
   })
@@ -91,7 +92,10 @@ pub fn only_own_orders(before: State, after: State, user_id: Str) -> Bool {
 
 pub fn others_orders_stay(before: State, after: State, user_id: Str) -> Bool {
   after.runs.all_changes(before.runs, (_, old_run, new_run) => {
-    orders_in(old_run).all(order => order.handler_id == user_id or orders_in(new_run).has(order))
+    new_orders = orders_in(new_run)
+    orders_in(old_run).all(order => {
+      order.handler_id == user_id or new_orders.any(it => it.is_same_as(order))
+    })
   })
 }
 

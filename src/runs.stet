@@ -6,6 +6,7 @@ import ../share/costs { Money }
 import ../share/run_details { RunDetails }
 import ./access
 import ./notices
+import ./open_runs
 import ./shown_run { ShownRun }
 import ./saved_run { Closing, Outcome, Run }
 import ./state { State }
@@ -99,6 +100,7 @@ export mutation open(_: Staff, edit db: State, edit tx: Tx, details: RunDetails)
 export mutation change(
   _: Staff,
   edit db: State,
+  edit tx: Tx,
   id: Text,
   details: Edit<RunDetails>,
 ) -> RunDetails {
@@ -113,8 +115,8 @@ export mutation change(
   }
 
   run.details = new_details
-  db.runs.put(id, run)
-  run.details
+  open_runs.save(edit db, edit tx, id, run)
+  new_details
 }
 
 // `seen` is the whole run as the coordinator was shown it, with its limits and waiting orders, so

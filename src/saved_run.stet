@@ -12,6 +12,8 @@ pub data Order {
   card: Card,
   quantity: Quantity,
   limit: Limit? = none,
+  // Whether its handler has had the one mail about its leaving the sheet.
+  was_mailed: Bool = false,
 }
 
 // The plan and each order's share of the bill are saved, so that even a later version of the app
@@ -48,6 +50,16 @@ pub fn Order.terms(self) -> Terms { Terms { quantity: @quantity, limit: @limit }
 
 pub fn Order.set_terms(edit self, terms: Terms) {
   (@quantity, @limit) = (terms.quantity, terms.limit)
+}
+
+// Whether these are alike in all that a handler decides.
+pub fn Order.is_same_as(self, other: Order) -> Bool {
+  claim result == (Order { ..self, was_mailed: false } == Order { ..other, was_mailed: false })
+
+  @dog_id == other.dog_id
+    and @handler_id == other.handler_id
+    and @card == other.card
+    and @terms() == other.terms()
 }
 
 pub fn Run.position_of(self, dog_id: Str) -> Size? {
@@ -95,6 +107,11 @@ pub fn Run.outcome(self) -> Outcome {
 
 pub fn Outcome.place_on_sheet(self, dog_id: Str) -> Size? {
   @on_sheet.find_where(order => order.dog_id == dog_id)
+}
+
+// This is none unless the dog has an order that waits.
+pub fn Outcome.reason_to_wait(self, dog_id: Str) -> Reason? {
+  @waiting.first_where(it => it.order.dog_id == dog_id)?.reason
 }
 
 // How many cards the order at this place on the sheet gets.

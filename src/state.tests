@@ -111,6 +111,12 @@ test "only a dog's handler can set or clear its order's limit" {
   expect saving("bo", :admin, now, was: was) == "only a dog's handler can place or change its order"
 }
 
+test "anyone's change may record that an order's handler has been mailed" {
+  var mailed = spring()
+  mailed.orders[0].was_mailed = true
+  expect saving("bo", :handler, mailed) == allowed
+}
+
 test "only a coordinator can remove someone else's order" {
   expect saving("ann", :handler, spring([])) == allowed
   expect saving("bo", :coordinator, spring([])) == allowed

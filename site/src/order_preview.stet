@@ -14,7 +14,7 @@ pub view OrderPreview(run: ShownRun, dog_id: Text, terms: Terms) {
 
 fn describe(preview: Preview, quantity: Quantity, sheets_now: Int) -> Text {
   match preview {
-    :waits(reason) => "This order would wait, {wording.why_it_waits(reason)}."
+    :waits(reason) => "This order would wait, {reason.explanation()}."
     :gets(printed, cost, sheets) => {
       effect = if sheets == sheets_now { "stay at" } else { "take" }
       "Would get {wording.outcome(printed, printed - quantity)} for {wording.money(cost)}. The run would {effect} {wording.sheets(sheets)}."

@@ -22,7 +22,7 @@ pub fn waiting(line: WaitingLine) -> PlacedOrder {
     card: line.card,
     terms: Terms { quantity: line.ordered, limit: line.limit },
     is_waiting: true,
-    status: "Waiting {wording.why_it_waits(line.reason)}. While it waits, it gets no cards and costs nothing.",
+    status: "Waiting {line.reason.explanation()}. While it waits, it gets no cards and costs nothing.",
   }
 }
 

@@ -57,9 +57,7 @@ view OpenRun(run: ShownRun) {
       if not @my_lines.is_empty() { <p><strong>{wording.total(@my_lines)}</strong></p> }
       for line in @my_waiting {
         <p class="waiting">
-          <strong>
-            "{line.card.name}'s order is waiting {wording.why_it_waits(line.reason)}."
-          </strong>
+          <strong>"{line.card.name}'s order is waiting {line.reason.explanation()}."</strong>
         </p>
       }
       if not (@my_lines.is_empty() and @my_waiting.is_empty()) {

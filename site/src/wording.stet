@@ -2,7 +2,7 @@
 import locale
 import ../../share/costs { Money, currency }
 import ../../share/run_details { RunDetails }
-import ../../share/waiting { Limit, Reason }
+import ../../share/waiting { Limit }
 import ../../src/shown_run { Line }
 
 pub fn money(amount: Money) -> Text { locale.money(amount, currency) }
@@ -34,11 +34,6 @@ pub fn outcome(printed: Int, extra: Int) -> Text {
 }
 
 pub fn how_many_wait(count: Int) -> Text { "{counted(count, "order is", "orders are")} waiting" }
-
-pub table why_it_waits(reason: Reason) -> Str {
-  :limit      => "because of its limit"
-  :full_sheet => "because the sheet is full"
-}
 
 // What one handler's lines add up to.
 pub fn total(mine: [Line]) -> Text {
