@@ -21,17 +21,27 @@ Notices is jobs.Queue {
   Value = Notice
 }
 
+// What became of an order that was waiting when its run closed. A case holds the next run's title.
+pub type Fate = ended | moved(Text) | already_in(Text)
+
+fn Fate.news(self) -> Text {
+  match self {
+    :ended => "You owe nothing for it."
+    :moved(title) => "It has moved to {title}, at the end of the line."
+    :already_in(title) =>
+      "You owe nothing for it, and the order that's already in {title} was kept."
+  }
+}
+
 // Each handler gets one mail, about their orders on the sheet and those that were left waiting.
-pub fn run_closed(edit tx: Tx, run_id: Str, run: Run, left: [Order]) {
+pub fn run_closed(edit tx: Tx, run_id: Str, run: Run, left: [(Order, Fate)]) {
   (title, outcome) = (run.details.title, run.outcome())
-  for handler_id in handlers_of(run.orders + left) {
+  for handler_id in handlers_of(run.orders + left.map(it => it.0)) {
     gets_cards = run.orders.any(order => order.handler_id == handler_id)
     var text = "{title} has closed, and is going to the printer.\n\n{receipt(outcome, handler_id)}"
-    for order in left {
+    for (order, fate) in left {
       if order.handler_id != handler_id { continue }
-      text.add(
-        "{order.card.name}'s order was waiting, and wasn't printed. You owe nothing for it.\n"
-      )
+      text.add("{order.card.name}'s order was waiting, and wasn't printed. {fate.news()}\n")
     }
 
     // The note is about paying and picking up.

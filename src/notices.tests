@@ -12,7 +12,7 @@ import ./shown_run { team_with_orders }
 
 with scenarios
 
-fn mail_to(name: Str, since: Checkpoint) -> List<Text> {
+pub fn mail_to(name: Str, since: Checkpoint) -> List<Text> {
   since.outgoing_calls("MAIL {name}@example.com").map(sent => sent.body)
 }
 
@@ -81,7 +81,7 @@ test "someone who has been disabled isn't mailed" {
 // ## Leaving the sheet
 
 // The first line of each mail.
-fn news_for(name: Str, since: Checkpoint) -> List<Text> {
+pub fn news_for(name: Str, since: Checkpoint) -> List<Text> {
   wait(1m)
   mail_to(name, since).map(text => Text(text.lines()[0]))
 }

@@ -79,14 +79,26 @@ pub fn closes_within_limits(before: State, after: State) -> Bool {
   })
 }
 
-// Each order that's new or different is the user's, and is for a dog of theirs.
+// Each order that's new or different is the user's, and is for a dog of theirs, or else has moved
+// from a run that's closing.
 pub fn only_own_orders(before: State, after: State, user_id: Str) -> Bool {
   after.runs.all_changes(before.runs, (_, old_run, new_run) => {
     old_orders = orders_in(old_run)
     orders_in(new_run).all(order => {
       old_orders.any(it => it.is_same_as(order))
         or (order.handler_id == user_id and after.dogs.get(order.dog_id)?.handler_id == user_id)
+        or (old_orders.all(it => it.dog_id != order.dog_id) and is_left_over(before, after, order))
     })
+  })
+}
+
+// Whether this change closes a run that had this very order, and leaves it off the sheet.
+fn is_left_over(before: State, after: State, order: Order) -> Bool {
+  not after.runs.all_changes(before.runs, (_, old_run, new_run) => {
+    (some(was), some(run)) = (old_run, new_run) else return true
+    run.closing is none
+      or run.position_of(order.dog_id) is not none
+      or not was.orders.any(it => it.is_same_as(order))
   })
 }
 

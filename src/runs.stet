@@ -4,11 +4,12 @@ import fields
 import server/backend { Staff, Tx, User }
 import ../share/costs { Money }
 import ../share/run_details { RunDetails }
+import ../share/waiting { max_orders }
 import ./access
-import ./notices
+import ./notices { Fate }
 import ./open_runs
 import ./shown_run { ShownRun }
-import ./saved_run { Closing, Outcome, Run }
+import ./saved_run { Closing, Order, Outcome, Run }
 import ./state { State }
 import ./totals { Totals }
 
@@ -120,8 +121,15 @@ export mutation change(
 }
 
 // `seen` is the whole run as the coordinator was shown it, with its limits and waiting orders, so
-// an order that has just arrived or changed can't be printed, paid for or left out unseen.
-export mutation close(staff: Staff, edit db: State, edit tx: Tx, seen: Seen<ShownRun>) {
+// an order that has just arrived or changed can't be printed, paid for or left out unseen. The
+// waiting orders move to the next run, or end if there's none.
+export mutation close(
+  staff: Staff,
+  edit db: State,
+  edit tx: Tx,
+  seen: Seen<ShownRun>,
+  next_run_id: Text? = none,
+) {
   // What's saved for the printer is what the coordinator was shown.
   claim if succeeds {
     db.runs.row(seen.value.id) is some(run)
@@ -138,9 +146,45 @@ export mutation close(staff: Staff, edit db: State, edit tx: Tx, seen: Seen<Show
   Outcome { on_sheet, plan, shares, waiting } = run.outcome()
   if on_sheet.is_empty() { fail calls.invalid("There's nothing to print yet.") }
 
-  closed = Run { ..run, orders: on_sheet, closing: Closing { at: tx.now, plan, shares } }
-  notices.run_closed(edit tx, id, closed, waiting.map(it => it.order))
+  closing = Closing { at: tx.now, plan, shares, had_waiting_list: not waiting.is_empty() }
+  closed = Run { ..run, orders: on_sheet, closing }
   db.runs.put(id, closed)
+  left = waiting.map(it => it.order)
+  fates = match next_run_id {
+    some(next_id) => move_orders(edit db, edit tx, left, next_id)
+    none => left.map(order => (order, Fate.ended))
+  }
+
+  notices.run_closed(edit tx, id, closed, fates)
+}
+
+// Puts the orders at the end of another run's line, and says what became of each. A refusal undoes
+// the whole closing.
+fn move_orders(edit db: State, edit tx: Tx, left: [Order], next_id: Str) -> List<(Order, Fate)> {
+  var next = db.runs.get(next_id) else fail no_longer_open()
+  if next.closing is not none { fail no_longer_open() }
+  var fates = List<(Order, Fate)>()
+  for order in left {
+    if next.position_of(order.dog_id) is none {
+      next.orders.push(Order { ..order, was_mailed: false })
+      fates.push((order, :moved(next.details.title)))
+    } else {
+      fates.push((order, :already_in(next.details.title)))
+    }
+  }
+
+  if next.orders.size > max_orders {
+    fail calls.invalid(
+      "{next.details.title} would have more than {max_orders} orders, so this run is still open."
+    )
+  }
+
+  open_runs.save(edit db, edit tx, next_id, next)
+  fates
+}
+
+fn no_longer_open() -> calls.CallError {
+  calls.invalid("The run that you chose is no longer open, so this one hasn't been closed.")
 }
 
 export mutation delete(_: Staff, edit db: State, id: Text, seen: Seen<RunDetails>) {

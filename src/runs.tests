@@ -4,6 +4,7 @@ import server/scenarios { TestClient, becomes_true, power_loss, start, wait }
 import ../share/cards { Card }
 import ../share/costs { Price }
 import ../share/planning { Capacity }
+import ../share/run_details { Title }
 import ./account { joined, signed_in }
 import ./dogs { OwnDog, add_dog }
 import ./main { only_winner, play, race }
@@ -13,13 +14,18 @@ import ./shown_run { Team, rows, team_with_orders }
 
 with scenarios
 
-// Returns the id of a new run called Spring.
-pub fn open_run(coordinator: TestClient, capacity: Capacity, price: Price = 3.25) -> Text {
-  coordinator.send(Server.runs.open(RunDetails { title: "Spring", capacity, price }))
+// Returns the id of a new run.
+pub fn open_run(
+  coordinator: TestClient,
+  capacity: Capacity,
+  price: Price = 3.25,
+  title: Title = "Spring",
+) -> Text {
+  coordinator.send(Server.runs.open(RunDetails { title, capacity, price }))
 }
 
-pub fn close_run(coordinator: TestClient, id: Str) {
-  coordinator.send(Server.runs.close(Seen.of(coordinator.send(Server.runs.one(id)))))
+pub fn close_run(coordinator: TestClient, id: Str, next_id: Text? = none) {
+  coordinator.send(Server.runs.close(Seen.of(coordinator.send(Server.runs.one(id))), next_id))
 }
 
 pub fn set_spaces(coordinator: TestClient, id: Str, capacity: Capacity) {
@@ -180,6 +186,7 @@ test "a coordinator closes a run, and a handler's form turns into their receipt"
     expect ann.texts(css("aside li")) == ["Rex 100 cards (no extra)", "Ada 40 cards (10 extra)"]
     expect ann.is_visible("You get 140 cards (10 extra) for $46.94.")
     expect not ann.is_visible("Update Rex's order")
+    expect office.is_visible("You didn't order in this run.")
   })
 }
 

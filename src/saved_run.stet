@@ -18,7 +18,7 @@ pub data Order {
 
 // The plan and each order's share of the bill are saved, so that even a later version of the app
 // shows a closed run as it was printed.
-pub data Closing { at: Moment, plan: Plan, shares: List<Money> }
+pub data Closing { at: Moment, plan: Plan, shares: List<Money>, had_waiting_list: Bool = false }
   where shares.size == plan.spaces.size
 
 // The orders are in line, as they were placed. An open run's include those that wait.

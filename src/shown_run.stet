@@ -48,6 +48,7 @@ pub data ShownRun {
   lines: List<Line>,
   waiting: List<WaitingLine>,  // Just those that this person may see.
   waiting_count: Int,
+  had_waiting_list: Bool,  // Whether it closed with orders waiting.
 }
 
 // Whether these are the orders on the run's sheet, with the figures that follow from its outcome.
@@ -128,5 +129,6 @@ pub fn ShownRun.new(db: State, user: User, id: Str, run: Run) -> ShownRun {
     lines,
     waiting: waiting_lines,
     waiting_count: outcome.waiting.size,
+    had_waiting_list: run.closing?.had_waiting_list else false,
   }
 }

@@ -122,7 +122,7 @@ pub State is saved_state.Stored {
     proved require kept_limits
 
     kept_own_orders = tx.keeps_rule(
-      "only a dog's handler can place or change its order",
+      "only a dog's handler can place or change its order, unless a closing moves it",
       rules.only_own_orders(before, after, tx.user_id),
     )
     proved require kept_own_orders

@@ -94,8 +94,10 @@ test "only a coordinator can open, edit, close or delete a run" {
   expect verdict("ann", role, spring([]), current => current.runs.remove("spring")) == expected
 }
 
+const own_orders = "only a dog's handler can place or change its order, unless a closing moves it"
+
 test "only a dog's handler can place or change its order" {
-  rule = "only a dog's handler can place or change its order"
+  rule = own_orders
   more = spring([order_of("ann", "rex", quantity: 99)])
   expect saving("ann", :handler, more) == allowed
   expect saving("bo", each(Role.handler, Role.admin), more) == rule
@@ -108,7 +110,7 @@ test "only a dog's handler can set or clear its order's limit" {
   limited.orders[0].limit = 20
   (was, now) = each((spring(), limited), (limited, spring()))
   expect saving("ann", :handler, now, was: was) == allowed
-  expect saving("bo", :admin, now, was: was) == "only a dog's handler can place or change its order"
+  expect saving("bo", :admin, now, was: was) == own_orders
 }
 
 test "anyone's change may record that an order's handler has been mailed" {
@@ -271,6 +273,24 @@ test "a run doesn't close with a share that's a cent above its limit" {
   (was.orders[0].limit, run.orders[0].limit) = (limit, limit)
   expect saving("bo", :admin, run, was: was)
     == if limit == 15 { allowed } else { "nobody is charged more than their limit" }
+}
+
+// Cy leaves Spring, in which Rex is on the sheet and Pip waits, as `spring_after`, and saves
+// Summer.
+fn moving(order: Order, spring_after: Run) -> Text {
+  verdict("cy", :coordinator, pair(capacity: 1), current => {
+    current.runs.put("spring", spring_after)
+    current.runs.put("summer", spring([order]))
+  })
+}
+
+test "a coordinator only places an order that waited in a run that they're closing, as it was" {
+  (rex, pip) = (order_of("ann", "rex"), order_of("bo", "pip", quantity: 20))
+  closing = Closing { at: Moment.epoch(), plan: Plan { sheets: 10, spaces: [1] }, shares: [30] }
+  (still_open, shut) = (spring(capacity: 1), Run { ..spring(capacity: 1), closing })
+  expect moving(pip, shut) == allowed
+  expect moving(pip, still_open) == own_orders and moving(rex, shut) == own_orders
+  expect moving(each(Order { ..pip, quantity: 21 }, Order { ..pip, limit: 5 }), shut) == own_orders
 }
 
 test "a closed run never changes, even for an admin whose order it is" {

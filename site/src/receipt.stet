@@ -26,6 +26,9 @@ pub view Receipt(run: ShownRun, handout: Handout?) {
         if mine.is_collected { "Picked up" } else { "Not picked up yet" }
       </span>
     </div>
+  } else if run.had_waiting_list {
+    // They may have ordered, and only waited.
+    <p class="muted">"You have no cards in this run, and nothing to pay."</p>
   } else {
     <p class="muted">"You didn't order in this run."</p>
   }

@@ -1,11 +1,11 @@
 // What a coordinator can do with a run.
-import calls { Seen }
+import calls
 import icons { Icon }
 import router
 import widgets/dialog
 import ../../src/runs
 import ../../src/shown_run { ShownRun }
-import ./wording
+import ./close_button { CloseButton }
 
 pub view RunButtons(run: ShownRun) {
   if run.closed_at is none {
@@ -22,21 +22,8 @@ view OpenRunButtons(run: ShownRun) {
   if run.lines.is_empty() and run.waiting_count == 0 {
     <DeleteButton run={run}/>
   } else {
-    <button disabled={run.lines.is_empty()} on.click={await close(run)}>
-      <Icon name={icons.lock}/>"Close run"
-    </button>
+    <CloseButton run={run}/>
   }
-}
-
-fn close(take run: ShownRun) {
-  is_sure = await dialog.confirm(
-    "Close {run.details.title}?",
-    detail: "That's {wording.sheets(run.sheets)} for {wording.dogs(run.lines.size)}, at {wording.money(run.bill)}. No order or card in it can change afterward, and it can't be reopened.",
-    accept: "Close for good",
-  )
-
-  // allow(unchecked-edit): This is the copy that the question quoted, which no refresh changes.
-  if is_sure { await Server.runs.close(Seen.of(run)) }
 }
 
 view DeleteButton(run: ShownRun) {

@@ -1,0 +1,2 @@
+h2 { overflow-wrap: anywhere }
+select { width: 100%; min-width: 0; text-overflow: ellipsis }
