@@ -34,6 +34,8 @@ test "a coordinator sees every limit, and the waiting orders in line, and can re
     expect rows(office, "waiting")
       == ["Alfie | ann ann@example.com | 100 | $40.00 | Its limit | Remove"]
     expect rows(office, "handouts").size == 2
+    office.resize(1280, 900)
+    expect not office.overflows_horizontally(css("#lines"))
 
     // Dot takes the space that Cleo leaves in step 2, so Alfie is never over the limit.
     _ = (order_for(bo, run, "Dot", 100), order_for(admin, run, "Elf", 5))

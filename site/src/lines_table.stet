@@ -1,5 +1,5 @@
 // Each dog's order, spaces, extras and cost.
-import extra/data_table { Column }
+import extra/data_table { Column, Width }
 import ../../share/cards { Card }
 import ../../src/handouts { Handout }
 import ../../src/shown_run { Line, ShownRun }
@@ -11,13 +11,16 @@ import ./wording
 
 pub view LinesTable(run: ShownRun, handouts: List<Handout>, is_coordinator: Bool) {
   live shows_limits = is_coordinator and run.lines.any(line => line.limit is not none)
+
+  // The other columns make room for the limits, or Remove would be out of sight.
+  live count_width = if @shows_limits { some(Width(96)) } else { none }
   live columns = [
-    data_table.column("card.name", "Dog", width: 320),
+    data_table.column("card.name", "Dog", width: if @shows_limits { 230 } else { 320 }),
     data_table.column("handler", "Handler", hidden: not is_coordinator),
-    data_table.column("ordered", "Ordered"),
-    data_table.column("spaces", "Spaces"),
-    data_table.column("printed", "Gets"),
-    data_table.column("extra", "Extra"),
+    data_table.column("ordered", "Ordered", width: @count_width),
+    data_table.column("spaces", "Spaces", width: @count_width),
+    data_table.column("printed", "Gets", width: @count_width),
+    data_table.column("extra", "Extra", width: @count_width),
     data_table.column("cost", "Share"),
     data_table.column("limit", "Limit", hidden: not @shows_limits, numeric: true),
     Column {
