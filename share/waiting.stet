@@ -1,7 +1,7 @@
 // Which of a run's orders are on its sheet, and why each of the others waits. This needs everyone's
 // limits, so only the server can work it out.
 import ./costs { Money, Price }
-import ./planning { Capacity, Quantity }
+import ./planning { Capacity, Plan, Quantity }
 
 // The most orders that a run's line holds, whether they're on the sheet or waiting.
 pub const max_orders = 300
@@ -21,36 +21,179 @@ pub table Reason.explanation(self) -> Str {
   :full_sheet => "because the sheet is full"
 }
 
-// A share that equals the limit is within it.
-pub fn is_within(share: Money, limit: Limit?) -> Bool {
-  most = limit else return true
-  share <= most
+// Orders go by their places in line. The plan and the shares are those of the orders on the sheet.
+pub data Lineup {
+  on_sheet: List<Size>,
+  plan: Plan,
+  shares: List<Money>,
+  waiting: List<(Size, Reason)>,
+}
+
+// This is the one way from a line to its sheet. `standings` claims that nobody waits needlessly.
+pub fn sort_out(line: [Terms], capacity: Capacity, price: Price) -> Lineup {
+  // Each order is either on the sheet or waiting, as its standing says.
+  claim result.on_sheet == places_on_sheet(standings(line, capacity, price))
+  claim result.waiting == places_waiting(standings(line, capacity, price))
+  claim result.on_sheet.size <= capacity and result.on_sheet.all(at => at < line.size)
+  claim result.plan == planning.best_plan(quantities_at(line, result.on_sheet), capacity)
+  claim result.shares
+    == costs.split(costs.bill(price, result.plan.sheets), quantities_at(line, result.on_sheet))
+
+  // Nobody's share is above their limit.
+  claim every i in 0..result.on_sheet.size {
+    if line[result.on_sheet[i]].limit is some(limit) { result.shares[i] <= limit }
+  }
+
+  found = standings(line, capacity, price)
+  on_sheet = places_on_sheet(found)
+  Lineup {
+    on_sheet,
+    plan: planning.best_plan(quantities_at(line, on_sheet), capacity),
+    shares: shares_at(line, on_sheet, capacity, price),
+    waiting: places_waiting(found),
+  }
+}
+
+// Whether there's a space for everyone whom these standings put on the sheet, with nobody's share
+// above their limit.
+spec fn is_workable(
+  line: [Terms],
+  standings: [Standing],
+  capacity: Capacity,
+  price: Price,
+) -> Bool {
+  places = places_on_sheet(standings)
+  standings.size == line.size and places.size <= capacity and every i in 0..places.size {
+    if line[places[i]].limit is some(limit) { shares_at(line, places, capacity, price)[i] <= limit }
+  }
 }
 
 // Where each order in the line stands, by the three steps in NOTES.md.
-pub fn standings(line: [Terms], capacity: Capacity, price: Price) -> List<Standing> {
-  var found = List.filled_by(line.size, at => {
-    if at < capacity { Standing.on_sheet } else { Standing.waiting(:full_sheet) }
-  })
+fn standings(line: [Terms], capacity: Capacity, price: Price) -> List<Standing> {
+  claim is_workable(line, result, capacity, price)
 
+  // No order waits that could join the sheet.
+  claim every at in 0..line.size {
+    result[at] is :on_sheet or not is_workable(line, joined(result, at), capacity, price)
+  }
+
+  // An order is only said to wait for its limit if it has one, or for a full sheet if that's so.
+  claim every at in 0..line.size {
+    if result[at] is :waiting(:limit) { line[at].limit is not none }
+  }
+
+  claim if result.has(:waiting(:full_sheet)) { count_on_sheet(result) == capacity }
+  claim terminates
+
+  // Step 1
+  var found = List<Standing>()
+  for at in 0..line.size {
+    invariant found.size == at and count_on_sheet(found) == min(at, capacity)
+    invariant every i in 0..at {
+      found[i] == if i < capacity { Standing.on_sheet } else { Standing.waiting(:full_sheet) }
+    }
+
+    found.push(if at < capacity { :on_sheet } else { :waiting(:full_sheet) })
+  }
+
+  // Step 2. Going back to step 1 comes to giving the freed space to the next in line.
   while next_to_set_aside(line, found, capacity, price) is some(at) {
+    invariant is_in_progress(line, found, capacity)
+    decreases found.count(standing => standing is not :waiting(:limit))
+
     found[at] = :waiting(:limit)
     if found.find(:waiting(:full_sheet)) is some(next) { found[next] = :on_sheet }
   }
 
-  while next_to_join(line, found, capacity, price) is some(at) { found[at] = :on_sheet }
+  // Step 3
+  while next_to_join(line, found, capacity, price) is some(at) {
+    invariant is_in_progress(line, found, capacity) and is_workable(line, found, capacity, price)
+    decreases capacity - count_on_sheet(found)
+
+    found = joined(found, at)
+  }
 
   found
 }
 
+// What's true between any two steps.
+spec fn is_in_progress(line: [Terms], standings: [Standing], capacity: Capacity) -> Bool {
+  standings.size == line.size
+    and count_on_sheet(standings) <= capacity
+    and (count_on_sheet(standings) == capacity or not standings.has(:waiting(:full_sheet)))
+    and every at in 0..line.size {
+      if standings[at] is :waiting(:limit) { line[at].limit is not none }
+    }
+}
+
+fn count_on_sheet(standings: [Standing]) -> Int {
+  standings.count(standing => standing is :on_sheet)
+}
+
 // The place in line of each order that's on the sheet.
-pub fn places_on_sheet(standings: [Standing]) -> List<Size> {
+fn places_on_sheet(standings: [Standing]) -> List<Size> {
+  claim result.size == count_on_sheet(standings)
+  claim every at in result { at < standings.size and standings[at] is :on_sheet }
+  claim every at in 0..standings.size {
+    if standings[at] is :on_sheet { result.has(at) }
+  }
+
+  claim every i in 0..result.size {
+    every j in 0..i { result[j] < result[i] }
+  }
+
+  claim never panics
+
   var places = List<Size>()
   for at, standing in standings {
     if standing is :on_sheet { places.push(at) }
   }
 
   places
+}
+
+// The place in line of each order that waits, and why it does.
+fn places_waiting(standings: [Standing]) -> List<(Size, Reason)> {
+  claim result.size == standings.size - count_on_sheet(standings)
+  claim every (at, reason) in result { at < standings.size and standings[at] == :waiting(reason) }
+  claim every i in 0..result.size {
+    every j in 0..i { result[j].0 < result[i].0 }
+  }
+
+  var places = List<(Size, Reason)>()
+  for at, standing in standings {
+    if standing is :waiting(reason) { places.push((at, reason)) }
+  }
+
+  places
+}
+
+fn joined(standings: [Standing], at: Size) -> List<Standing> {
+  require at < standings.size
+  claim result.size == standings.size and result[at] is :on_sheet
+  claim every i in 0..standings.size { i == at or result[i] == standings[i] }
+  claim standings[at] is :on_sheet or count_on_sheet(result) == count_on_sheet(standings) + 1
+
+  var changed: List<Standing> = copy standings
+  changed[at] = :on_sheet
+  changed
+}
+
+pub fn quantities_at(line: [Terms], places: [Size]) -> List<Quantity> {
+  require places.all(at => at < line.size)
+  claim result.size == places.size
+  claim every i in 0..places.size { result[i] == line[places[i]].quantity }
+
+  places.map(at => line[at].quantity)
+}
+
+// What the orders at these places would each pay, if they had the sheet to themselves.
+fn shares_at(line: [Terms], places: [Size], capacity: Capacity, price: Price) -> List<Money> {
+  require places.size <= capacity and places.all(at => at < line.size)
+  claim result.size == places.size
+
+  quantities = quantities_at(line, places)
+  costs.split(costs.bill(price, planning.best_plan(quantities, capacity).sheets), quantities)
 }
 
 // Of the orders on the sheet that are over their limits, the one with the lowest limit per card, or
@@ -61,13 +204,24 @@ fn next_to_set_aside(
   capacity: Capacity,
   price: Price,
 ) -> Size? {
+  require standings.size == line.size and count_on_sheet(standings) <= capacity
+  claim (result is none) == is_workable(line, standings, capacity, price)
+  claim if result is some(at) {
+    at < line.size and standings[at] is :on_sheet and line[at].limit is not none
+  }
+
   places = places_on_sheet(standings)
-  quantities = places.map(at => line[at].quantity)
-  sheets = planning.best_plan(quantities, capacity).sheets
-  shares = costs.split(costs.bill(price, sheets), quantities)
+  shares = shares_at(line, places, capacity, price)
   var lowest: Size? = none
   for i, at in places {
-    if is_within(shares[i], line[at].limit) { continue }
+    invariant (lowest is none) == every j in 0..i {
+      if line[places[j]].limit is some(limit) { shares[j] <= limit }
+    }
+
+    invariant if lowest is some(earlier) { places.has(earlier) and line[earlier].limit is not none }
+
+    limit = line[at].limit else continue
+    if shares[i] <= limit { continue }
     if lowest is some(earlier) and offers_more_per_card(line[at], line[earlier]) { continue }
     lowest = at
   }
@@ -84,12 +238,22 @@ fn offers_more_per_card(terms: Terms, other: Terms) -> Bool {
 
 // The earliest order that was set aside, and could join with nobody over their limit.
 fn next_to_join(line: [Terms], standings: [Standing], capacity: Capacity, price: Price) -> Size? {
-  if standings.count(standing => standing is :on_sheet) >= capacity { return none }
+  require standings.size == line.size
+  claim match result {
+    some(at) => at < line.size
+      and standings[at] is :waiting(:limit)
+      and is_workable(line, joined(standings, at), capacity, price)
+    none => every at in 0..line.size {
+      if standings[at] is :waiting(:limit) {
+        not is_workable(line, joined(standings, at), capacity, price)
+      }
+    }
+  }
+
+  if count_on_sheet(standings) >= capacity { return none }
   for at, standing in standings {
     if standing is not :waiting(:limit) { continue }
-    var trial: List<Standing> = copy standings
-    trial[at] = :on_sheet
-    if next_to_set_aside(line, trial, capacity, price) is none { return at }
+    if next_to_set_aside(line, joined(standings, at), capacity, price) is none { return at }
   }
 
   none

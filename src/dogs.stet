@@ -46,6 +46,15 @@ export mutation change(user: User, edit db: State, id: Text, card: Edit<Card>) -
       }
     }
 
+    // No order has changed but the user's own, for this dog.
+    invariant every other: Text {
+      if db.runs.row(other) is some(run) {
+        before.runs.row(other) is some(was) and every order in run.orders {
+          was.orders.has(order) or (order.handler_id == user.id and order.dog_id == id)
+        }
+      }
+    }
+
     update_order(edit db, user, run_id, id, dog.card)
   }
 

@@ -1,7 +1,7 @@
 // What each rule in `State.rules` means. Each function says whether one change follows its rule.
 import unicode
 import server/members { Members }
-import ../share/costs
+import ../share/costs { Money }
 import ./invitations
 import ./saved_run { Order, Run, quantities_of }
 import ./state { State, max_dogs_per_handler }
@@ -71,12 +71,21 @@ pub fn closes_within_limits(before: State, after: State) -> Bool {
   after.runs.all_changes(before.runs, (_, _, new_run) => {
     run = new_run else return true
     closing = run.closing else return true
-    for i, order in run.orders {
-      if order.limit is some(limit) and closing.shares[i] > limit { return false }
-    }
-
-    true
+    are_within_limits(run.orders, closing.shares)
   })
+}
+
+fn are_within_limits(orders: [Order], shares: [Money]) -> Bool {
+  require shares.size == orders.size
+  claim result == every i in 0..orders.size {
+    if orders[i].limit is some(limit) { shares[i] <= limit }
+  }
+
+  for i, order in orders {
+    if order.limit is some(limit) and shares[i] > limit { return false }
+  }
+
+  true
 }
 
 // Each order that's new or different is the user's, and is for a dog of theirs, or else has moved
@@ -97,7 +106,7 @@ fn is_left_over(before: State, after: State, order: Order) -> Bool {
   not after.runs.all_changes(before.runs, (_, old_run, new_run) => {
     (some(was), some(run)) = (old_run, new_run) else return true
     run.closing is none
-      or run.position_of(order.dog_id) is not none
+      or run.orders.any(it => it.dog_id == order.dog_id)
       or not was.orders.any(it => it.is_same_as(order))
   })
 }

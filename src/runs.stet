@@ -4,12 +4,12 @@ import fields
 import server/backend { Staff, Tx, User }
 import ../share/costs { Money }
 import ../share/run_details { RunDetails }
-import ../share/waiting { max_orders }
 import ./access
+import ./moving
 import ./notices { Fate }
 import ./open_runs
 import ./shown_run { ShownRun }
-import ./saved_run { Closing, Order, Outcome, Run }
+import ./saved_run { Closing, Outcome, Run }
 import ./state { State }
 import ./totals { Totals }
 
@@ -149,42 +149,12 @@ export mutation close(
   closing = Closing { at: tx.now, plan, shares, had_waiting_list: not waiting.is_empty() }
   closed = Run { ..run, orders: on_sheet, closing }
   db.runs.put(id, closed)
-  left = waiting.map(it => it.order)
   fates = match next_run_id {
-    some(next_id) => move_orders(edit db, edit tx, left, next_id)
-    none => left.map(order => (order, Fate.ended))
+    some(next_id) => moving.move_orders(edit db, edit tx, waiting, next_id)
+    none => waiting.map(it => (it.order, Fate.ended))
   }
 
   notices.run_closed(edit tx, id, closed, fates)
-}
-
-// Puts the orders at the end of another run's line, and says what became of each. A refusal undoes
-// the whole closing.
-fn move_orders(edit db: State, edit tx: Tx, left: [Order], next_id: Str) -> List<(Order, Fate)> {
-  var next = db.runs.get(next_id) else fail no_longer_open()
-  if next.closing is not none { fail no_longer_open() }
-  var fates = List<(Order, Fate)>()
-  for order in left {
-    if next.position_of(order.dog_id) is none {
-      next.orders.push(Order { ..order, was_mailed: false })
-      fates.push((order, :moved(next.details.title)))
-    } else {
-      fates.push((order, :already_in(next.details.title)))
-    }
-  }
-
-  if next.orders.size > max_orders {
-    fail calls.invalid(
-      "{next.details.title} would have more than {max_orders} orders, so this run is still open."
-    )
-  }
-
-  open_runs.save(edit db, edit tx, next_id, next)
-  fates
-}
-
-fn no_longer_open() -> calls.CallError {
-  calls.invalid("The run that you chose is no longer open, so this one hasn't been closed.")
 }
 
 export mutation delete(_: Staff, edit db: State, id: Text, seen: Seen<RunDetails>) {

@@ -3,7 +3,7 @@ import ../share/cards { Card }
 import ../share/costs { Money }
 import ../share/planning { Plan, Quantity }
 import ../share/run_details { RunDetails }
-import ../share/waiting { Limit, Reason, Terms }
+import ../share/waiting { Limit, Lineup, Reason, Terms }
 
 // An order has its own copy of the dog's card, so that a run's row holds all that's printed.
 pub data Order {
@@ -54,12 +54,13 @@ pub fn Order.set_terms(edit self, terms: Terms) {
 
 // Whether these are alike in all that a handler decides.
 pub fn Order.is_same_as(self, other: Order) -> Bool {
-  claim result == (Order { ..self, was_mailed: false } == Order { ..other, was_mailed: false })
-
-  @dog_id == other.dog_id
-    and @handler_id == other.handler_id
-    and @card == other.card
-    and @terms() == other.terms()
+  // A new field won't compile until it's listed here.
+  Order { dog_id, handler_id, card, quantity, limit, was_mailed: _ } = other
+  @dog_id == dog_id
+    and @handler_id == handler_id
+    and @card == card
+    and @quantity == quantity
+    and @limit == limit
 }
 
 pub fn Run.position_of(self, dog_id: Str) -> Size? {
@@ -76,6 +77,15 @@ pub data Outcome {
   waiting: List<WaitingOrder> = [],
 }
 
+pub fn Run.line(self) -> List<Terms> {
+  claim result.size == @orders.size
+  claim every i in 0..@orders.size {
+    result[i].quantity == @orders[i].quantity and result[i].limit == @orders[i].limit
+  }
+
+  @orders.map(order => order.terms())
+}
+
 // Until the run is closed, this follows its orders, its spaces and its price.
 pub fn Run.outcome(self) -> Outcome {
   claim if @closing is some(saved) {
@@ -88,21 +98,50 @@ pub fn Run.outcome(self) -> Outcome {
       and costs.is_fair(result.shares, @details.price.units * result.plan.sheets, quantities)
   }
 
+  claim if @closing is none {
+    result.follows(@orders, waiting.sort_out(@line(), @details.capacity, @details.price))
+  }
+
+  claim every it in result.waiting { @orders.has(it.order) }
+  claim every order in result.on_sheet { @orders.has(order) }
+  claim if @orders.all_distinct(order => order.dog_id) {
+    result.on_sheet.all_distinct(order => order.dog_id) and every it in result.waiting {
+      result.on_sheet.all(order => order.dog_id != it.order.dog_id)
+    }
+  }
+
+  claim if @closing is none {
+    every i in 0..result.on_sheet.size {
+      if result.on_sheet[i].limit is some(limit) { result.shares[i] <= limit }
+    }
+  }
+
   if @closing is some(closing) {
     return Outcome { on_sheet: @orders, plan: closing.plan, shares: closing.shares }
   }
 
-  RunDetails { capacity, price, .. } = @details
-  standings = waiting.standings(@orders.map(order => order.terms()), capacity, price)
-  on_sheet = waiting.places_on_sheet(standings).map(at => @orders[at])
-  plan = planning.best_plan(quantities_of(on_sheet), capacity)
-  shares = costs.split(costs.bill(price, plan.sheets), quantities_of(on_sheet))
-  var others = List<WaitingOrder>()
-  for at, order in @orders {
-    if standings[at] is :waiting(reason) { others.push(WaitingOrder { order, reason }) }
+  lineup = waiting.sort_out(@line(), @details.capacity, @details.price)
+  on_sheet = lineup.on_sheet.map(at => @orders[at])
+  prove quantities_of(on_sheet) == waiting.quantities_at(@line(), lineup.on_sheet)
+  Outcome {
+    on_sheet,
+    plan: lineup.plan,
+    shares: lineup.shares,
+    waiting: lineup.waiting.map(((at, reason)) => WaitingOrder { order: @orders[at], reason }),
   }
+}
 
-  Outcome { on_sheet, plan, shares, waiting: others }
+// Whether this is the lineup, with each place in line replaced by the order that has it.
+pub spec fn Outcome.follows(self, orders: [Order], lineup: Lineup) -> Bool {
+  @plan == lineup.plan
+    and @shares == lineup.shares
+    and @on_sheet.size == lineup.on_sheet.size
+    and @waiting.size == lineup.waiting.size
+    and every i in 0..@on_sheet.size { orders.get(lineup.on_sheet[i]) == @on_sheet[i] }
+    and every i in 0..@waiting.size {
+      orders.get(lineup.waiting[i].0) == @waiting[i].order
+        and lineup.waiting[i].1 == @waiting[i].reason
+    }
 }
 
 pub fn Outcome.place_on_sheet(self, dog_id: Str) -> Size? {

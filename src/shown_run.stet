@@ -8,7 +8,7 @@ import ../share/run_details { RunDetails }
 import ../share/waiting { Limit, Reason }
 import ./access
 import ./roles { Role }
-import ./saved_run { Outcome, Run, WaitingOrder }
+import ./saved_run { Outcome, Run }
 import ./state { State }
 
 // One dog's part in a sheet.
@@ -71,11 +71,30 @@ pub spec fn ShownRun.has_figures_of(self, run: Run) -> Bool {
     }
 }
 
+// Whether it also has just those limits, waiting orders and names that the user may see.
 pub spec fn ShownRun.shows(self, run: Run, user: User) -> Bool {
-  @has_figures_of(run) and every i in 0..@lines.size {
-    @lines[i].is_mine == (run.outcome().on_sheet[i].handler_id == user.id)
-      and (@lines[i].handler is none or user.role >= Role.coordinator.rank())
-  }
+  (outcome, is_coordinator) = (run.outcome(), user.role >= Role.coordinator.rank())
+  visible = outcome.waiting.filter(it => is_coordinator or it.order.handler_id == user.id)
+  @has_figures_of(run)
+    and every i in 0..@lines.size {
+      (line, order) = (@lines[i], outcome.on_sheet[i])
+      line.is_mine == (order.handler_id == user.id)
+        and (line.handler is none or is_coordinator)
+        and line.limit == if line.is_mine or is_coordinator { order.limit } else { none }
+    }
+    and @had_waiting_list == (run.closing?.had_waiting_list else false)
+    and @waiting_count == outcome.waiting.size
+    and @waiting.size == visible.size
+    and every i in 0..@waiting.size {
+      (line, order) = (@waiting[i], visible[i].order)
+      line.dog_id == order.dog_id
+        and line.card == order.card
+        and line.ordered == order.quantity
+        and line.limit == order.limit
+        and line.reason == visible[i].reason
+        and line.is_mine == (order.handler_id == user.id)
+        and (line.handler is none or is_coordinator)
+    }
 }
 
 pub fn ShownRun.new(db: State, user: User, id: Str, run: Run) -> ShownRun {
@@ -86,6 +105,12 @@ pub fn ShownRun.new(db: State, user: User, id: Str, run: Run) -> ShownRun {
   claim if run.closing is none {
     every line in result.lines { line.printed >= line.ordered and line.cost >= 0 }
       and result.lines.sum(line => line.cost.units) == result.bill.units
+  }
+
+  claim if run.closing is none {
+    every line in result.lines {
+      if line.limit is some(limit) { line.cost <= limit }
+    }
   }
 
   outcome = run.outcome()
@@ -106,19 +131,16 @@ pub fn ShownRun.new(db: State, user: User, id: Str, run: Run) -> ShownRun {
     })
   }
 
-  var waiting_lines = List<WaitingLine>()
-  for WaitingOrder { order, reason } in outcome.waiting {
-    if not access.may_see_in_full(user, order) { continue }
-    waiting_lines.push(WaitingLine {
-      dog_id: order.dog_id,
-      card: order.card,
-      handler: access.handler_name(db, user, order),
-      is_mine: access.is_own(user, order),
-      ordered: order.quantity,
-      limit: order.limit,
-      reason,
-    })
-  }
+  visible = outcome.waiting.filter(it => access.may_see_in_full(user, it.order))
+  waiting_lines = visible.map(it => WaitingLine {
+    dog_id: it.order.dog_id,
+    card: it.order.card,
+    handler: access.handler_name(db, user, it.order),
+    is_mine: access.is_own(user, it.order),
+    ordered: it.order.quantity,
+    limit: it.order.limit,
+    reason: it.reason,
+  })
 
   ShownRun {
     id,

@@ -121,11 +121,15 @@ pub State is saved_state.Stored {
     )
     proved require kept_limits
 
-    kept_own_orders = tx.keeps_rule(
+    // Telling a waiting order from one on the sheet rests on each dog having just one.
+    kept_own_orders = rules.only_own_orders(before, after, tx.user_id)
+    tx.guard_rule(
       "only a dog's handler can place or change its order, unless a closing moves it",
-      rules.only_own_orders(before, after, tx.user_id),
+      kept_own_orders,
     )
-    proved require kept_own_orders
+    if not tx.skips_proof {
+      proved require if invariants.hold(before) { kept_own_orders }
+    }
 
     kept_others_orders = tx.keeps_rule(
       "only a coordinator can remove someone else's order",

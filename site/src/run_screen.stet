@@ -64,7 +64,9 @@ view RunScreen(id: Text) at "/runs/{id}" in Shell {
     </section>
   }
   <section>
-    <h2>if @run.waiting_count == 0 { "Every dog's order" } else { "Orders on the sheet" }</h2>
+    <h2>
+      if @run.waiting_count == 0 { "Every dog's order" } else { "Orders on the sheet" }
+    </h2>
     <LinesTable run={@run} handouts={@handouts} is_coordinator={@is_coordinator}/>
   </section>
 }
