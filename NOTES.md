@@ -1,5 +1,8 @@
 # Notes
 
+## Open questions
+- Is it all right that the preview helps someone guess limits unseen? It has to take everyone's limits into account to say what an order would get. So a handler can try quantities, and see from their own share when another order would leave the sheet, without saving anything. For now that's allowed, and README.md says so.
+
 ## Rules that always hold
 The sheet
 - Every dog on the sheet gets at least the cards that were ordered for it.
