@@ -54,17 +54,17 @@ Every change that the server can make, including any that's added later (src/sta
 - An invitation only ever passes to the coordinator or admin who is making the change.
 - No account is removed except by withdrawing its invitation (src/main.stet), which Stet refuses once it has been accepted.
 
-What today's calls do (src/runs.stet, src/moving.stet, src/handouts.stet and src/privacy.stet):
+What today's queries reply (src/runs.stet, src/handouts.stet and src/privacy.stet):
 - A run is shown with the orders on its sheet, and each dog's spaces, cards, extras and share follow from its layout. For an open run that's the layout and the shares above, and for a closed one those that were saved.
 - A run is shown with the number of orders that wait. A coordinator gets every limit and waiting order in it, and anyone else only their own.
 - Closing a run saves exactly the sheet and the figures that the coordinator sent back as seen.
-- Once waiting orders have been moved, each of their dogs has an order in the chosen run, which was open and still has all of its own orders at the front.
 - A handler's total cards, extras and share are the sums over their own orders on the sheet, and so are their cards and share in the list of closed runs.
 - The list by handler has everyone on the sheet, once each, for a coordinator. Anyone else gets only their own row. Each row's email address is that of its handler's account.
 - No run's lines name a handler, except to a coordinator. When a handler asks for one run or one dog, neither the reply nor the refusal depends on which other person handles a dog.
 
-Three more are about one function each, and the code around them is only tested:
+Four more are about one function each, and the code around them is only tested:
 - An open run takes an order, at the end of its line, just when the dog has none in it and there are fewer than 300.
+- The function that moves waiting orders only succeeds for an open run. Each of their dogs then has an order there, and that run's own orders are still at the front, as they were.
 - The function that opens a record of who has paid answers just that handler and coordinators. Other code could still find out, by comparing the record with a guess, so it's only tested that none does.
 - The function that ends a disabled or demoted person's invitations takes just those of theirs that fail the test of who may invite whom, and nobody else's. That test itself, and that the function is called each time, are only tested.
 

@@ -11,7 +11,11 @@ pub spec fn hold(db: State) -> Bool {
 }
 
 pub spec fn is_sound(db: State, run: Run) -> Bool {
-  has_room_for_its_orders(run)
+  (if run.closing is none {
+    run.orders.size <= 300
+  } else {
+    run.orders.size <= run.details.capacity
+  })
     and run.orders.all_distinct(order => order.dog_id)
     and if run.closing is none {
       every order in run.orders {

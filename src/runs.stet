@@ -89,7 +89,9 @@ export query one(user: User, db: State, id: Text) -> ShownRun {
     db.runs.row(id) is some(run) and result.id == id and result.shows(run, user)
   }
 
-  ShownRun(db, user, id, access.run(db, id))
+  found = access.run(db, id)
+  prove db.runs.row(id) is some(saved) and identical(saved, found)
+  ShownRun(db, user, id, found)
 }
 
 export mutation open(_: Staff, edit db: State, edit tx: Tx, details: RunDetails) -> Text {
