@@ -1,7 +1,7 @@
 # Notes
 
 ## Open questions
-- Is it all right that the preview helps someone guess limits unseen? It has to take everyone's limits into account to say what an order would get. So a handler can try quantities, and see from their own share when another order would leave the sheet, without saving anything. For now that's allowed, and README.md says so.
+- Does a limit cover an order's shipping too? The ticket for shipping doesn't mention limits. For now it does, since a limit is the most that a handler will pay. So adding or raising a charge can take an order off the sheet, and so can a withdrawal that leaves fewer orders to split it.
 
 ## Rules that always hold
 The sheet
@@ -9,12 +9,15 @@ The sheet
 - No way of sharing the spaces fills the sheet's orders on fewer sheets.
 - Every sheet in a run is the same, and never holds more cards than it has spaces.
 - A sheet never has more dogs than spaces. A run's line never has more than 300 orders, or two for one dog.
-- An open run's sheet always follows from its current orders, spaces and price. Every other order waits, and gets no cards, pays nothing and counts in none of the sheet's figures.
+- An open run's sheet always follows from its current orders, spaces, price and shipping charge. Every other order waits, and gets no cards, pays nothing and counts in none of the sheet's figures.
+- An order's share is all that it pays: its share of the printing, and its part of the shipping on top.
 - No order's share, shown or charged, is ever above its limit.
 - No order waits that could join the sheet, with a space for it and nobody over their limit.
 - A closed run holds only the orders on its sheet.
 - Once a run is closed, nothing changes its orders, its cards, its layout or its costs.
-- The handlers' shares add up to the printer's bill, to the cent, and each order's is less than a cent from its exact proportion.
+- The handlers' shares add up to the printer's bill, shipping included, to the cent. Each order's share of the printing is less than a cent from its exact proportion.
+- The parts of the shipping on a sheet add up to the charge, and no two differ by more than a cent. With nobody on the sheet, the bill is $0.
+- A run with no shipping charge has the figures of its printing alone.
 - A sheet with any dog on it has no blank space. A run with orders, even waiting ones, is never deleted.
 - An open run's order, even a waiting one, is for a dog that still exists, and has that dog's current card.
 
@@ -34,9 +37,14 @@ Who may see and do what
 ## Other rules that a user would notice
 - Anyone who confirms an email address can join as a handler, and so see every card and order on any run's sheet. A coordinator can remove their orders, one at a time, and disable them. Setting `anyone_may_join` to false in share/joining.stet lets in only those who are invited.
 - Money is in US dollars.
-- A run's bill is split by the cards ordered, so extra cards are free, and there's no smallest order. Splitting it by spaces could charge $325 for an order of one card.
-- A share follows the other orders and the price until the run closes, up to the order's limit if it has one. A handler isn't asked to agree to it, and can't withdraw after that.
+- A run's printing is split by the cards ordered, so extra cards are free, and there's no smallest order. Splitting it by spaces could charge $325 for an order of one card.
+- A run's shipping charge is from $0 to $1,000. It's $0 if it's left blank, and for a run from before there were charges.
+- Shipping is split evenly among the orders on the sheet, so a handler with two dogs pays two parts. Its odd cents go one each to the earliest in line.
+- Every amount that an order or a handler pays includes shipping. The preview, a handler's own orders and their total, their receipt and the closing mail also say how much of it is shipping, even if that's $0.00.
+- A run's shipping charge is given wherever its price is. A run with no charge doesn't mention shipping, except in the coordinator's form.
+- A share follows the other orders, the price and the shipping charge until the run closes, up to the order's limit if it has one. A handler isn't asked to agree to it, and can't withdraw after that.
 - A limit is from $0 to $100,000, and a share that equals it is within it.
+- The preview takes everyone's limits into account, even though that helps a handler to guess them.
 - A run's line has its orders as they were placed, and changing one keeps its place. The sheet is chosen from it in three steps:
   1. Take the first orders that aren't set aside, as many as there are spaces, and work out their shares.
   2. If any are over their limits, set aside the one of those with the lowest limit per card ordered, or in a tie the latest, and go back to step 1.
@@ -46,16 +54,16 @@ Who may see and do what
 - Spaces that no order needs are printed too. Each goes to the dog with the fewest spaces for the size of its order, and in a tie to the earlier order.
 - A closed run can't be reopened, even by a coordinator. A late order goes in the next run.
 - A sheet has 1 to 200 spaces and costs up to $10,000. An order is for 1 to 10,000 cards.
-- Several runs can be open at once. When a sheet is full the next dog waits, and when a line has 300 orders the next is refused.
+- Several runs can be open at once. When a sheet is full, the run's screen and the first screen say so, and the next dog waits. When a line has 300 orders the next is refused.
 - The "order by" date is only a reminder. A run takes orders until a coordinator closes it.
-- While a run is open, a coordinator can change its price and its spaces, but not to fewer spaces than there are dogs on the sheet before that change.
+- While a run is open, a coordinator can change its price, its shipping charge and its spaces, but not to fewer spaces than there are dogs on the sheet before that change.
 - A run can only be deleted if it has no orders, and only be closed if someone is on its sheet.
-- Closing is refused if the run, a limit, a waiting order or the name of a handler in it has changed since the coordinator pressed Close.
+- Closing is refused if the run, its shipping charge, a limit, a waiting order or the name of a handler in it has changed since the coordinator pressed Close.
 - At a closing the waiting orders end, unless the coordinator chooses another open run for them. They then join the end of its line, in order, as new orders with the same quantities and limits, so each can be mailed about once more. A dog that already has an order there keeps that one. A disabled handler's orders move like any others.
 - If the chosen run is no longer open, or would pass 300 orders, the closing is refused and nothing changes.
 - A handler's one closing mail says what became of each waiting order of theirs. Someone who only waited isn't sent the run's note, since they have nothing to pay or collect.
 - A closed run keeps the limits of the orders on its sheet, and coordinators still see them.
-- A cent that can't be shared evenly falls to the order that lost the most by rounding down, and in a tie to the earlier one.
+- A cent of the printing that can't be shared evenly falls to the order that lost the most by rounding down, and in a tie to the earlier one.
 - A new name for a dog, a run or a person needs at least one character that shows.
 - Two people can have the same name, and can change it at any time. So the list by handler shows a coordinator each handler's whole email address with their name, in every run, and the labels of the Paid and Has cards boxes have both. So does the question that's asked before a coordinator removes an order.
 - Editing a dog's card changes it in open runs, and not in closed ones.
