@@ -103,6 +103,20 @@ test "no screen is wider than a phone, even with the longest names" {
   })
 }
 
+test "a coordinator's tables line up at 1,280 pixels, with or without limits, open or closed" {
+  play(() => {
+    team = team_with_orders()
+    _ = order_for(team.admin, team.run, "Elf", 10_000, limit: each(none, some(Limit(100_000))))
+    if each(false, true) { close_run(team.admin, team.run) }
+    tab = team.admin.open_tab("/runs/{team.run}")
+    tab.resize(1280, 800)
+    (orders, handlers) =
+      (tab.bounding_box(css("#lines table")), tab.bounding_box(css("#handouts table")))
+    expect (orders.x, orders.width) == (handlers.x, handlers.width)
+    expect not tab.overflows_horizontally(css("#lines"))
+  })
+}
+
 // README.md warns of this.
 test "nine orders of one card take an order of 1,000 from $325 to $3,221.01" {
   play(() => {

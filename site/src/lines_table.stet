@@ -12,8 +12,8 @@ import ./wording
 pub view LinesTable(run: ShownRun, handouts: List<Handout>, is_coordinator: Bool) {
   live shows_limits = is_coordinator and run.lines.any(line => line.limit is not none)
 
-  // The other columns make room for the limits, or Remove would be out of sight.
-  live count_width = if @shows_limits { some(Width(96)) } else { none }
+  // The other columns make room for a coordinator's, or the table would be wider than the screen.
+  live count_width = if is_coordinator { some(Width(96)) } else { none }
   live columns = [
     data_table.column("card.name", "Dog", width: if @shows_limits { 230 } else { 320 }),
     data_table.column("handler", "Handler", hidden: not is_coordinator),
