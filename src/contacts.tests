@@ -86,7 +86,7 @@ test "the first screen says that a handler's order waits, and offers others a pl
     _ = order_for(ann, run, "Ada", 5)
     tab = ann.open_tab("/")
     expect tab.texts(css(".open-run .stack > p")) == [
-      "So far: 1 dog, 100 sheets, and no room for more.",
+      "So far: 1 dog, 100 sheets, and the sheet is full.",
       "2 orders are waiting.",
       "Alfie's order is waiting because of its limit.",
       "Ada's order is waiting because the sheet is full.",

@@ -5,7 +5,7 @@ import ../share/cards { DogName }
 import ./account { joined, signed_in }
 import ./main { play }
 import ./orders { order_for }
-import ./runs { close_run, open_run }
+import ./runs { close_run, open_run, set_spaces }
 
 with scenarios, test_tabs
 
@@ -61,6 +61,14 @@ test "a run with no orders shows its empty spaces" {
     expect figures(tab)
       .starts_with("0 | 0 cards in all | 0 | and 0 extra | 0 | room for 6 more | $0.00")
     expect tab.count(css(".free-space")) == 6 and tab.is_visible("No orders yet.")
+  })
+}
+
+test "a full sheet says that it's full" {
+  play(() => {
+    team = team_with_orders()
+    set_spaces(team.admin, team.run, 3)
+    expect figures(team.bo.open_tab("/runs/{team.run}")).contains("| 3 | the sheet is full |")
   })
 }
 

@@ -26,7 +26,7 @@ pub fn terms(details: RunDetails) -> Text {
 }
 
 pub fn room(for_dogs: Int) -> Text {
-  if for_dogs == 0 { "no room for more" } else { "room for {for_dogs} more" }
+  if for_dogs == 0 { "the sheet is full" } else { "room for {for_dogs} more" }
 }
 
 pub fn outcome(printed: Int, extra: Int) -> Text {
