@@ -6,10 +6,35 @@ pub const currency = "USD"
 pub type Money = Decimal(2)
 pub type Price = Money where 0 <= it <= 10_000, "Enter a price from 0 to 10,000."
 
+// The printer's flat charge for shipping a run.
+pub type Shipping = Money where 0 <= it <= 1_000, "Enter a charge from 0 to 1,000."
+
 pub fn bill(price: Price, sheets: SheetCount) -> Money {
   claim result.units == price.units * sheets
 
   price * sheets
+}
+
+// The box costs the same whatever is in it, so each of this many orders pays an even part.
+pub fn split_shipping(charge: Shipping, orders: Size) -> List<Money> {
+  claim result.size == orders and (orders == 0 or result.sum(part => part.units) == charge.units)
+  claim every part in result { 0 <= part <= charge }
+
+  // No two parts differ by more than a cent, and the larger ones come first.
+  claim every i in 0..orders {
+    every j in 0..i { 0 <= result[j].units - result[i].units <= 1 }
+  }
+
+  claim never panics
+
+  if orders == 0 { return [] }
+  (even_cents, odd_cents) = (charge.units / orders, charge.units % orders)
+  var parts = List<Money>()
+  for i in 0..orders {
+    parts.push(Money.units(even_cents + if i < odd_cents { 1 } else { 0 }))
+  }
+
+  parts
 }
 
 // Whether the shares add up to a bill of this many cents, and nobody pays as much as a cent more or

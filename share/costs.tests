@@ -71,3 +71,23 @@ test "on the fullest sheet, 199 odd cents go to the 199 earliest of equal orders
   shares = split(99_999_999.99, List.filled(200, Quantity(10_000)))
   expect shares[..199].all(share => share == 500_000) and shares[199] == 499_999.99
 }
+
+// ## Shipping
+
+expect split_shipping(10, 0) == []
+expect split_shipping(10, 1) == [10]
+expect split_shipping(0, 2) == [0, 0]
+expect split_shipping(10, 3) == [3.34, 3.33, 3.33]
+expect split_shipping(0.02, 3) == [0.01, 0.01, 0]
+
+// Deals out the charge like cards, a cent at a time, from the front of the line.
+pub fn model_shipping(charge: Shipping, orders: Size) -> List<Money> {
+  var parts = List.filled(orders, Money(0))
+  if orders == 0 { return parts }
+  for cent in 0..charge.units { parts[cent % orders] += 0.01 }
+  parts
+}
+
+test "any charge is split as if it were dealt out by the cent" (charge: Shipping, orders: u8) {
+  expect split_shipping(charge, orders) == model_shipping(charge, orders)
+}
