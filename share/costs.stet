@@ -9,10 +9,21 @@ pub type Price = Money where 0 <= it <= 10_000, "Enter a price from 0 to 10,000.
 // The printer's flat charge for shipping a run.
 pub type Shipping = Money where 0 <= it <= 1_000, "Enter a charge from 0 to 1,000."
 
-pub fn bill(price: Price, sheets: SheetCount) -> Money {
+// What the printer charges for a run.
+pub data Rates { price: Price, shipping: Shipping }
+
+pub fn printing(price: Price, sheets: SheetCount) -> Money {
   claim result.units == price.units * sheets
 
   price * sheets
+}
+
+// With no orders on the sheet, nothing is shipped.
+pub fn bill(rates: Rates, sheets: SheetCount, orders: Size) -> Money {
+  claim result.units
+    == rates.price.units * sheets + if orders > 0 { rates.shipping.units } else { 0 }
+
+  printing(rates.price, sheets) + if orders > 0 { rates.shipping } else { 0 }
 }
 
 // The box costs the same whatever is in it, so each of this many orders pays an even part.
@@ -37,41 +48,61 @@ pub fn split_shipping(charge: Shipping, orders: Size) -> List<Money> {
   parts
 }
 
-// Whether the shares add up to a bill of this many cents, and nobody pays as much as a cent more or
-// less than their exact part of it.
-pub spec fn is_fair(shares: [Money], cents: Int, quantities: [Quantity]) -> Bool {
+// Whether the shares add up to this many cents of printing and the shipping. Apart from their part
+// of the shipping, nobody pays as much as a cent more or less than their exact part of the
+// printing.
+pub spec fn is_fair(
+  shares: [Money],
+  cents: Int,
+  shipping: Shipping,
+  quantities: [Quantity],
+) -> Bool {
+  parts = split_shipping(shipping, quantities.size)
   shares.size == quantities.size
-    and (quantities.is_empty() or shares.sum(share => share.units) == cents)
+    and (quantities.is_empty() or shares.sum(share => share.units) == cents + shipping.units)
     and every i in 0..quantities.size {
-      (shares[i].units - 1) * quantities.sum()
+      (shares[i].units - parts[i].units - 1) * quantities.sum()
         < cents * quantities[i]
-        < (shares[i].units + 1) * quantities.sum()
+        < (shares[i].units - parts[i].units + 1) * quantities.sum()
     }
 }
 
 // `is_fair` as code that runs, for checking shares before they're saved.
-pub fn is_fair_split(shares: [Money], total: Money, quantities: [Quantity]) -> Bool {
-  claim result == is_fair(shares, total.units, quantities)
+pub fn is_fair_split(
+  shares: [Money],
+  printing_cost: Money,
+  shipping: Shipping,
+  quantities: [Quantity],
+) -> Bool {
+  claim result == is_fair(shares, printing_cost.units, shipping, quantities)
 
   if shares.size != quantities.size { return false }
-  ordered = quantities.sum()
+  (ordered, parts) = (quantities.sum(), split_shipping(shipping, quantities.size))
   for i, quantity in quantities {
-    error = shares[i].units * ordered - total.units * quantity
+    error = (shares[i].units - parts[i].units) * ordered - printing_cost.units * quantity
     if error.abs() >= ordered { return false }
   }
 
-  quantities.is_empty() or shares.sum(share => share.units) == total.units
+  quantities.is_empty() or shares.sum(share => share.units) == printing_cost.units + shipping.units
 }
 
-// Shares go by the cards that were ordered, so a handler doesn't pay for extras.
-pub fn split(total: Money, quantities: [Quantity]) -> List<Money> {
-  claim is_fair(result, total.units, quantities)
+// The printing goes by the cards that were ordered, so a handler doesn't pay for extras. Each order
+// pays its part of the shipping on top.
+pub fn split(printing_cost: Money, shipping: Shipping, quantities: [Quantity]) -> List<Money> {
+  claim is_fair(result, printing_cost.units, shipping, quantities)
+
+  // With no charge, the shares are just those of the printing.
+  claim if shipping == 0 and not quantities.is_empty() {
+    printing_cost.split_by_weights(quantities) == result
+  }
 
   // Nobody is paid to take their cards, or charged more than the whole bill.
-  claim if total >= 0 {
-    every share in result { 0 <= share <= total }
+  claim if printing_cost >= 0 {
+    every share in result { 0 <= share.units <= printing_cost.units + shipping.units }
   }
 
   if quantities.is_empty() { return [] }
-  total.split_by_weights(quantities) else panic("every quantity is at least 1")
+  var shares = printing_cost.split_by_weights(quantities) else panic("every quantity is at least 1")
+  for i, part in split_shipping(shipping, quantities.size) { shares[i] += part }
+  shares
 }

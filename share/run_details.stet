@@ -1,7 +1,7 @@
 // What a coordinator enters to open a run.
 import time
 import unicode
-import ./costs { Price }
+import ./costs { Price, Rates, Shipping }
 import ./planning { Capacity }
 
 pub type Title = Text
@@ -15,6 +15,12 @@ pub data RunDetails {
   title: Title,
   capacity: Capacity,
   price: Price,
+  shipping: Shipping? = none,  // None if it was left blank, which is $0.
   order_by: time.Date? = none,
   note: Note = "",
 }
+
+pub fn RunDetails.rates(self) -> Rates { Rates { price: @price, shipping: @shipping else 0 } }
+
+// A run with no charge doesn't mention shipping.
+pub fn RunDetails.has_shipping(self) -> Bool { @rates().shipping > 0 }

@@ -1,12 +1,12 @@
 // Which of a run's orders are on its sheet, and why each of the others waits. This needs everyone's
 // limits, so only the server can work it out.
-import ./costs { Money, Price }
+import ./costs { Money, Rates }
 import ./planning { Capacity, Plan, Quantity }
 
 // The most orders that a run's line holds, whether they're on the sheet or waiting.
 pub const max_orders = 300
 
-// The most that a handler will pay for an order.
+// The most that a handler will pay for an order, shipping included.
 pub type Limit = Money where 0 <= it <= 100_000, "Enter a limit from 0 to 100,000."
 
 // What a handler asks for.
@@ -30,26 +30,29 @@ pub data Lineup {
 }
 
 // This is the one way from a line to its sheet. `standings` claims that nobody waits needlessly.
-pub fn sort_out(line: [Terms], capacity: Capacity, price: Price) -> Lineup {
+pub fn sort_out(line: [Terms], capacity: Capacity, rates: Rates) -> Lineup {
   // Each order is either on the sheet or waiting, as its standing says.
-  claim result.on_sheet == places_on_sheet(standings(line, capacity, price))
-  claim result.waiting == places_waiting(standings(line, capacity, price))
+  claim result.on_sheet == places_on_sheet(standings(line, capacity, rates))
+  claim result.waiting == places_waiting(standings(line, capacity, rates))
   claim result.on_sheet.size <= capacity and result.on_sheet.all(at => at < line.size)
   claim result.plan == planning.best_plan(quantities_at(line, result.on_sheet), capacity)
-  claim result.shares
-    == costs.split(costs.bill(price, result.plan.sheets), quantities_at(line, result.on_sheet))
+  claim result.shares == costs.split(
+    costs.printing(rates.price, result.plan.sheets),
+    rates.shipping,
+    quantities_at(line, result.on_sheet),
+  )
 
   // Nobody's share is above their limit.
   claim every i in 0..result.on_sheet.size {
     if line[result.on_sheet[i]].limit is some(limit) { result.shares[i] <= limit }
   }
 
-  found = standings(line, capacity, price)
+  found = standings(line, capacity, rates)
   on_sheet = places_on_sheet(found)
   Lineup {
     on_sheet,
     plan: planning.best_plan(quantities_at(line, on_sheet), capacity),
-    shares: shares_at(line, on_sheet, capacity, price),
+    shares: shares_at(line, on_sheet, capacity, rates),
     waiting: places_waiting(found),
   }
 }
@@ -60,21 +63,21 @@ spec fn is_workable(
   line: [Terms],
   standings: [Standing],
   capacity: Capacity,
-  price: Price,
+  rates: Rates,
 ) -> Bool {
   places = places_on_sheet(standings)
   standings.size == line.size and places.size <= capacity and every i in 0..places.size {
-    if line[places[i]].limit is some(limit) { shares_at(line, places, capacity, price)[i] <= limit }
+    if line[places[i]].limit is some(limit) { shares_at(line, places, capacity, rates)[i] <= limit }
   }
 }
 
 // Where each order in the line stands, by the three steps in NOTES.md.
-fn standings(line: [Terms], capacity: Capacity, price: Price) -> List<Standing> {
-  claim is_workable(line, result, capacity, price)
+fn standings(line: [Terms], capacity: Capacity, rates: Rates) -> List<Standing> {
+  claim is_workable(line, result, capacity, rates)
 
   // No order waits that could join the sheet.
   claim every at in 0..line.size {
-    result[at] is :on_sheet or not is_workable(line, joined(result, at), capacity, price)
+    result[at] is :on_sheet or not is_workable(line, joined(result, at), capacity, rates)
   }
 
   // An order is only said to wait for its limit if it has one, or for a full sheet if that's so.
@@ -97,7 +100,7 @@ fn standings(line: [Terms], capacity: Capacity, price: Price) -> List<Standing> 
   }
 
   // Step 2. Going back to step 1 comes to giving the freed space to the next in line.
-  while next_to_set_aside(line, found, capacity, price) is some(at) {
+  while next_to_set_aside(line, found, capacity, rates) is some(at) {
     invariant is_in_progress(line, found, capacity)
     decreases found.count(standing => standing is not :waiting(:limit))
 
@@ -106,8 +109,8 @@ fn standings(line: [Terms], capacity: Capacity, price: Price) -> List<Standing> 
   }
 
   // Step 3
-  while next_to_join(line, found, capacity, price) is some(at) {
-    invariant is_in_progress(line, found, capacity) and is_workable(line, found, capacity, price)
+  while next_to_join(line, found, capacity, rates) is some(at) {
+    invariant is_in_progress(line, found, capacity) and is_workable(line, found, capacity, rates)
     decreases capacity - count_on_sheet(found)
 
     found = joined(found, at)
@@ -188,12 +191,13 @@ pub fn quantities_at(line: [Terms], places: [Size]) -> List<Quantity> {
 }
 
 // What the orders at these places would each pay, if they had the sheet to themselves.
-fn shares_at(line: [Terms], places: [Size], capacity: Capacity, price: Price) -> List<Money> {
+fn shares_at(line: [Terms], places: [Size], capacity: Capacity, rates: Rates) -> List<Money> {
   require places.size <= capacity and places.all(at => at < line.size)
   claim result.size == places.size
 
   quantities = quantities_at(line, places)
-  costs.split(costs.bill(price, planning.best_plan(quantities, capacity).sheets), quantities)
+  sheets = planning.best_plan(quantities, capacity).sheets
+  costs.split(costs.printing(rates.price, sheets), rates.shipping, quantities)
 }
 
 // Of the orders on the sheet that are over their limits, the one with the lowest limit per card, or
@@ -202,16 +206,16 @@ fn next_to_set_aside(
   line: [Terms],
   standings: [Standing],
   capacity: Capacity,
-  price: Price,
+  rates: Rates,
 ) -> Size? {
   require standings.size == line.size and count_on_sheet(standings) <= capacity
-  claim (result is none) == is_workable(line, standings, capacity, price)
+  claim (result is none) == is_workable(line, standings, capacity, rates)
   claim if result is some(at) {
     at < line.size and standings[at] is :on_sheet and line[at].limit is not none
   }
 
   places = places_on_sheet(standings)
-  shares = shares_at(line, places, capacity, price)
+  shares = shares_at(line, places, capacity, rates)
   var lowest: Size? = none
   for i, at in places {
     invariant (lowest is none) == every j in 0..i {
@@ -237,15 +241,15 @@ fn offers_more_per_card(terms: Terms, other: Terms) -> Bool {
 }
 
 // The earliest order that was set aside, and could join with nobody over their limit.
-fn next_to_join(line: [Terms], standings: [Standing], capacity: Capacity, price: Price) -> Size? {
+fn next_to_join(line: [Terms], standings: [Standing], capacity: Capacity, rates: Rates) -> Size? {
   require standings.size == line.size
   claim match result {
     some(at) => at < line.size
       and standings[at] is :waiting(:limit)
-      and is_workable(line, joined(standings, at), capacity, price)
+      and is_workable(line, joined(standings, at), capacity, rates)
     none => every at in 0..line.size {
       if standings[at] is :waiting(:limit) {
-        not is_workable(line, joined(standings, at), capacity, price)
+        not is_workable(line, joined(standings, at), capacity, rates)
       }
     }
   }
@@ -253,7 +257,7 @@ fn next_to_join(line: [Terms], standings: [Standing], capacity: Capacity, price:
   if count_on_sheet(standings) >= capacity { return none }
   for at, standing in standings {
     if standing is not :waiting(:limit) { continue }
-    if next_to_set_aside(line, joined(standings, at), capacity, price) is none { return at }
+    if next_to_set_aside(line, joined(standings, at), capacity, rates) is none { return at }
   }
 
   none

@@ -1,10 +1,11 @@
 import random
+import ./costs { Price, Shipping, model_shipping }
 
 fn order(quantity: Quantity, limit: Limit? = none) -> Terms { Terms { quantity, limit } }
 
 // A letter for each order: S is on the sheet, L waits for its limit, and F for a full sheet.
-fn letters(line: [Terms], capacity: Capacity, price: Price) -> Text {
-  standings(line, capacity, price).map(letter).join("")
+fn letters(line: [Terms], capacity: Capacity, price: Price, shipping: Shipping = 0) -> Text {
+  standings(line, capacity, Rates { price, shipping }).map(letter).join("")
 }
 
 pub table letter(standing: Standing) -> Text {
@@ -43,6 +44,19 @@ test "a higher price can set aside everyone who has a limit" {
   expect letters(line[..2], 3, 1.50) == "LL"
 }
 
+test "a limit covers the order's shipping too, to the odd cent" {
+  line = [order(100, 70.01), order(100), order(100, 69.99)]
+  expect letters(line, 4, 2, shipping: 10) == "SSS"
+  expect letters(line, 4, 2, shipping: 10.01) == "SSS"
+  expect letters(line, 4, 2, shipping: 10.02) == "SSL"
+  expect letters([order(100, 70), order(100), order(100)], 4, 2, shipping: 10) == "LSS"
+}
+
+test "an order that can't afford all the shipping waits for another to split it with" {
+  expect letters([order(100, 6)], 2, 0, shipping: 12) == "L"
+  expect letters([order(100, 6), order(100, 6)], 2, 0, shipping: 12) == "SS"
+}
+
 // ## A plain model
 
 // Each of these orders' shares, by its place in line.
@@ -50,27 +64,28 @@ pub fn model_shares(
   line: [Terms],
   places: [Int],
   spaces: Capacity,
-  price: Price,
+  rates: Rates,
 ) -> Map<Int, Money> {
   in_line = places.sorted()
   quantities = in_line.map(at => line[at].quantity)
-  shares = costs.split(price * planning.best_plan(quantities, spaces).sheets, quantities)
-  Map.of(List.filled_by(in_line.size, i => (in_line[i], shares[i])), it => it)
+  printing = costs.split(rates.price * planning.best_plan(quantities, spaces).sheets, 0, quantities)
+  shipping = model_shipping(rates.shipping, in_line.size)
+  Map.of(List.filled_by(in_line.size, i => (in_line[i], printing[i] + shipping[i])), it => it)
 }
 
-fn over_limit(line: [Terms], places: [Int], spaces: Capacity, price: Price) -> List<Int> {
-  shares = model_shares(line, places, spaces, price)
+fn over_limit(line: [Terms], places: [Int], spaces: Capacity, rates: Rates) -> List<Int> {
+  shares = model_shares(line, places, spaces, rates)
   places.filter(at => line[at].limit is some(limit) and shares.get(at) is some(it) and it > limit)
 }
 
 // Follows the ticket's three steps word for word, and gives a letter for each order.
-pub fn model_letters(line: [Terms], spaces: Capacity, price: Price) -> List<Text> {
+pub fn model_letters(line: [Terms], spaces: Capacity, rates: Rates) -> List<Text> {
   everyone = List.filled_by(line.size, at => Int(at))
   var aside = List<Int>(), sheet = List<Int>()
   loop {
     sheet = everyone.filter(at => not aside.has(at))
     sheet.truncate(spaces)
-    over = over_limit(line, sheet, spaces, price)
+    over = over_limit(line, sheet, spaces, rates)
     per_card =
       over.map(at => ((line[at].limit?.units else 0) * 1_000_000_000 / line[at].quantity, -at))
     (_, latest) = per_card.min() else break
@@ -78,7 +93,7 @@ pub fn model_letters(line: [Terms], spaces: Capacity, price: Price) -> List<Text
   }
 
   while sheet.size < spaces {
-    could_join = aside.filter(at => over_limit(line, sheet + [at], spaces, price).is_empty())
+    could_join = aside.filter(at => over_limit(line, sheet + [at], spaces, rates).is_empty())
     earliest = could_join.min() else break
     sheet.push(earliest)
     aside.retain(at => at != earliest)
@@ -91,8 +106,10 @@ test "any line is sorted out as the model does it" (
   line: List<Terms>,
   capacity: Capacity,
   price: Price,
+  shipping: Shipping,
 ) {
-  expect letters(line, capacity, price) == model_letters(line, capacity, price).join("")
+  expect letters(line, capacity, price, shipping: shipping)
+    == model_letters(line, capacity, Rates { price, shipping }).join("")
 }
 
 // Limits that are drawn at random are seldom near their shares, and seldom tie.
@@ -100,15 +117,19 @@ test "lines whose limits are close to their shares are sorted out as the model d
   seed: u64,
 ) {
   var rng = random.new(seed)
-  for _ in 0..40 {
+  for _ in 0..80 {
     (capacity, price) = (Capacity(1 + rng.below(8)), Price(Money.units(rng.below(4) * 50 + 1)))
+    shipping = Shipping(Money.units([0, 0, 7, 100][rng.below(4)]))
     var line = List<Terms>()
     for _ in 0..rng.below(12) {
       quantity = Quantity([1, 2, 3, 5, 10, 20][rng.below(6)])
-      cents = price.units * quantity * (3 + rng.below(6)) / (4 * capacity) + rng.below(2)
+      cents = price.units * quantity * (3 + rng.below(6)) / (4 * capacity)
+        + shipping.units / (1 + rng.below(capacity))
+        + rng.below(2)
       line.push(order(quantity, if rng.below(5) > 0 { Limit(Money.units(cents)) } else { none }))
     }
 
-    expect letters(line, capacity, price) == model_letters(line, capacity, price).join("")
+    expect letters(line, capacity, price, shipping: shipping)
+      == model_letters(line, capacity, Rates { price, shipping }).join("")
   }
 }

@@ -1,4 +1,4 @@
-// Saving an open run whose orders, spaces or price have changed. Any of those can take an order off
+// Saving an open run whose orders, spaces or rates have changed. Any of those can take an order off
 // the sheet.
 import server/backend { Tx }
 import ./notices

@@ -3,7 +3,7 @@
 import calls { Edit, Seen }
 import server/scenarios { Reply, TestClient, checkpoint, kill, start, wait }
 import ../share/cards { Card, DogName }
-import ../share/costs { Money, Price }
+import ../share/costs { Money, Price, Rates, Shipping }
 import ../share/planning { Quantity }
 import ../share/run_details { RunDetails }
 import ../share/waiting { Limit, Terms, letter, model_letters, model_shares }
@@ -27,6 +27,7 @@ table Pet | handler: Person {
 type Cards = Int where 1 <= it <= 60
 type Dollars = Int where 0 <= it <= 80
 type SheetDollars = Int where 0 <= it <= 6
+type ShippingCents = Int where 0 <= it <= 3_000
 type Spaces = Int where 1 <= it <= 3
 type RunNumber = Int where 0 <= it <= 1
 
@@ -38,6 +39,7 @@ type Step =
   | remove(Pet)
   | resize(RunNumber, Spaces)
   | reprice(RunNumber, SheetDollars)
+  | set_shipping(RunNumber, ShippingCents?)
   | close(RunNumber, next: RunNumber?)
   | delete(RunNumber)
 
@@ -49,6 +51,7 @@ data ModelRun {
   id: Text,
   spaces: Spaces,
   price: Price = 3.25,
+  shipping: Shipping? = none,
   orders: List<ModelOrder> = [],
   status: Status = :open,
 }
@@ -61,10 +64,12 @@ fn terms_of(cards: Cards, dollars: Dollars?) -> Terms {
 
 fn ModelRun.place_of(self, pet: Pet) -> Size? { @orders.find_where(order => order.pet == pet) }
 
+fn ModelRun.rates(self) -> Rates { Rates { price: @price, shipping: @shipping else 0 } }
+
 // A letter for each order, which is S if it's on the sheet.
 fn ModelRun.letters(self) -> List<Text> {
   if @status is :closed { return @orders.map(_ => "S") }
-  model_letters(@orders.map(order => order.terms), @spaces, @price)
+  model_letters(@orders.map(order => order.terms), @spaces, @rates())
 }
 
 fn ModelRun.has_on_sheet(self, pet: Pet) -> Bool {
@@ -132,6 +137,10 @@ fn Model.apply(edit self, by: Person, step: Step) -> Bool {
       if not @runs[n].is_open_to(by) { return false }
       @runs[n].price = Price(Money.units(dollars * 100))
     }
+    :set_shipping(n, cents) => {
+      if not @runs[n].is_open_to(by) { return false }
+      @runs[n].shipping = cents.map(it => Shipping(Money.units(it)))
+    }
     :close(n, next) => {
       if not @runs[n].is_open_to(by) or @runs[n].on_sheet().is_empty() { return false }
       if next is some(m) {
@@ -168,7 +177,7 @@ fn ModelRun.terms_for(self, pet: Pet) -> Terms {
 }
 
 fn ModelRun.details(self) -> RunDetails {
-  RunDetails { title: "Spring", capacity: @spaces, price: @price }
+  RunDetails { title: "Spring", capacity: @spaces, price: @price, shipping: @shipping }
 }
 
 // Sends the step as a screen that's up to date would.
@@ -206,6 +215,11 @@ fn Model.send(self, client: TestClient, step: Step) -> Reply {
       now = RunDetails { ..was, price: Price(Money.units(dollars * 100)) }
       client.post_call(Server.runs.change(@runs[n].id, Edit.of(was, now)))
     }
+    :set_shipping(n, cents) => {
+      was = @runs[n].details()
+      now = RunDetails { ..was, shipping: cents.map(it => Shipping(Money.units(it))) }
+      client.post_call(Server.runs.change(@runs[n].id, Edit.of(was, now)))
+    }
     :close(n, next) => {
       // A run that's gone can't be looked over, so its closing is refused at that step.
       if @runs[n].status is :deleted { return client.post_call(Server.runs.one(@runs[n].id)) }
@@ -232,7 +246,7 @@ fn Model.check_runs(self, viewer: Person, client: TestClient) {
 fn ModelRun.check_orders(self, viewer: Person, shown: ShownRun) {
   letters = @letters()
   places = List.filled_by(letters.size, at => Int(at)).filter(at => letters[at] == "S")
-  shares = model_shares(@orders.map(order => order.terms), places, @spaces, @price)
+  shares = model_shares(@orders.map(order => order.terms), places, @spaces, @rates())
   var on_sheet = List<(Text, Terms, Bool, Money?)>(), others = List<(Text, Terms, Bool, Text)>()
   for at, ModelOrder { pet, name, terms: asked, .. } in @orders {
     (is_mine, may_see) = (pet.handler == viewer, pet.handler == viewer or viewer is :admin)
@@ -258,6 +272,7 @@ fn ModelRun.check_orders(self, viewer: Person, shown: ShownRun) {
     )
   })
 
+  expect shown.bill == shares.values().sum()
   expect shown.waiting_count == @orders.size - places.size
 }
 
@@ -311,10 +326,11 @@ test "the server takes just the steps that a plain model does, and saves what wa
     var model = Model { dogs, runs }
     since = checkpoint()
 
-    // One run begins full, with an order waiting, and the other empty.
+    // One run begins full, with an order waiting and a charge for shipping, and the other empty.
     opening: Game = [
       (none, :place(1, :rex, 10, 20)), (none, :place(1, :pip, 25, 50)),
       (none, :place(1, :ada, 7, none)), (none, :place(1, :elf, 12, 30)),
+      (none, :set_shipping(1, 200)),
     ]
     for (sender, step) in opening + game {
       by = sender else rightful_sender(step)

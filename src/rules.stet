@@ -62,6 +62,7 @@ pub fn closes_fairly(before: State, after: State) -> Bool {
     costs.is_fair_split(
       closing.shares,
       run.details.price * closing.plan.sheets,
+      run.details.shipping else 0,
       quantities_of(run.orders),
     )
   })

@@ -2,7 +2,7 @@ import test_tabs { css }
 import time
 import server/scenarios { TestClient, becomes_true, power_loss, start, wait }
 import ../share/cards { Card }
-import ../share/costs { Price }
+import ../share/costs { Price, Shipping }
 import ../share/planning { Capacity }
 import ../share/run_details { Title }
 import ./account { joined, signed_in }
@@ -20,8 +20,9 @@ pub fn open_run(
   capacity: Capacity,
   price: Price = 3.25,
   title: Title = "Spring",
+  shipping: Shipping? = none,
 ) -> Text {
-  coordinator.send(Server.runs.open(RunDetails { title, capacity, price }))
+  coordinator.send(Server.runs.open(RunDetails { title, capacity, price, shipping }))
 }
 
 pub fn close_run(coordinator: TestClient, id: Str, next_id: Text? = none) {
@@ -36,6 +37,11 @@ pub fn set_spaces(coordinator: TestClient, id: Str, capacity: Capacity) {
 pub fn set_price(coordinator: TestClient, id: Str, price: Price) {
   was = coordinator.send(Server.runs.one(id)).details
   _ = coordinator.send(Server.runs.change(id, Edit.of(was, RunDetails { ..was, price })))
+}
+
+pub fn set_shipping(coordinator: TestClient, id: Str, shipping: Shipping?) {
+  was = coordinator.send(Server.runs.one(id)).details
+  _ = coordinator.send(Server.runs.change(id, Edit.of(was, RunDetails { ..was, shipping })))
 }
 
 test "a coordinator opens a run, edits it and deletes it" with test_tabs {
@@ -70,6 +76,35 @@ test "a sheet with no spaces, or a price below zero, is explained" with test_tab
     tab.click("Open for orders")
     expect tab.is_visible("Enter a number from 1 to 200.")
     expect tab.is_visible("Enter a price from 0 to 10,000.")
+  })
+}
+
+test "a shipping charge is from $0 to $1,000, and is $0 if it's left blank" with test_tabs {
+  play(() => {
+    (tab, field) = (signed_in("admin").open_tab("/runs/new"), "Shipping ($, optional)")
+    tab.type("Name", "Spring")
+    tab.type("Cards per sheet", "4")
+    tab.type("Price per sheet ($)", "2")
+    for charge in ["-0.01", "1000.01"] {
+      tab.type(field, charge)
+      tab.click("Open for orders")
+      expect tab.texts(css(".field-error")) == ["Enter a charge from 0 to 1,000."]
+    }
+
+    tab.type(field, "")
+    tab.click("Open for orders")
+    expect tab.is_visible("4 cards to a sheet, at $2.00 a sheet")
+
+    tab.click("Edit run")
+    tab.type(field, "1000")
+    tab.click("Save run")
+    expect tab.is_visible("4 cards to a sheet, at $2.00 a sheet, plus $1,000.00 of shipping")
+
+    tab.click("Edit run")
+    expect tab.value(field) == "1000.00"
+    tab.type(field, "")
+    tab.click("Save run")
+    expect tab.is_visible("4 cards to a sheet, at $2.00 a sheet")
   })
 }
 

@@ -86,7 +86,7 @@ pub fn Run.line(self) -> List<Terms> {
   @orders.map(order => order.terms())
 }
 
-// Until the run is closed, this follows its orders, its spaces and its price.
+// Until the run is closed, this follows its orders, its spaces and its rates.
 pub fn Run.outcome(self) -> Outcome {
   claim if @closing is some(saved) {
     result == Outcome { on_sheet: @orders, plan: saved.plan, shares: saved.shares }
@@ -95,11 +95,11 @@ pub fn Run.outcome(self) -> Outcome {
     planning.is_best(result.plan, quantities, @details.capacity)
       and (quantities.is_empty() or result.plan.spaces.sum() == @details.capacity)
       and planning.spares_go_to_neediest(result.plan.sheets, result.plan.spaces, quantities)
-      and costs.is_fair(result.shares, @details.price.units * result.plan.sheets, quantities)
+      and costs.is_fair(result.shares, @details.price.units * result.plan.sheets, @details.shipping else 0, quantities)
   }
 
   claim if @closing is none {
-    result.follows(@orders, waiting.sort_out(@line(), @details.capacity, @details.price))
+    result.follows(@orders, waiting.sort_out(@line(), @details.capacity, @details.rates()))
   }
 
   claim every it in result.waiting { @orders.has(it.order) }
@@ -120,7 +120,7 @@ pub fn Run.outcome(self) -> Outcome {
     return Outcome { on_sheet: @orders, plan: closing.plan, shares: closing.shares }
   }
 
-  lineup = waiting.sort_out(@line(), @details.capacity, @details.price)
+  lineup = waiting.sort_out(@line(), @details.capacity, @details.rates())
   on_sheet = lineup.on_sheet.map(at => @orders[at])
   prove quantities_of(on_sheet) == waiting.quantities_at(@line(), lineup.on_sheet)
   Outcome {

@@ -57,7 +57,7 @@ pub spec fn ShownRun.has_figures_of(self, run: Run) -> Bool {
   @details == run.details
     and @closed_at == run.closing?.at
     and @sheets == plan.sheets
-    and @bill.units == run.details.price.units * plan.sheets
+    and @bill.units == run.details.price.units * plan.sheets + if on_sheet.is_empty() { 0 } else { run.details.shipping?.units else 0 }
     and @lines.size == on_sheet.size
     and every i in 0..@lines.size {
       (line, order) = (@lines[i], on_sheet[i])
@@ -147,7 +147,7 @@ pub fn ShownRun.new(db: State, user: User, id: Str, run: Run) -> ShownRun {
     details: run.details,
     closed_at: run.closing?.at,
     sheets: outcome.plan.sheets,
-    bill: costs.bill(run.details.price, outcome.plan.sheets),
+    bill: costs.bill(run.details.rates(), outcome.plan.sheets, outcome.on_sheet.size),
     lines,
     waiting: waiting_lines,
     waiting_count: outcome.waiting.size,

@@ -275,6 +275,23 @@ test "a run doesn't close with a share that's a cent above its limit" {
     == if limit == 15 { allowed } else { "nobody is charged more than their limit" }
 }
 
+// Rex and Pip as in `closing_pair`, with $3.01 of shipping.
+fn closing_with_shipping(shares: List<Money>, rex_limit: Limit? = none) -> Text {
+  var was = pair()
+  (was.details.shipping, was.orders[0].limit) = (3.01, rex_limit)
+  closing = Closing { at: Moment.epoch(), plan: Plan { sheets: 5, spaces: [2, 5] }, shares }
+  saving("ann", :admin, Run { ..was, closing }, was: was)
+}
+
+test "a run doesn't close with its shipping left out, split unevenly or above a limit" {
+  rule = "a run closes with fair shares"
+  expect closing_with_shipping([6.51, 11.50], rex_limit: 6.51) == allowed
+  expect closing_with_shipping([5, 10]) == rule and closing_with_shipping([6, 12.01]) == rule
+  expect closing_with_shipping([6.50, 11.51]) == rule
+  expect closing_with_shipping([6.51, 11.50], rex_limit: 6.50)
+    == "nobody is charged more than their limit"
+}
+
 // Cy leaves Spring, in which Rex is on the sheet and Pip waits, as `spring_after`, and saves
 // Summer.
 fn moving(order: Order, spring_after: Run) -> Text {

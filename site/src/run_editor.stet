@@ -63,10 +63,11 @@ view RunFields(edit details: Draft<RunDetails>) {
   <div class="columns" style.--column-width="9rem" style.--gap="1rem">
     <Field label="Cards per sheet" value={edit @details.capacity} inputmode="numeric" required/>
     <Field label="Price per sheet ($)" value={edit @details.price} inputmode="decimal" required/>
+    <Field label="Shipping ($, optional)" value={edit @details.shipping} inputmode="decimal" placeholder="0"/>
     <Field label="Order by (optional)" value={edit @details.order_by} type="date"/>
   </div>
   <p class="muted">
-    "Each dog needs at least one space on the sheet. The date is a reminder, and the run takes orders until you close it."
+    "Each dog needs at least one space on the sheet. Shipping is for the whole run, and is split evenly among the orders on the sheet. The date is a reminder, and the run takes orders until you close it."
   </p>
   <label>
     "Note for handlers (optional)"

@@ -30,7 +30,11 @@ pub view RunFigures(run: ShownRun) {
     <div>
       <dt>"Printer's bill"</dt>
       <dd>{wording.money(run.bill)}</dd>
-      <dd>"shared by cards ordered"</dd>
+      if run.details.has_shipping() {
+        <dd>"printing shared by cards ordered, and shipping evenly"</dd>
+      } else {
+        <dd>"shared by cards ordered"</dd>
+      }
     </div>
   </dl>
 }

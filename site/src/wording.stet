@@ -22,7 +22,9 @@ fn counted(count: Int, one: Str, many: Str) -> Text {
 }
 
 pub fn terms(details: RunDetails) -> Text {
-  "{cards(details.capacity)} to a sheet, at {money(details.price)} a sheet"
+  printing = "{cards(details.capacity)} to a sheet, at {money(details.price)} a sheet"
+  if not details.has_shipping() { return printing }
+  "{printing}, plus {money(details.rates().shipping)} of shipping"
 }
 
 pub fn room(for_dogs: Int) -> Text {
