@@ -46,7 +46,7 @@ fn two_seasons() -> Seasons {
 }
 
 // What each mail says about the handler's orders.
-fn closing_news(name: Str, since: Checkpoint) -> List<Text> {
+pub fn closing_news(name: Str, since: Checkpoint) -> List<Text> {
   wait(1m)
   mail_to(name, since).map(
     text => text.lines()

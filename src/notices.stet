@@ -38,7 +38,8 @@ pub fn run_closed(edit tx: Tx, run_id: Str, run: Run, left: [(Order, Fate)]) {
   (title, outcome) = (run.details.title, run.outcome())
   for handler_id in handlers_of(run.orders + left.map(it => it.0)) {
     gets_cards = run.orders.any(order => order.handler_id == handler_id)
-    var text = "{title} has closed, and is going to the printer.\n\n{receipt(outcome, handler_id)}"
+    var text = "{title} has closed, and is going to the printer.\n\n"
+    text.add(receipt(outcome, handler_id, run.details.has_shipping()))
     for (order, fate) in left {
       if order.handler_id != handler_id { continue }
       text.add("{order.card.name}'s order was waiting, and wasn't printed. {fate.news()}\n")
@@ -51,12 +52,14 @@ pub fn run_closed(edit tx: Tx, run_id: Str, run: Run, left: [(Order, Fate)]) {
   }
 }
 
-fn receipt(outcome: Outcome, handler_id: Str) -> Text {
+fn receipt(outcome: Outcome, handler_id: Str, has_shipping: Bool) -> Text {
   var text = ""
   for i, order in outcome.on_sheet {
     if order.handler_id != handler_id { continue }
     (printed, share) = (outcome.printed(i), outcome.shares[i])
-    text.add("{order.card.name} gets {printed} ({printed - order.quantity} extra) for ${share}.\n")
+    text.add("{order.card.name} gets {printed} ({printed - order.quantity} extra) for ${share}")
+    if has_shipping { text.add(", of which ${outcome.shipping[i]} is shipping") }
+    text.add(".\n")
   }
 
   text

@@ -75,7 +75,9 @@ export mutation withdraw(
   open_runs.save(edit db, edit tx, run_id, run)
 }
 
-pub type Preview = gets(printed: Int, cost: Money, sheets: SheetCount) | waits(Reason)
+pub type Preview =
+  | gets(printed: Int, cost: Money, shipping: Money, sheets: SheetCount)
+  | waits(Reason)
 
 // What the dog would get if its order were placed, or changed, just now.
 export query preview(user: User, db: State, run_id: Text, dog_id: Text, terms: Terms) -> Preview {
@@ -90,5 +92,5 @@ export query preview(user: User, db: State, run_id: Text, dog_id: Text, terms: T
   outcome = run.outcome()
   if outcome.reason_to_wait(dog_id) is some(reason) { return :waits(reason) }
   at = outcome.place_on_sheet(dog_id) else panic("an order that doesn't wait is on the sheet")
-  :gets(outcome.printed(at), outcome.shares[at], outcome.plan.sheets)
+  :gets(outcome.printed(at), outcome.shares[at], outcome.shipping[at], outcome.plan.sheets)
 }

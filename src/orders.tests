@@ -103,7 +103,7 @@ test "a preview saves nothing, and is only for one's own dog in an open run" {
   play(() => {
     team = team_with_orders()
     previewing = Server.orders.preview(team.run, team.rex, terms(80))
-    expect team.ann.send(previewing) == :gets(85, 27.62, 17)
+    expect team.ann.send(previewing) == :gets(85, 27.62, 0, 17)
     expect layout_of(team.ann, team.run) == "20 sheets: Rex 5 +0, Pip 3 +10, Ada 2 +10"
     expect each(team.bo, team.admin).send(previewing) fails e and e.kind is :not_found
     close_run(team.admin, team.run)

@@ -3,7 +3,7 @@
 import calls { Edit, Seen }
 import server/scenarios { Reply, TestClient, checkpoint, kill, start, wait }
 import ../share/cards { Card, DogName }
-import ../share/costs { Money, Price, Rates, Shipping }
+import ../share/costs { Money, Price, Rates, Shipping, model_shipping }
 import ../share/planning { Quantity }
 import ../share/run_details { RunDetails }
 import ../share/waiting { Limit, Terms, letter, model_letters, model_shares }
@@ -272,6 +272,7 @@ fn ModelRun.check_orders(self, viewer: Person, shown: ShownRun) {
     )
   })
 
+  expect shown.lines.map(line => line.shipping) == model_shipping(@shipping else 0, places.size)
   expect shown.bill == shares.values().sum()
   expect shown.waiting_count == @orders.size - places.size
 }
@@ -287,7 +288,7 @@ fn Model.check_preview(self, client: TestClient, step: Step, preview: Preview?) 
   (:place(n, pet, _, _) | :change(n, pet, _, _)) = step else return
   (shown, dog_id) = (client.send(Server.runs.one(@runs[n].id)), @dogs[Int(pet)].id)
   if shown.lines.first_where(it => it.dog_id == dog_id) is some(line) {
-    expect preview == Preview.gets(line.printed, line.cost, shown.sheets)
+    expect preview == Preview.gets(line.printed, line.cost, line.shipping, shown.sheets)
   } else {
     expect preview == Preview.waits(shown.waiting.filter(it => it.dog_id == dog_id)[0].reason)
   }

@@ -145,7 +145,7 @@ export mutation close(
     ShownRun(db, User.of_staff(staff), id, run),
     message: "The run has just changed, so it's still open. Look it over, and close it again.",
   )
-  Outcome { on_sheet, plan, shares, waiting } = run.outcome()
+  Outcome { on_sheet, plan, shares, waiting, .. } = run.outcome()
   if on_sheet.is_empty() { fail calls.invalid("There's nothing to print yet.") }
 
   closing = Closing { at: tx.now, plan, shares, had_waiting_list: not waiting.is_empty() }

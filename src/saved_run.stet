@@ -17,7 +17,7 @@ pub data Order {
 }
 
 // The plan and each order's share of the bill are saved, so that even a later version of the app
-// shows a closed run as it was printed.
+// shows a closed run as it was printed. The shares include the shipping.
 pub data Closing { at: Moment, plan: Plan, shares: List<Money>, had_waiting_list: Bool = false }
   where shares.size == plan.spaces.size
 
@@ -74,6 +74,7 @@ pub data Outcome {
   on_sheet: List<Order>,
   plan: Plan,
   shares: List<Money>,
+  shipping: List<Money>,  // How much of each share is shipping.
   waiting: List<WaitingOrder> = [],
 }
 
@@ -89,7 +90,7 @@ pub fn Run.line(self) -> List<Terms> {
 // Until the run is closed, this follows its orders, its spaces and its rates.
 pub fn Run.outcome(self) -> Outcome {
   claim if @closing is some(saved) {
-    result == Outcome { on_sheet: @orders, plan: saved.plan, shares: saved.shares }
+    result == Outcome { on_sheet: @orders, plan: saved.plan, shares: saved.shares, shipping: result.shipping }
   } else {
     quantities = quantities_of(result.on_sheet)
     planning.is_best(result.plan, quantities, @details.capacity)
@@ -102,6 +103,7 @@ pub fn Run.outcome(self) -> Outcome {
     result.follows(@orders, waiting.sort_out(@line(), @details.capacity, @details.rates()))
   }
 
+  claim result.shipping == costs.split_shipping(@details.shipping else 0, result.on_sheet.size)
   claim every it in result.waiting { @orders.has(it.order) }
   claim every order in result.on_sheet { @orders.has(order) }
   claim if @orders.all_distinct(order => order.dog_id) {
@@ -116,17 +118,20 @@ pub fn Run.outcome(self) -> Outcome {
     }
   }
 
+  rates = @details.rates()
   if @closing is some(closing) {
-    return Outcome { on_sheet: @orders, plan: closing.plan, shares: closing.shares }
+    shipping = costs.split_shipping(rates.shipping, @orders.size)
+    return Outcome { on_sheet: @orders, plan: closing.plan, shares: closing.shares, shipping }
   }
 
-  lineup = waiting.sort_out(@line(), @details.capacity, @details.rates())
+  lineup = waiting.sort_out(@line(), @details.capacity, rates)
   on_sheet = lineup.on_sheet.map(at => @orders[at])
   prove quantities_of(on_sheet) == waiting.quantities_at(@line(), lineup.on_sheet)
   Outcome {
     on_sheet,
     plan: lineup.plan,
     shares: lineup.shares,
+    shipping: costs.split_shipping(rates.shipping, lineup.on_sheet.size),
     waiting: lineup.waiting.map(((at, reason)) => WaitingOrder { order: @orders[at], reason }),
   }
 }

@@ -23,6 +23,7 @@ pub data Line {
   printed: Int,
   extra: Int,
   cost: Money,
+  shipping: Money,  // How much of the cost is shipping.
 }
 
 pub Line is fields.Fields
@@ -53,7 +54,7 @@ pub data ShownRun {
 
 // Whether these are the orders on the run's sheet, with the figures that follow from its outcome.
 pub spec fn ShownRun.has_figures_of(self, run: Run) -> Bool {
-  Outcome { on_sheet, plan, shares, .. } = run.outcome()
+  Outcome { on_sheet, plan, shares, shipping, .. } = run.outcome()
   @details == run.details
     and @closed_at == run.closing?.at
     and @sheets == plan.sheets
@@ -68,6 +69,7 @@ pub spec fn ShownRun.has_figures_of(self, run: Run) -> Bool {
         and line.printed == plan.spaces[i] * plan.sheets
         and line.extra == line.printed - order.quantity
         and line.cost == shares[i]
+        and line.shipping == shipping[i]
     }
 }
 
@@ -128,6 +130,7 @@ pub fn ShownRun.new(db: State, user: User, id: Str, run: Run) -> ShownRun {
       printed,
       extra: printed - order.quantity,
       cost: outcome.shares[i],
+      shipping: outcome.shipping[i],
     })
   }
 

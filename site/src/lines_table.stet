@@ -43,7 +43,7 @@ pub view LinesTable(run: ShownRun, handouts: List<Handout>, is_coordinator: Bool
         "limit" => "{wording.limit(line.limit)}"
         "actions" => <WithdrawButton
           run_id={run.id}
-          order={placed_order.on_sheet(line)}
+          order={placed_order.on_sheet(line, run.details)}
           verb="Remove"
           placed_by={handler_of(line, handouts)}
         />

@@ -20,8 +20,9 @@ pub view OrderPanel(run: ShownRun, my_dogs: List<OwnDog>) {
     <a class="button primary" href="/dogs/new?run={run.id}">"Add your dog"</a>
   }
   if not my_dogs.is_empty() {
+    included = if run.details.has_shipping() { ", shipping included" } else { "" }
     <p class="muted">
-      "A limit is the most that you'll pay for an order. If its share would be more, the order waits."
+      "A limit is the most that you'll pay for an order{included}. If its share would be more, the order waits."
     </p>
   }
   for dog in my_dogs {
@@ -35,7 +36,7 @@ pub view OrderPanel(run: ShownRun, my_dogs: List<OwnDog>) {
   }
   if not @my_lines.is_empty() {
     <div>
-      <p><strong>{wording.total(@my_lines)}</strong></p>
+      <p><strong>{wording.total(@my_lines, run.details)}</strong></p>
       <p class="muted">"Your extras and your share can change until the run closes."</p>
     </div>
   }

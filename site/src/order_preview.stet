@@ -9,15 +9,15 @@ import ./wording
 pub view OrderPreview(run: ShownRun, dog_id: Text, terms: Terms) {
   live preview = Server.orders.preview(run.id, dog_id, terms)
 
-  if @preview is some(preview) { "{describe(preview, terms.quantity, run.sheets)}" }
+  if @preview is some(preview) { "{describe(preview, terms.quantity, run)}" }
 }
 
-fn describe(preview: Preview, quantity: Quantity, sheets_now: Int) -> Text {
+fn describe(preview: Preview, quantity: Quantity, run: ShownRun) -> Text {
   match preview {
     :waits(reason) => "This order would wait, {reason.explanation()}."
-    :gets(printed, cost, sheets) => {
-      effect = if sheets == sheets_now { "stay at" } else { "take" }
-      "Would get {wording.outcome(printed, printed - quantity)} for {wording.money(cost)}. The run would {effect} {wording.sheets(sheets)}."
+    :gets(printed, cost, shipping, sheets) => {
+      effect = if sheets == run.sheets { "stay at" } else { "take" }
+      "Would get {wording.outcome(printed, printed - quantity)} for {wording.cost(cost, shipping, run.details)}. The run would {effect} {wording.sheets(sheets)}."
     }
   }
 }

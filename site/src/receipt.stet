@@ -17,7 +17,7 @@ pub view Receipt(run: ShownRun, handout: Handout?) {
         </li>
       }
     </ul>
-    <p><strong>{wording.total(@my_lines)}</strong></p>
+    <p><strong>{wording.total(@my_lines, run.details)}</strong></p>
     <div class="row">
       <span class="badge" class.success={mine.is_paid} class.warning={not mine.is_paid}>
         if mine.is_paid { "Paid" } else { "Not paid yet" }

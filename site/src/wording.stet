@@ -35,10 +35,17 @@ pub fn outcome(printed: Int, extra: Int) -> Text {
   "{cards(printed)} ({if extra == 0 { "no" } else { extra.with_commas() }} extra)"
 }
 
+// An amount to pay in a run that has these details.
+pub fn cost(amount: Money, shipping: Money, details: RunDetails) -> Text {
+  if not details.has_shipping() { return money(amount) }
+  "{money(amount)}, of which {money(shipping)} is shipping"
+}
+
 pub fn how_many_wait(count: Int) -> Text { "{counted(count, "order is", "orders are")} waiting" }
 
 // What one handler's lines add up to.
-pub fn total(mine: [Line]) -> Text {
+pub fn total(mine: [Line], details: RunDetails) -> Text {
   (printed, extra) = (mine.sum(line => line.printed), mine.sum(line => line.extra))
-  "You get {outcome(printed, extra)} for {money(mine.sum(line => line.cost))}."
+  (amount, shipping) = (mine.sum(line => line.cost), mine.sum(line => line.shipping))
+  "You get {outcome(printed, extra)} for {cost(amount, shipping, details)}."
 }

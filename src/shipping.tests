@@ -1,0 +1,104 @@
+// A run's shipping charge, from the coordinator's form to the closing mail.
+import calls { Edit, Seen }
+import test_tabs { BrowserTab, css }
+import server/scenarios { TestClient, checkpoint, kill, start, wait }
+import ../share/run_details { RunDetails }
+import ./account { joined, signed_in }
+import ./closing { closing_news }
+import ./dogs { add_dog }
+import ./main { play }
+import ./orders { line_of, order_for }
+import ./runs { close_run, open_run, set_shipping }
+import ./shown_run { figures, rows }
+
+with scenarios, test_tabs
+
+// The bill, and then what each order on the sheet pays, with its shipping in brackets.
+fn bill_of(viewer: TestClient, run_id: Str) -> Text {
+  run = viewer.send(Server.runs.one(run_id))
+  shares = run.lines.map(line => "{line.card.name} ${line.cost} [{line.shipping}]")
+  "${run.bill}: {shares.join(", ")}"
+}
+
+fn mentions_shipping(tab: BrowserTab) -> Bool { tab.screen().lower_ascii().contains("ship") }
+
+test "shipping is split evenly on top of the printing, and isn't mentioned once it's cleared" {
+  play(() => {
+    (admin, ann) = (signed_in("admin"), joined("ann"))
+    (run, _) = (open_run(admin, 4, price: 2, shipping: 10), add_dog(ann, "A"))
+    tab = ann.open_tab("/runs/{run}")
+    expect tab.is_visible("4 cards to a sheet, at $2.00 a sheet, plus $10.00 of shipping")
+    expect figures(tab).ends_with("| $0.00 | printing shared by cards ordered, and shipping evenly")
+    expect tab.has_text(css("aside"), "the most that you'll pay for an order, shipping included.")
+    tab.type("Cards for A", "100")
+    expect tab.is_visible(
+      "Would get 100 cards (no extra) for $60.00, of which $10.00 is shipping. The run would take 25 sheets."
+    )
+
+    tab.click("Order for A")
+    _ = (order_for(joined("bo"), run, "B", 100), order_for(joined("cy"), run, "C", 100))
+    expect bill_of(admin, run) == "$210.00: A $70.01 [3.34], B $70.00 [3.33], C $69.99 [3.33]"
+    tab.reload()
+    expect figures(tab).starts_with("100 |") and figures(tab).contains("| $210.00 |")
+    expect tab.texts(css("#lines tbody td:last-child")) == ["$70.01", "$70.00", "$69.99"]
+    expect tab.is_visible("Gets 200 cards (100 extra) for $70.01, of which $3.34 is shipping.")
+    total = "You get 200 cards (100 extra) for $70.01, of which $3.34 is shipping."
+    expect tab.is_visible(total) and ann.open_tab("/").is_visible(total)
+
+    office = admin.open_tab("/runs/{run}/edit")
+    office.type("Shipping ($, optional)", each("", "0"))
+    office.click("Save run")
+    expect bill_of(admin, run) == "$200.00: A $66.67 [0.00], B $66.67 [0.00], C $66.66 [0.00]"
+    tab.reload()
+    tab.type("Cards for A", "99")
+    expect tab.has_text(css("aside output"), "Would get")
+    expect not mentions_shipping(office) and not mentions_shipping(tab)
+    expect not mentions_shipping(ann.open_tab("/"))
+  })
+}
+
+// Ten spaces at $2.40, and $12 of shipping. Ann has A and C, and Bo has B.
+fn run_of_three(admin: TestClient, ann: TestClient) -> Text {
+  run = open_run(admin, 10, price: 2.40, shipping: 12)
+  _ = (order_for(ann, run, "A", 500), order_for(joined("bo"), run, "B", 100))
+  _ = order_for(ann, run, "C", 25)
+  run
+}
+
+test "a handler with two dogs pays two parts, in every list, their receipt and their mail" {
+  play(() => {
+    (admin, ann) = (signed_in("admin"), joined("ann"))
+    (run, since) = (run_of_three(admin, ann), checkpoint())
+    expect bill_of(admin, run) == "$184.80: A $142.24 [4.00], B $31.65 [4.00], C $10.91 [4.00]"
+    office = admin.open_tab("/runs/{run}")
+    office.click("Close run")
+    expect office.has_text(css("dialog"), "That's 72 sheets for 3 dogs, at $184.80.")
+    office.click("Close for good")
+    expect office.texts(css("#handouts tbody td:nth-child(5)")) == ["$153.15", "$31.65"]
+    office.click("bo (bo@example.com) has paid")
+    expect office.is_visible("$31.65 paid, and $153.15 still owed. Cards handed to 0 of 2.")
+
+    tab = ann.open_tab("/runs/{run}")
+    expect tab.is_visible("You get 576 cards (51 extra) for $153.15, of which $8.00 is shipping.")
+    tab.visit("/")
+    expect rows(tab, "closed") == ["Spring | Mar 1, 2027 | 3 | 72 | 576 | $153.15"]
+    expect closing_news("ann", since) == [
+      "A gets 504 (4 extra) for $142.24, of which $4.00 is shipping. | C gets 72 (47 extra) for $10.91, of which $4.00 is shipping.",
+    ]
+  })
+}
+
+test "two cents among three orders go to the first two, and the third is told that it has none" {
+  play(() => {
+    (admin, cy) = (signed_in("admin"), joined("cy"))
+    (run, since) = (open_run(admin, 4, price: 0, shipping: 0.02), checkpoint())
+    _ = (order_for(joined("ann"), run, "A", 100), order_for(joined("bo"), run, "B", 100))
+    _ = order_for(cy, run, "C", 100)
+    expect bill_of(admin, run) == "$0.02: A $0.01 [0.01], B $0.01 [0.01], C $0.00 [0.00]"
+    close_run(admin, run)
+    expect cy.open_tab("/runs/{run}")
+      .is_visible("You get 100 cards (no extra) for $0.00, of which $0.00 is shipping.")
+    expect closing_news("cy", since)
+      == ["C gets 100 (0 extra) for $0.00, of which $0.00 is shipping."]
+  })
+}
