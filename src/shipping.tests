@@ -2,12 +2,15 @@
 import calls { Edit, Seen }
 import test_tabs { BrowserTab, css }
 import server/scenarios { TestClient, checkpoint, kill, start, wait }
+import ../share/costs { Shipping }
 import ../share/run_details { RunDetails }
 import ./account { joined, signed_in }
 import ./closing { closing_news }
 import ./dogs { add_dog }
-import ./main { play }
-import ./orders { line_of, order_for }
+import ./main { only_winner, play }
+import ./notices { news_for }
+import ./orders { line_of, order_for, terms }
+import ./people { invited }
 import ./runs { close_run, open_run, set_shipping }
 import ./shown_run { figures, rows }
 
@@ -100,5 +103,112 @@ test "two cents among three orders go to the first two, and the third is told th
       .is_visible("You get 100 cards (no extra) for $0.00, of which $0.00 is shipping.")
     expect closing_news("cy", since)
       == ["C gets 100 (0 extra) for $0.00, of which $0.00 is shipping."]
+  })
+}
+
+// ## Waiting orders and limits
+
+data Spring { admin: TestClient, ann: TestClient, run: Text, a: Text }
+
+// Two spaces at $1, and $9 of shipping. A and B are on the sheet, and C waits.
+fn full_spring() -> Spring {
+  (admin, ann) = (signed_in("admin"), joined("ann"))
+  run = open_run(admin, 2, price: 1, shipping: 9)
+  a = order_for(ann, run, "A", 100)
+  _ = (order_for(joined("bo"), run, "B", 100), order_for(joined("cy"), run, "C", 50))
+  Spring { admin, ann, run, a }
+}
+
+test "a waiting order pays no shipping until it's on the sheet" {
+  play(() => {
+    Spring { admin, ann, run, a } = full_spring()
+    expect line_of(admin, run) == "100 sheets: A $54.50, B $54.50, C waits (full_sheet)"
+    ann.send(Server.orders.withdraw(run, a, Seen.of(100)))
+    expect bill_of(admin, run) == "$109.00: B $71.17 [4.50], C $37.83 [4.50]"
+  })
+}
+
+test "a moved order pays a part of its new run's shipping, and none of the old one's" {
+  play(() => {
+    Spring { admin, ann, run, a } = full_spring()
+    summer = open_run(admin, 3, price: 1, title: "Summer", shipping: 5)
+    ann.send(Server.orders.place(summer, a, terms(100)))
+    office = admin.open_tab("/runs/{run}")
+    office.click("Close run")
+    office.type(
+      "Move waiting orders to",
+      "Summer (3 cards to a sheet, at $1.00 a sheet, plus $5.00 of shipping)",
+    )
+    office.click("Close for good")
+    expect bill_of(admin, run) == "$109.00: A $54.50 [4.50], B $54.50 [4.50]"
+    expect bill_of(admin, summer) == "$55.00: A $35.83 [2.50], C $19.17 [2.50]"
+  })
+}
+
+test "a charge that takes an order past its limit sets it aside, and its handler is mailed" {
+  play(() => {
+    (admin, ann, bo) = (signed_in("admin"), joined("ann"), joined("bo"))
+    (run, since) = (open_run(admin, 2, price: 1), checkpoint())
+    _ = order_for(ann, run, "A", 100, limit: 55)
+    b = order_for(bo, run, "B", 100)
+    set_shipping(admin, run, 10)
+    expect line_of(admin, run) == "100 sheets: A $55.00, B $55.00"
+
+    set_shipping(admin, run, 10.01)
+    expect line_of(admin, run) == "50 sheets: B $60.01, A waits (limit)"
+    expect news_for("ann", since)
+      == ["Spring has changed, and A's order is now waiting because of its limit."]
+
+    // With only a waiting order, there's nothing to ship.
+    bo.send(Server.orders.withdraw(run, b, Seen.of(100)))
+    expect bill_of(admin, run) == "$0.00: "
+  })
+}
+
+// ## Changing the charge
+
+test "a closing is refused if the charge has changed, and the next one outlasts a restart" {
+  play(() => {
+    (admin, (cora, _)) = (signed_in("admin"), invited("cora", :coordinator))
+    run = run_of_three(admin, joined("ann"))
+    office = admin.open_tab("/runs/{run}")
+    office.click("Close run")
+    set_shipping(cora, run, 15)
+    wait(15s)
+    office.click("Close for good")
+    expect office.has_text(css("body"), "The run has just changed, so it's still open.")
+    expect admin.send(Server.runs.one(run)).closed_at is none
+
+    office.click("Close run")
+    office.click("Close for good")
+    as_closed = "$187.80: A $143.24 [5.00], B $32.65 [5.00], C $11.91 [5.00]"
+    expect bill_of(admin, run) == as_closed
+    expect set_shipping(cora, run, 12) fails e and e.message.contains("has been closed")
+    kill()
+    start([])
+    expect bill_of(admin, run) == as_closed
+  })
+}
+
+test "of a closing and a new charge at the same moment, just one goes through" {
+  play(() => {
+    Spring { admin, run, .. } = full_spring()
+    seen = admin.send(Server.runs.one(run))
+    raising = Edit.of(seen.details, RunDetails { ..seen.details, shipping: 15 })
+    winner = only_winner([
+      admin.new_call(Server.runs.close(Seen.of(seen))),
+      admin.new_call(Server.runs.change(run, raising)),
+    ])
+    after = admin.send(Server.runs.one(run))
+    expect (after.closed_at is not none, after.bill)
+      == if winner == 0 { (true, 109) } else { (false, 115) }
+  })
+}
+
+test "a handler can't change the charge" {
+  play(() => {
+    Spring { admin, ann, run, .. } = full_spring()
+    expect set_shipping(ann, run, each(none, some(Shipping(1)))) fails e and e.kind is :forbidden
+    expect admin.send(Server.runs.one(run)).details.shipping == 9
   })
 }
