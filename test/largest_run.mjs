@@ -59,8 +59,8 @@ async function addDogs() {
   }
 }
 
-const open = (capacity, price) =>
-  admin("runs/open", { details: { title: text(60), capacity, price, note: text(500) } });
+const open = (capacity, price, shipping) =>
+  admin("runs/open", { details: { title: text(60), capacity, price, shipping, note: text(500) } });
 const show = id => admin("runs/one", { id });
 const close = async (id, next_run_id) => admin("runs/close", { seen: await show(id), next_run_id });
 const order = (run_id, n, terms) =>
@@ -105,6 +105,38 @@ async function theLargestBillCloses() {
   assert.ok(run.lines.every(line => line.spaces === 1 && line.extra === 0 && line.cost === 500000));
 }
 
+async function theLargestChargeIsShared() {
+  for (const shipping of [-0.01, 1000.01]) {
+    await assert.rejects(open(200, 1, shipping), /charge from 0 to 1,000/);
+  }
+
+  const id = await fill(await open(200, 10000, 1000), () => ({ quantity: 10000 }));
+  const { details, bill } = await show(id);
+  assert.equal(bill, 100001000);
+  await admin("runs/change", { id, details: { was: details, now: { ...details, shipping: 999.99 } } });
+  const asked = { run_id: id, dog_id: dogs[199].dog_id, terms: { quantity: 10000 } };
+  assert.deepEqual(await handler("orders/preview", asked), { gets: [10000, 500004.99, 4.99, 10000] });
+
+  await close(id);
+  const run = await show(id);
+  assert.equal(run.bill, 100000999.99);
+  assert.deepEqual(
+    run.lines.map(line => [line.cost, line.shipping]),
+    [...Array(199).fill([500005, 5]), [500004.99, 4.99]],
+  );
+  const handouts = await admin("handouts/list", { run_id: id });
+  assert.deepEqual(handouts.map(it => it.share), [75000750, 25000249.99]);
+}
+
+// Each order that's set aside leaves more of the shipping to the rest, until nobody is left.
+async function aChargeSetsEveryoneAside() {
+  const id = await fill(await open(200, 0), n => ({ quantity: 10000 - n, limit: 4.99 }));
+  const { details } = await show(id);
+  await admin("runs/change", { id, details: { was: details, now: { ...details, shipping: 1000 } } });
+  const run = await show(id);
+  assert.deepEqual([run.lines.length, run.waiting_count, run.bill], [0, 300, 0]);
+}
+
 // All but the first are set aside, one at a time, and then moved to a run that has one order.
 async function theLongestWaitingListMoves() {
   const [id, next] = [await open(200, 0), await open(200, 0.01)];
@@ -136,6 +168,8 @@ try {
   await aFullLineTakesNoMore();
   await theLargestBillCloses();
   await theLongestWaitingListMoves();
+  await theLargestChargeIsShared();
+  await aChargeSetsEveryoneAside();
   if (process.env.TIMES) console.log("The slowest of each call, in ms:", slowest);
 } finally {
   server.kill();
