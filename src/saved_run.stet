@@ -90,13 +90,23 @@ pub fn Run.line(self) -> List<Terms> {
 // Until the run is closed, this follows its orders, its spaces and its rates.
 pub fn Run.outcome(self) -> Outcome {
   claim if @closing is some(saved) {
-    result == Outcome { on_sheet: @orders, plan: saved.plan, shares: saved.shares, shipping: result.shipping }
+    result == Outcome {
+      on_sheet: @orders,
+      plan: saved.plan,
+      shares: saved.shares,
+      shipping: result.shipping,
+    }
   } else {
     quantities = quantities_of(result.on_sheet)
     planning.is_best(result.plan, quantities, @details.capacity)
       and (quantities.is_empty() or result.plan.spaces.sum() == @details.capacity)
       and planning.spares_go_to_neediest(result.plan.sheets, result.plan.spaces, quantities)
-      and costs.is_fair(result.shares, @details.price.units * result.plan.sheets, @details.shipping else 0, quantities)
+      and costs.is_fair(
+        result.shares,
+        @details.price.units * result.plan.sheets,
+        @details.shipping else 0,
+        quantities,
+      )
   }
 
   claim if @closing is none {

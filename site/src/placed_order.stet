@@ -29,6 +29,9 @@ pub fn waiting(line: WaitingLine) -> PlacedOrder {
 }
 
 pub fn find(run: ShownRun, dog_id: Str) -> PlacedOrder? {
-  if run.lines.first_where(line => line.dog_id == dog_id) is some(line) { return on_sheet(line, run.details) }
+  if run.lines.first_where(line => line.dog_id == dog_id) is some(line) {
+    return on_sheet(line, run.details)
+  }
+
   waiting(try run.waiting.first_where(line => line.dog_id == dog_id))
 }

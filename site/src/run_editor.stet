@@ -63,7 +63,12 @@ view RunFields(edit details: Draft<RunDetails>) {
   <div class="columns" style.--column-width="9rem" style.--gap="1rem">
     <Field label="Cards per sheet" value={edit @details.capacity} inputmode="numeric" required/>
     <Field label="Price per sheet ($)" value={edit @details.price} inputmode="decimal" required/>
-    <Field label="Shipping ($, optional)" value={edit @details.shipping} inputmode="decimal" placeholder="0"/>
+    <Field
+      label="Shipping ($, optional)"
+      value={edit @details.shipping}
+      inputmode="decimal"
+      placeholder="0"
+    />
     <Field label="Order by (optional)" value={edit @details.order_by} type="date"/>
   </div>
   <p class="muted">

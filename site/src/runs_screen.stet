@@ -54,7 +54,9 @@ view OpenRun(run: ShownRun) {
         "So far: {wording.dogs(run.lines.size)}, {wording.sheets(run.sheets)}, and {wording.room(@room)}."
       </p>
       if run.waiting_count > 0 { <p>"{wording.how_many_wait(run.waiting_count)}."</p> }
-      if not @my_lines.is_empty() { <p><strong>{wording.total(@my_lines, run.details)}</strong></p> }
+      if not @my_lines.is_empty() {
+        <p><strong>{wording.total(@my_lines, run.details)}</strong></p>
+      }
       for line in @my_waiting {
         <p class="waiting">
           <strong>"{line.card.name}'s order is waiting {line.reason.explanation()}."</strong>
