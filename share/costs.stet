@@ -42,6 +42,8 @@ pub fn split_shipping(charge: Shipping, orders: Size) -> List<Money> {
   (even_cents, odd_cents) = (charge.units / orders, charge.units % orders)
   var parts = List<Money>()
   for i in 0..orders {
+    invariant parts.sum(part => part.units) == even_cents * i + min(i, odd_cents)
+
     parts.push(Money.units(even_cents + if i < odd_cents { 1 } else { 0 }))
   }
 

@@ -58,7 +58,9 @@ pub spec fn ShownRun.has_figures_of(self, run: Run) -> Bool {
   @details == run.details
     and @closed_at == run.closing?.at
     and @sheets == plan.sheets
-    and @bill.units == run.details.price.units * plan.sheets + if on_sheet.is_empty() { 0 } else { run.details.shipping?.units else 0 }
+    and @bill.units
+      == run.details.price.units * plan.sheets
+        + if on_sheet.is_empty() { 0 } else { run.details.shipping?.units else 0 }
     and @lines.size == on_sheet.size
     and every i in 0..@lines.size {
       (line, order) = (@lines[i], on_sheet[i])
@@ -113,6 +115,15 @@ pub fn ShownRun.new(db: State, user: User, id: Str, run: Run) -> ShownRun {
     every line in result.lines {
       if line.limit is some(limit) { line.cost <= limit }
     }
+  }
+
+  // Nobody is billed for shipping nothing. Otherwise the charge is collected exactly once, and
+  // nobody pays over a cent more of it than anyone else.
+  claim if run.closing is none and result.lines.is_empty() { result.bill == 0 }
+  claim result.lines.is_empty()
+    or result.lines.sum(line => line.shipping.units) == (run.details.shipping?.units else 0)
+  claim every a in result.lines {
+    every b in result.lines { a.shipping.units - b.shipping.units <= 1 }
   }
 
   outcome = run.outcome()
