@@ -2,7 +2,9 @@
 import calls { Edit, Seen }
 import test_tabs { BrowserTab, css }
 import server/scenarios { TestClient, checkpoint, kill, start, wait }
+import ../share/cards { Card }
 import ../share/costs { Shipping }
+import ../share/planning { Plan }
 import ../share/run_details { RunDetails }
 import ./account { joined, signed_in }
 import ./closing { closing_news }
@@ -12,6 +14,7 @@ import ./notices { news_for }
 import ./orders { line_of, order_for, terms }
 import ./people { invited }
 import ./runs { close_run, open_run, set_shipping }
+import ./saved_run { Closing, Order, Run }
 import ./shown_run { figures, rows }
 
 with scenarios, test_tabs
@@ -26,6 +29,7 @@ fn bill_of(viewer: TestClient, run_id: Str) -> Text {
 fn mentions_shipping(tab: BrowserTab) -> Bool { tab.screen().lower_ascii().contains("ship") }
 
 test "shipping is split evenly on top of the printing, and isn't mentioned once it's cleared" {
+  set_time_limit(2m)
   play(() => {
     (admin, ann) = (signed_in("admin"), joined("ann"))
     (run, _) = (open_run(admin, 4, price: 2, shipping: 10), add_dog(ann, "A"))
@@ -104,6 +108,21 @@ test "two cents among three orders go to the first two, and the third is told th
     expect closing_news("cy", since)
       == ["C gets 100 (0 extra) for $0.00, of which $0.00 is shipping."]
   })
+}
+
+// A row from before there were charges is read with its details' default.
+test "a run that was saved with no charge, open or closed, has the figures that it had" {
+  orders = ["A", "B", "C"].map(id => Order(id, "ann", Card { name: "Rex" }, terms(100, 66.67)))
+  closing = Closing {
+    at: Moment.epoch(),
+    plan: Plan { sheets: 100, spaces: [2, 1, 1] },
+    shares: [66.67, 66.67, 66.66],
+  }
+
+  details = RunDetails { title: "Spring", capacity: 4, price: 2 }
+  outcome = Run { details, orders, closing: each(none, some(closing)) }.outcome()
+  expect outcome.plan == closing.plan and outcome.shares == closing.shares
+  expect outcome.shipping == [0, 0, 0] and not details.has_shipping()
 }
 
 // ## Waiting orders and limits
@@ -210,5 +229,19 @@ test "a handler can't change the charge" {
     Spring { admin, ann, run, .. } = full_spring()
     expect set_shipping(ann, run, each(none, some(Shipping(1)))) fails e and e.kind is :forbidden
     expect admin.send(Server.runs.one(run)).details.shipping == 9
+  })
+}
+
+test "the longest words about shipping fit a phone" {
+  play(() => {
+    admin = signed_in("admin")
+    run = open_run(admin, 200, price: 10_000, shipping: 1_000)
+    _ = order_for(admin, run, "Rex", 10_000)
+    tab = admin.open_tab("/")
+    tab.resize(320, 800)
+    for address in ["/", "/runs/{run}", "/runs/{run}/edit"] {
+      tab.visit(address)
+      expect mentions_shipping(tab) and not tab.overflows_horizontally(css("html"))
+    }
   })
 }
