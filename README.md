@@ -4,9 +4,10 @@ Therapy dog handlers order their dogs' keepsake cards, and Card Run shares the s
 
 - **Handlers** design a card for each dog and order a quantity, with a limit on what they'll pay if they like. As they type, they see how many cards they'd get, how many are extra and their share of the bill, or that they'd wait.
 - **An order waits** if the sheet is full, or if it's set aside because of its limit. It keeps its place in line, and goes on the sheet when it can.
-- **A coordinator** opens a run with the cards per sheet and the price, and closes it when the orders are in. That fixes the layout for good, and mails each handler their part. Waiting orders end, or move to another open run. The coordinator then prints the sheet, and ticks off who has paid and picked up.
+- **Shipping** is split evenly among the orders on the sheet, on top of their printing. Every share includes it, and so a limit covers it too.
+- **A coordinator** opens a run with the cards per sheet, the price and any shipping charge, and closes it when the orders are in. That fixes the layout for good, and mails each handler their part. Waiting orders end, or move to another open run. The coordinator then prints the sheet, and ticks off who has paid and picked up.
 
-**A share with no limit can change a lot before the run closes.** The bill is split by cards ordered, and each share follows the other orders and the price. On 10 spaces at $3.25 a sheet, an order of 1,000 cards costs $325. If nine other dogs then order one card each, those same 1,000 cards cost $3,221.01. Nobody is mailed or asked about that before the closing, so set a limit, and look over the list by handler before closing. A handler is only mailed the first time that someone else's change takes an order of theirs off the sheet.
+**A share with no limit can change a lot before the run closes.** The printing is split by cards ordered, and each share follows the other orders, the price and the shipping charge. On 10 spaces at $3.25 a sheet, an order of 1,000 cards costs $325. If nine other dogs then order one card each, those same 1,000 cards cost $3,221.01. An order that's left alone on the sheet pays all the shipping. Nobody is mailed or asked about that before the closing, so set a limit, and look over the list by handler before closing. A handler is only mailed the first time that someone else's change takes an order of theirs off the sheet.
 
 **Limits can be guessed by watching the sheet.** Only its handler and the coordinators are shown a limit. But anyone can see what a dog was paying before it left the sheet, and can change their own order to find out when it does. The preview lets them try that without saving anything.
 
@@ -21,7 +22,7 @@ Open http://127.0.0.1:8081 and sign in. The admin is a coordinator, and can appo
 
 Disabling or demoting someone withdraws the invitations that they could no longer send. **An invitation from before the app recorded senders belongs to nobody,** and keeps working whoever is removed, until it's sent again or its role is changed. So after upgrading, look under People for those marked "invited", and withdraw or resend each. A release from before then won't start on data that records a sender.
 
-Orders from before there were limits have none. Once this release has saved a run, an earlier one may refuse the data, so back it up before upgrading.
+Orders from before there were limits have none, and runs from before there was shipping have no charge. Once this release has saved a run, an earlier one may refuse the data, so back it up before upgrading.
 
     stet prove            # proves the claims
     stet test --scripts   # runs the tests, and tries the built server
@@ -34,18 +35,20 @@ The sheet and the bill, for any orders that fit (share/planning.stet and share/c
 - Every dog gets at least the cards ordered, and the dogs' spaces add up to exactly the sheet's.
 - No other way of sharing the spaces fills every order on fewer sheets.
 - Each spare space goes to the dog with the fewest for its order, and in a tie to the earlier order. Nobody gets fewer cards than someone who ordered less.
-- The orders' shares add up to the bill. Each is less than a cent from its exact proportion, and none is below zero.
+- The orders' shares add up to the bill, shipping included, and none is below zero. Apart from its shipping, each is less than a cent from its exact proportion of the printing.
+- The parts of the shipping add up to the charge. No two differ by more than a cent, and the odd cents go to the first orders on the sheet.
+- With no charge, the bill and the shares are just those of the printing. With nobody on the sheet, the bill is $0.
 
 Who is on an open run's sheet, for any line of orders (share/waiting.stet and src/saved_run.stet):
 - Each order is either on the sheet or waiting, and both are in the line's order. The sheet has no more dogs than spaces, and its layout and shares are those above, for just its own orders.
-- No share is above its order's limit.
+- No share, with its shipping, is above its order's limit.
 - No order waits that could join the sheet, with a space for it and nobody over their limit.
 - An order is only said to wait for its limit if it has one, and for a full sheet if the sheet is full.
 
 Every change that the server can make, including any that's added later (src/state.stet):
 - A run never has two orders for one dog. An open one has at most 300 orders, and a closed one no more dogs than spaces.
 - An open run's order is for a dog that still exists, and has that dog's handler and current card.
-- A run is only closed with a layout that fills its orders on the fewest sheets and leaves no space blank, and with shares that add up to its bill, each less than a cent from its proportion and none above its limit.
+- A run is only closed with a layout that fills its orders on the fewest sheets and leaves no space blank, and with shares that add up to its bill. Each is its part of the shipping and, to within a cent, its proportion of the printing, and none is above its limit.
 - A closed run's orders, cards, layout and shares never change. Neither it nor any run with orders is ever deleted.
 - Only a coordinator opens, edits, closes or deletes a run, removes someone else's order, or sets someone else's name.
 - Only a coordinator records a payment or a pickup, and only for a handler who is on a closed run's sheet.
@@ -55,9 +58,9 @@ Every change that the server can make, including any that's added later (src/sta
 - No account is removed except by withdrawing its invitation (src/main.stet), which Stet refuses once it has been accepted.
 
 What today's queries reply (src/runs.stet, src/handouts.stet and src/privacy.stet):
-- A run is shown with the orders on its sheet, and each dog's spaces, cards, extras and share follow from its layout. For an open run that's the layout and the shares above, and for a closed one those that were saved.
+- A run is shown with the orders on its sheet, and each dog's spaces, cards, extras and share follow from its layout. For an open run that's the layout and the shares above, and for a closed one those that were saved. Each dog's shipping is its even part of the run's charge.
 - A run is shown with the number of orders that wait. A coordinator gets every limit and waiting order in it, and anyone else only their own.
-- Closing a run saves exactly the sheet and the figures that the coordinator sent back as seen.
+- Closing a run saves exactly the sheet, the shipping charge and the figures that the coordinator sent back as seen.
 - A handler's total cards, extras and share are the sums over their own orders on the sheet, and so are their cards and share in the list of closed runs.
 - The list by handler has everyone on the sheet, once each, for a coordinator. Anyone else gets only their own row. Each row's email address is that of its handler's account.
 - No run's lines name a handler, except to a coordinator. When a handler asks for one run or one dog, neither the reply nor the refusal depends on which other person handles a dog.
@@ -81,18 +84,19 @@ Checked at run time:
 - A release checks the first two of the proved rules on all the saved rows when it first starts, and won't start if one is broken.
 
 Only tested:
-- That a fair request is accepted and saves what was asked. Generated games of orders, limits, edits and closings are compared with a plain model.
+- That a fair request is accepted and saves what was asked. Generated games of orders, limits, charges, edits and closings are compared with a plain model.
 - That the sheet is the very one that the three steps in NOTES.md choose, among those that keep the rules above. Generated lines are compared with a model that follows the steps word for word.
 - That the preview says what saving would, that spaces aren't cut below the dogs on the sheet, that moved orders keep their order, and who is mailed about leaving the sheet. The games cover all four.
 - That orders stay in the order they were placed, which settles ties over spare spaces and odd cents.
-- Which order takes an odd cent, and that a larger order never costs less. Stet's library doesn't claim that, so it's compared with a model, on generated bills and on thousands of small ones that tie.
+- Which order takes an odd cent of the printing, and that a larger order's printing never costs less. Stet's library doesn't claim that, so it's compared with a model, on generated bills and on thousands of small ones that tie.
 - That no other reply or refusal gives away a limit, a waiting order, whose dog is whose, who has paid, or an email address. A scene is played with and without each secret, and every route's replies are compared. Timing isn't compared, and the preview is only tried with some of its inputs. One scene also searches a handler's screens and mail for other people's limits.
 - That the Paid and Has cards ticks are saved for the right run and handler, and that they, the names and the order of the lists are shown as they were saved.
 - That the list by handler is worked out from the latest saved runs and accounts, and that two handlers with one name can be told apart in it, by a screen reader and on a phone too.
 - The limit on an account's saves in a day.
 - Accounts, roles and invitations, including that two admins can't remove each other at once. Generated games of invitations, role changes and disablings are compared with a plain model, which covers whose an invitation is and when its link ends.
-- The page and the mail. Tests read back their totals, tables and sheet, and cover stale screens, lost replies, restarts and direct calls by strangers. A closing and its mail are tried under about half of the single faults that the simulator offers.
-- Sixteen races, each in over a hundred orders under `--thorough`.
+- The page and the mail. Tests read back their totals, tables and sheet, and how much they say is shipping, and cover stale screens, lost replies, restarts and direct calls by strangers. A closing and its mail are tried under about half of the single faults that the simulator offers.
+- Seventeen races, each in over a hundred orders under `--thorough`.
+- That a run from before there was shipping keeps its figures. A test covers a run with no charge. Starting on data that the previous release wrote was checked by hand.
 - The printout has been checked by hand to fit one page of Chromium's PDF, for 25 sizes of sheet from 1 to 200 spaces. It hasn't been tried on paper, or in another browser.
 
 ## Ready-made parts
