@@ -40,40 +40,41 @@ The sheet and the bill, for any orders that fit (share/planning.stet and share/c
 - With no charge, the bill and the shares are just those of the printing. With nobody on the sheet, the bill is $0.
 
 Who is on an open run's sheet, for any line of orders (share/waiting.stet and src/saved_run.stet):
-- Each order is either on the sheet or waiting, and both are in the line's order. The sheet has no more dogs than spaces, and its layout and shares are those above, for just its own orders.
+- Each order is either on the sheet or waiting, and each of those lists keeps the line's order. That the earliest orders get the spaces is only tested.
+- The sheet has no more dogs than spaces. Its layout and shares are those above, for just the orders on it.
 - No share, with its shipping, is above its order's limit.
-- No order waits that could join the sheet, with a space for it and nobody over their limit.
-- An order is only said to wait for its limit if it has one, and for a full sheet if the sheet is full.
+- No order waits that could join the sheet by itself, with a space for it and nobody over their limit. Orders that could only afford the shipping by joining together may all wait, even with the sheet empty.
+- An order is only said to wait for its limit if it has one, and for a full sheet if the sheet is full. The limit that keeps it off may be someone else's.
 
 Every change that the server can make, including any that's added later (src/state.stet):
 - A run never has two orders for one dog. An open one has at most 300 orders, and a closed one no more dogs than spaces.
 - An open run's order is for a dog that still exists, and has that dog's handler and current card.
-- A run is only closed with a layout that fills its orders on the fewest sheets and leaves no space blank, and with shares that add up to its bill. Each is its part of the shipping and, to within a cent, its proportion of the printing, and none is above its limit.
+- A run is only closed with a layout that fills its orders on the fewest sheets and leaves no space blank, and with shares that add up to its bill. Each share is an even part of the shipping plus, to within a cent, the order's proportion of the printing. None is above its limit.
 - A closed run's orders, cards, layout and shares never change. Neither it nor any run with orders is ever deleted.
 - Only a coordinator opens, edits, closes or deletes a run, removes someone else's order, or sets someone else's name.
 - Only a coordinator records a payment or a pickup, and only for a handler who is on a closed run's sheet.
-- Only a dog's handler changes the dog, or places or changes its order or its limit. The one exception is that an order which a closing leaves off the sheet may be put, as it is, in a run that has none for that dog.
+- Only a dog's handler changes the dog, or places or changes its order or its limit. The one exception is that a closing may move an order that it leaves off the sheet, unchanged, to a run where that dog has no order.
 - No dog is added for a handler who already has 250.
-- An invitation only ever passes to the coordinator or admin who is making the change.
+- If an invitation gets a new owner, it's the coordinator or admin who made that change.
 - No account is removed except by withdrawing its invitation (src/main.stet), which Stet refuses once it has been accepted.
 
 What today's queries reply (src/runs.stet, src/handouts.stet and src/privacy.stet):
 - A run is shown with the orders on its sheet, and each dog's spaces, cards, extras and share follow from its layout. For an open run that's the layout and the shares above, and for a closed one those that were saved. Each dog's shipping is its even part of the run's charge.
 - A run is shown with the number of orders that wait. A coordinator gets every limit and waiting order in it, and anyone else only their own.
 - Closing a run saves exactly the sheet, the shipping charge and the figures that the coordinator sent back as seen.
-- A handler's total cards, extras and share are the sums over their own orders on the sheet, and so are their cards and share in the list of closed runs.
+- In the list by handler and the list of closed runs, a handler's figures are the sums over their own orders on the sheet. The total that they read on their receipt, under their orders and on the first screen is added up by the page, and is only tested.
 - The list by handler has everyone on the sheet, once each, for a coordinator. Anyone else gets only their own row. Each row's email address is that of its handler's account.
-- No run's lines name a handler, except to a coordinator. When a handler asks for one run or one dog, neither the reply nor the refusal depends on which other person handles a dog.
+- No run's lines name a handler, except to a coordinator. A handler who asks for one run or one dog gets the same reply, or the same refusal, whichever other person handles each dog.
 
 Four more are about one function each, and the code around them is only tested:
 - An open run takes an order, at the end of its line, just when the dog has none in it and there are fewer than 300.
 - The function that moves waiting orders only succeeds for an open run. Each of their dogs then has an order there, and that run's own orders are still at the front, as they were.
 - The function that opens a record of who has paid answers just that handler and coordinators. Other code could still find out, by comparing the record with a guess, so it's only tested that none does.
-- The function that ends a disabled or demoted person's invitations takes just those of theirs that fail the test of who may invite whom, and nobody else's. That test itself, and that the function is called each time, are only tested.
+- The function that ends a disabled or demoted person's invitations ends just those that they could no longer send, and nobody else's. Who may invite whom, and that the function is called each time, are only tested.
 
 ### Where the proofs stop
 - They take on trust Stet's store, its way of splitting a sum, and that sign-in found the right person and role. They say nothing of a call that panics, which saves nothing.
-- They end at the server's reply. Nothing about the page or the mail is proved.
+- They end at the server's reply. Nothing about the page, an order's preview or the mail is proved.
 - They cover this release's changes, and not rows that another release saved.
 
 ## What's only checked or tested
@@ -81,7 +82,7 @@ Checked at run time:
 - Every rule about a change above is also checked before that change is saved, apart from the one about removing accounts, which the compiler checks.
 - Accepting an invitation is refused if it belongs to someone who could no longer send it.
 - A change that gives a dog, a run or a person a name of only spaces and invisible characters is refused.
-- A release checks the first two of the proved rules on all the saved rows when it first starts, and won't start if one is broken.
+- When a release first starts, it checks all the saved runs against the first two rules under "Every change", and won't start if one is broken.
 
 Only tested:
 - That a fair request is accepted and saves what was asked. Generated games of orders, limits, charges, edits and closings are compared with a plain model.
