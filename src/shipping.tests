@@ -184,6 +184,56 @@ test "a charge that takes an order past its limit sets it aside, and its handler
   })
 }
 
+// ## Orders that can only afford the shipping together
+
+test "an order that only waits leaves the others on the sheet, and the run can be closed" {
+  play(() => {
+    (admin, cy) = (signed_in("admin"), joined("cy"))
+    run = open_run(admin, 4, price: 1, shipping: 10)
+    _ = order_for(joined("ann"), run, "A", 100, limit: 30)
+    _ = order_for(joined("bo"), run, "B", 100, limit: 30)
+    (_, since) = (add_dog(cy, "C"), checkpoint())
+    tab = cy.open_tab("/runs/{run}")
+    tab.type("Cards for C", "1")
+    tab.type("Limit ($) for C", "1")
+    expect tab.is_visible("This order would wait, because of its limit.")
+    tab.click("Order for C")
+    expect line_of(admin, run) == "50 sheets: A $30.00, B $30.00, C waits (limit)"
+    wait(1m)
+    expect since.outgoing_calls("MAIL").is_empty()
+
+    close_run(admin, run)
+    expect bill_of(admin, run) == "$60.00: A $30.00 [5.00], B $30.00 [5.00]"
+  })
+}
+
+test "three orders stay on the sheet, though no one or two of them could be on it alone" {
+  play(() => {
+    admin = signed_in("admin")
+    run = open_run(admin, 6, price: 1, shipping: 12)
+    _ = order_for(joined("ann"), run, "A", 100, limit: 21)
+    _ = order_for(joined("bo"), run, "B", 100, limit: 21)
+    _ = order_for(joined("cy"), run, "C", 100, limit: 21)
+    expect bill_of(admin, run) == "$62.00: A $20.67 [4.00], B $20.67 [4.00], C $20.66 [4.00]"
+    _ = order_for(joined("di"), run, "D", 1, limit: 1)
+    expect line_of(admin, run) == "50 sheets: A $20.67, B $20.67, C $20.66, D waits (limit)"
+  })
+}
+
+// README.md warns of this.
+test "two orders that could share the sheet wait behind an earlier one that can't" {
+  play(() => {
+    (admin, cy) = (signed_in("admin"), joined("cy"))
+    run = open_run(admin, 4, price: 1, shipping: 10)
+    c = order_for(cy, run, "C", 1, limit: 1)
+    _ = order_for(joined("ann"), run, "A", 100, limit: 30)
+    _ = order_for(joined("bo"), run, "B", 100, limit: 30)
+    expect line_of(admin, run) == "0 sheets: C waits (limit), A waits (limit), B waits (limit)"
+    cy.send(Server.orders.withdraw(run, c, Seen.of(1)))
+    expect line_of(admin, run) == "50 sheets: A $30.00, B $30.00"
+  })
+}
+
 // ## Changing the charge
 
 test "a closing is refused if the charge has changed, and the next one outlasts a restart" {
