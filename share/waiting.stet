@@ -57,6 +57,23 @@ pub fn sort_out(line: [Terms], capacity: Capacity, rates: Rates) -> Lineup {
   }
 }
 
+// If nobody was waiting, new orders that have to wait take nobody off the sheet. The new ones are
+// those from `first_new` on.
+pub proof fn waiting_takes_nobody_off(
+  line: [Terms],
+  first_new: Size,
+  capacity: Capacity,
+  rates: Rates,
+) {
+  require first_new <= line.size
+  claim if standings(line[..first_new], capacity, rates) returns before
+      and standings(line, capacity, rates) returns after
+      and before.all(standing => standing is :on_sheet)
+      and every at in first_new..line.size { after[at] is not :on_sheet } {
+    every at in 0..first_new { after[at] is :on_sheet }
+  }
+}
+
 // Whether there's a space for everyone whom these standings put on the sheet, with nobody's share
 // above their limit.
 spec fn is_workable(

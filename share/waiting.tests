@@ -133,3 +133,31 @@ test "lines whose limits are close to their shares are sorted out as the model d
       == model_letters(line, capacity, Rates { price, shipping }).join("")
   }
 }
+
+// This doesn't go by the steps, so it would notice a fault that the model shared.
+test "if nobody was waiting, a new order that has to wait changes nothing on the sheet" (
+  seed: u64,
+) {
+  var rng = random.new(seed)
+  for _ in 0..40 {
+    capacity = Capacity(1 + rng.below(8))
+    rates = Rates {
+      price: Price(Money.units(rng.below(200))),
+      shipping: Shipping(Money.units(rng.below(2) * rng.below(2_000))),
+    }
+
+    // Nobody waits, and the limits have little or nothing to spare.
+    var line = List.filled_by(1 + rng.below(capacity), _ => order(Quantity(1 + rng.below(100))))
+    for at, share in sort_out(line, capacity, rates).shares {
+      if rng.below(5) > 0 {
+        line[at].limit = Limit(share + Money.units(rng.below(3) * 20))
+      }
+    }
+
+    before = sort_out(line, capacity, rates)
+    expect before.waiting.is_empty()
+    late = order(Quantity(1 + rng.below(200)), Limit(Money.units(rng.below(500))))
+    after = sort_out(line + [late], capacity, rates)
+    expect after.on_sheet.has(line.size) or Lineup { ..after, waiting: [] } == before
+  }
+}
