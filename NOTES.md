@@ -1,7 +1,7 @@
 # Notes
 
 ## Open questions
-- Does a limit cover an order's shipping too? The ticket for shipping doesn't mention limits. For now it does, since a limit is the most that a handler will pay. So adding or raising a charge can take an order off the sheet, and so can a withdrawal that leaves fewer orders to split it.
+None.
 
 ## Rules that always hold
 The sheet
@@ -12,7 +12,8 @@ The sheet
 - An open run's sheet always follows from its current orders, spaces, price and shipping charge. Every other order waits, and gets no cards, pays nothing and counts in none of the sheet's figures.
 - An order's share is all that it pays: its share of the printing, and its part of the shipping on top.
 - No order's share, shown or charged, is ever above its limit.
-- No order waits that could join the sheet, with a space for it and nobody over their limit.
+- No order waits that could join the sheet by itself, with a space for it and nobody over their limit.
+- If nobody was waiting, a new order that has to wait takes nobody off the sheet.
 - A closed run holds only the orders on its sheet.
 - Once a run is closed, nothing changes its orders, its cards, its layout or its costs.
 - The handlers' shares add up to the printer's bill, shipping included, to the cent. Each order's share of the printing is less than a cent from its exact proportion.
@@ -43,14 +44,14 @@ Who may see and do what
 - Every amount that an order or a handler pays includes shipping. The preview, a handler's own orders and their total, their receipt and the closing mail also say how much of it is shipping, even if that's $0.00.
 - A run's shipping charge is given wherever its price is. A run with no charge doesn't mention shipping, except in the coordinator's form.
 - A share follows the other orders, the price and the shipping charge until the run closes, up to the order's limit if it has one. A handler isn't asked to agree to it, and can't withdraw after that.
-- A limit is from $0 to $100,000, and a share that equals it is within it.
+- A limit is from $0 to $100,000, and a share that equals it is within it. It covers shipping, so adding or raising a charge can take an order off the sheet, and so can a withdrawal that leaves fewer orders to split it.
 - The preview takes everyone's limits into account, even though that helps a handler to guess them.
 - A run's line has its orders as they were placed, and changing one keeps its place. The sheet is chosen from it in three steps:
   1. Take the first orders that aren't set aside, as many as there are spaces, and work out their shares.
   2. If any are over their limits, set aside the one of those with the lowest limit per card ordered, or in a tie the latest, and go back to step 1.
-  3. Then, while some set-aside order could join, with a space for it and nobody over their limit, the earliest such order joins.
+  3. Then, while some set-aside order could join, with a space for it and nobody over their limit, the earliest such order joins. When none could, try the earliest two together, then the earliest three, and so on. The first group that has spaces and leaves nobody over their limit joins, and this step starts again. No other group is tried.
 - An order that was set aside is said to wait because of its limit, even if the sheet has since filled, or it's someone else's limit that stops it joining in step 3. Any other waits because the sheet is full.
-- The first time that someone else's change takes an order off the sheet, its handler gets a mail about that order, and never again. A coordinator's edit of the run counts, and so do orders that a closing moves in. A handler's own change, even to another dog's order or to the run, sends no mail and doesn't use up the one that's due.
+- The first time that someone else's change takes an order off the sheet, its handler gets a mail about that order, and never again. A coordinator's edit of the run counts, and so do orders that a closing moves in. A handler's own change, even to another dog's order or to the run, sends no mail and doesn't use up the one that's due. Nobody is mailed when an order goes on the sheet.
 - Spaces that no order needs are printed too. Each goes to the dog with the fewest spaces for the size of its order, and in a tie to the earlier order.
 - A closed run can't be reopened, even by a coordinator. A late order goes in the next run.
 - A sheet has 1 to 200 spaces and costs up to $10,000. An order is for 1 to 10,000 cards.
@@ -60,7 +61,7 @@ Who may see and do what
 - A run can only be deleted if it has no orders, and only be closed if someone is on its sheet.
 - Closing is refused if the run, its shipping charge, a limit, a waiting order or the name of a handler in it has changed since the coordinator pressed Close.
 - At a closing the waiting orders end, unless the coordinator chooses another open run for them. They then join the end of its line, in order, as new orders with the same quantities and limits, so each can be mailed about once more. A dog that already has an order there keeps that one. A disabled handler's orders move like any others.
-- If the chosen run is no longer open, or would pass 300 orders, the closing is refused and nothing changes.
+- If the chosen run is no longer open, or would pass 300 orders, the closing is refused and nothing changes. No other change to the chosen run stops a closing.
 - A handler's one closing mail says what became of each waiting order of theirs. Someone who only waited isn't sent the run's note, since they have nothing to pay or collect.
 - A closed run keeps the limits of the orders on its sheet, and coordinators still see them.
 - A cent of the printing that can't be shared evenly falls to the order that lost the most by rounding down, and in a tie to the earlier one.
@@ -71,7 +72,7 @@ Who may see and do what
 - An account can save 5,000 changes in a day. After that it can still read, and its saves are refused until older ones are a day old.
 - A dog can't be removed while it has an order in an open run.
 - A handler is mailed when a coordinator removes their order.
-- A mail about a run that can't be sent is tried for three days, or just once if the relay refuses the address, and then only the log says so. The handler's share is still on the run's screen.
+- A mail about a run that can't be sent is tried for three days, or just once if the relay refuses the address, and then only the log says so. A full mailbox counts as a refused address. The handler's share is still on the run's screen.
 - A coordinator can withdraw an invitation until it's accepted, which ends its link and frees the address. Only an admin can withdraw a coordinator's or an admin's.
 - An unaccepted invitation belongs to whoever last sent it or last changed its role. Giving it the role that it already has, or disabling or enabling it, doesn't change whose it is.
 - When someone is disabled or demoted, each invitation of theirs that they could no longer send is withdrawn at that moment. An admin who becomes a coordinator keeps only their invitations of handlers, and anyone who is disabled or becomes a handler keeps none. A password reset doesn't bring one back, and nor does enabling or promoting its sender.

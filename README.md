@@ -9,6 +9,8 @@ Therapy dog handlers order their dogs' keepsake cards, and Card Run shares the s
 
 **A share with no limit can change a lot before the run closes.** The printing is split by cards ordered, and each share follows the other orders, the price and the shipping charge. On 10 spaces at $3.25 a sheet, an order of 1,000 cards costs $325. If nine other dogs then order one card each, those same 1,000 cards cost $3,221.01. An order that's left alone on the sheet pays all the shipping. Nobody is mailed or asked about that before the closing, so set a limit, and look over the list by handler before closing. A handler is only mailed the first time that someone else's change takes an order of theirs off the sheet.
 
+**Orders that could share a sheet may still wait.** Orders that were set aside come back one at a time, or else as the earliest two together, the earliest three, and so on. No other group is tried. So two orders that can only afford the shipping together both wait, even with the sheet empty, if an earlier order that was set aside can't join them. They go on if that one is withdrawn.
+
 **Limits can be guessed by watching the sheet.** Only its handler and the coordinators are shown a limit. But anyone can see what a dog was paying before it left the sheet, and can change their own order to find out when it does. The preview lets them try that without saving anything.
 
 SPEC.md is the brief. NOTES.md has the rules, and what was decided where the brief is silent.
@@ -22,7 +24,7 @@ Open http://127.0.0.1:8081 and sign in. The admin is a coordinator, and can appo
 
 Disabling or demoting someone withdraws the invitations that they could no longer send. **An invitation from before the app recorded senders belongs to nobody,** and keeps working whoever is removed, until it's sent again or its role is changed. So after upgrading, look under People for those marked "invited", and withdraw or resend each. A release from before then won't start on data that records a sender.
 
-Orders from before there were limits have none, and runs from before there was shipping have no charge. Once this release has saved a run, an earlier one may refuse the data, so back it up before upgrading.
+Orders from before there were limits have none, and runs from before there was shipping have no charge. An open run's sheet is worked out afresh, so orders that an earlier release left waiting may go on it together. Once this release has saved a run, an earlier one may refuse the data, so back it up before upgrading.
 
     stet prove            # proves the claims
     stet test --scripts   # runs the tests, and tries the built server
@@ -43,7 +45,8 @@ Who is on an open run's sheet, for any line of orders (share/waiting.stet and sr
 - Each order is either on the sheet or waiting, and each of those lists keeps the line's order. That the earliest orders get the spaces is only tested.
 - The sheet has no more dogs than spaces. Its layout and shares are those above, for just the orders on it.
 - No share, with its shipping, is above its order's limit.
-- No order waits that could join the sheet by itself, with a space for it and nobody over their limit. Orders that could only afford the shipping by joining together may all wait, even with the sheet empty.
+- No order waits that could join the sheet by itself, with a space for it and nobody over their limit. Nor do the earliest two that were set aside, or three, and so on, if they could join together.
+- If nobody was waiting, new orders that all have to wait take nobody off the sheet.
 - An order is only said to wait for its limit if it has one, and for a full sheet if the sheet is full. The limit that keeps it off may be someone else's.
 
 Every change that the server can make, including any that's added later (src/state.stet):

@@ -52,7 +52,7 @@ pub fn sort_out(line: [Terms], capacity: Capacity, rates: Rates) -> Lineup {
   Lineup {
     on_sheet,
     plan: planning.best_plan(quantities_at(line, on_sheet), capacity),
-    shares: shares_at(line, on_sheet, capacity, rates),
+    shares: shares_of(quantities_at(line, on_sheet), capacity, rates),
     waiting: places_waiting(found),
   }
 }
@@ -66,12 +66,39 @@ pub proof fn waiting_takes_nobody_off(
   rates: Rates,
 ) {
   require first_new <= line.size
-  claim if standings(line[..first_new], capacity, rates) returns before
-      and standings(line, capacity, rates) returns after
-      and before.all(standing => standing is :on_sheet)
-      and every at in first_new..line.size { after[at] is not :on_sheet } {
-    every at in 0..first_new { after[at] is :on_sheet }
+  claim if sort_out(line[..first_new], capacity, rates) returns before
+      and sort_out(line, capacity, rates) returns after
+      and before.waiting.is_empty()
+      and after.on_sheet.all(at => at < first_new) {
+    every at in 0..first_new { after.on_sheet.has(at) }
   }
+
+  // Any earlier orders that waited would be the first that were set aside. With them all back the
+  // sheet would be as it was before, so step 3 would have let them join.
+  earlier = line[..first_new]
+  if sort_out(earlier, capacity, rates) returns before
+      and sort_out(line, capacity, rates) returns after
+      and before.waiting.is_empty()
+      and after.on_sheet.all(at => at < first_new) {
+    (was, now) = (standings(earlier, capacity, rates), standings(line, capacity, rates))
+    if now[..first_new].find_last_where(standing => standing is not :on_sheet) is some(last) {
+      // There's a free space, so none of them waits for a full sheet.
+      prove count_on_sheet(now[first_new..]) == 0
+      prove count_on_sheet(now[..first_new]) < first_new
+
+      restored = joined_through(now, last)
+      places_of_first(was, first_new)
+      places_of_first(restored, first_new)
+      prove identical(places_on_sheet(restored), places_on_sheet(was))
+    }
+  }
+}
+
+proof fn places_of_first(standings: [Standing], count: Size) {
+  require count <= standings.size
+  require every at in 0..standings.size { (standings[at] is :on_sheet) == (at < count) }
+  claim places_on_sheet(standings).size == count
+  claim every i in 0..count { places_on_sheet(standings)[i] == i }
 }
 
 // Whether there's a space for everyone whom these standings put on the sheet, with nobody's share
@@ -84,7 +111,9 @@ spec fn is_workable(
 ) -> Bool {
   places = places_on_sheet(standings)
   standings.size == line.size and places.size <= capacity and every i in 0..places.size {
-    if line[places[i]].limit is some(limit) { shares_at(line, places, capacity, rates)[i] <= limit }
+    if line[places[i]].limit is some(limit) {
+      shares_of(quantities_at(line, places), capacity, rates)[i] <= limit
+    }
   }
 }
 
@@ -95,6 +124,13 @@ fn standings(line: [Terms], capacity: Capacity, rates: Rates) -> List<Standing> 
   // No order waits that could join the sheet.
   claim every at in 0..line.size {
     result[at] is :on_sheet or not is_workable(line, joined(result, at), capacity, rates)
+  }
+
+  // Nor do the earliest two that were set aside, if they could join together, or three, and so on.
+  claim every last in 0..line.size {
+    if result[last] is :waiting(:limit) {
+      not is_workable(line, joined_through(result, last), capacity, rates)
+    }
   }
 
   // An order is only said to wait for its limit if it has one, or for a full sheet if that's so.
@@ -126,14 +162,18 @@ fn standings(line: [Terms], capacity: Capacity, rates: Rates) -> List<Standing> 
   }
 
   // Step 3
-  while next_to_join(line, found, capacity, rates) is some(at) {
+  loop {
     invariant is_in_progress(line, found, capacity) and is_workable(line, found, capacity, rates)
     decreases capacity - count_on_sheet(found)
 
-    found = joined(found, at)
+    if next_to_join(line, found, capacity, rates) is some(at) {
+      found = joined(found, at)
+    } else if last_of_next_group(line, found, capacity, rates) is some(last) {
+      found = joined_through(found, last)
+    } else {
+      return found
+    }
   }
-
-  found
 }
 
 // What's true between any two steps.
@@ -199,6 +239,31 @@ fn joined(standings: [Standing], at: Size) -> List<Standing> {
   changed
 }
 
+// Puts every order that was set aside on the sheet, as far down the line as `last`.
+fn joined_through(standings: [Standing], last: Size) -> List<Standing> {
+  require last < standings.size
+  claim result.size == standings.size
+  claim every i in 0..standings.size {
+    result[i]
+      == if i <= last and standings[i] is :waiting(:limit) {
+        Standing.on_sheet
+      } else {
+        standings[i]
+      }
+  }
+
+  claim if standings[last] is :waiting(:limit) {
+    count_on_sheet(result) > count_on_sheet(standings)
+  }
+
+  var changed: List<Standing> = copy standings
+  for at in 0..=last {
+    if changed[at] is :waiting(:limit) { changed[at] = :on_sheet }
+  }
+
+  changed
+}
+
 pub fn quantities_at(line: [Terms], places: [Size]) -> List<Quantity> {
   require places.all(at => at < line.size)
   claim result.size == places.size
@@ -207,12 +272,11 @@ pub fn quantities_at(line: [Terms], places: [Size]) -> List<Quantity> {
   places.map(at => line[at].quantity)
 }
 
-// What the orders at these places would each pay, if they had the sheet to themselves.
-fn shares_at(line: [Terms], places: [Size], capacity: Capacity, rates: Rates) -> List<Money> {
-  require places.size <= capacity and places.all(at => at < line.size)
-  claim result.size == places.size
+// What orders of these sizes would each pay, if they had the sheet to themselves.
+fn shares_of(quantities: [Quantity], capacity: Capacity, rates: Rates) -> List<Money> {
+  require quantities.size <= capacity
+  claim result.size == quantities.size
 
-  quantities = quantities_at(line, places)
   sheets = planning.best_plan(quantities, capacity).sheets
   costs.split(costs.printing(rates.price, sheets), rates.shipping, quantities)
 }
@@ -232,7 +296,7 @@ fn next_to_set_aside(
   }
 
   places = places_on_sheet(standings)
-  shares = shares_at(line, places, capacity, rates)
+  shares = shares_of(quantities_at(line, places), capacity, rates)
   var lowest: Size? = none
   for i, at in places {
     invariant (lowest is none) == every j in 0..i {
@@ -275,6 +339,36 @@ fn next_to_join(line: [Terms], standings: [Standing], capacity: Capacity, rates:
   for at, standing in standings {
     if standing is not :waiting(:limit) { continue }
     if next_to_set_aside(line, joined(standings, at), capacity, rates) is none { return at }
+  }
+
+  none
+}
+
+// The last of the fewest orders that could join together, taking those that were set aside from the
+// earliest on.
+fn last_of_next_group(
+  line: [Terms],
+  standings: [Standing],
+  capacity: Capacity,
+  rates: Rates,
+) -> Size? {
+  require standings.size == line.size
+  claim match result {
+    some(last) => last < line.size
+      and standings[last] is :waiting(:limit)
+      and is_workable(line, joined_through(standings, last), capacity, rates)
+    none => every last in 0..line.size {
+      if standings[last] is :waiting(:limit) {
+        not is_workable(line, joined_through(standings, last), capacity, rates)
+      }
+    }
+  }
+
+  for last, standing in standings {
+    if standing is not :waiting(:limit) { continue }
+    tried = joined_through(standings, last)
+    if count_on_sheet(tried) > capacity { continue }
+    if next_to_set_aside(line, tried, capacity, rates) is none { return last }
   }
 
   none

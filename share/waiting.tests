@@ -57,6 +57,18 @@ test "an order that can't afford all the shipping waits for another to split it 
   expect letters([order(100, 6), order(100, 6)], 2, 0, shipping: 12) == "SS"
 }
 
+test "the earliest orders that were set aside join together, and no other group does" {
+  (a, c) = (order(100, 30), order(1, 1))
+  expect letters([a, a, c], 4, 1, shipping: 10) == "SSL"
+  expect letters([a, c, a], 4, 1, shipping: 10) == "LLL"
+  expect letters([c, a, a], 4, 1, shipping: 10) == "LLL"
+}
+
+test "once a group has joined, a later order may join by itself" {
+  (a, c) = (order(100, 6), order(1, 1))
+  expect letters([a, a, c, order(100, 4)], 4, 0, shipping: 12) == "SSLS"
+}
+
 // ## A plain model
 
 // Each of these orders' shares, by its place in line.
@@ -78,7 +90,7 @@ fn over_limit(line: [Terms], places: [Int], spaces: Capacity, rates: Rates) -> L
   places.filter(at => line[at].limit is some(limit) and shares.get(at) is some(it) and it > limit)
 }
 
-// Follows the ticket's three steps word for word, and gives a letter for each order.
+// Follows the three steps in NOTES.md word for word, and gives a letter for each order.
 pub fn model_letters(line: [Terms], spaces: Capacity, rates: Rates) -> List<Text> {
   everyone = List.filled_by(line.size, at => Int(at))
   var aside = List<Int>(), sheet = List<Int>()
@@ -93,10 +105,16 @@ pub fn model_letters(line: [Terms], spaces: Capacity, rates: Rates) -> List<Text
   }
 
   while sheet.size < spaces {
-    could_join = aside.filter(at => over_limit(line, sheet + [at], spaces, rates).is_empty())
-    earliest = could_join.min() else break
-    sheet.push(earliest)
-    aside.retain(at => at != earliest)
+    aside.sort()
+    var groups: List<List<Int>> = aside.map(at => [at])
+    for size in 2..=aside.size { groups.push(aside[..size]) }
+    joining = groups.first_where(group => {
+      sheet.size + group.size <= spaces
+        and over_limit(line, sheet + group, spaces, rates).is_empty()
+    }) else break
+
+    sheet.extend(joining)
+    aside.retain(at => not joining.has(at))
   }
 
   everyone.map(at => if sheet.has(at) { "S" } else if aside.has(at) { "L" } else { "F" })
