@@ -1,4 +1,4 @@
-import test_tabs { css }
+import test_tabs { BrowserTab, css }
 import server/scenarios { TestClient, anonymous, becomes_true, checkpoint, kill, start, wait }
 import ../share/cards { Card, DogName }
 import ../share/run_details { RunDetails }
@@ -276,6 +276,48 @@ test "an order is placed once, with no complaint, whatever the network does" wit
     wait(45s)
     expect layout_of(ann, run) == "3 sheets: Rex 4 +2"
     expect tab.is_visible("Ordered") and not tab.has_text(css("body"), "already has an order")
+  })
+}
+
+// Stet shows a failure in a field, at a form's end, or at the foot of the window.
+pub fn complaints(tab: BrowserTab) -> List<Text> {
+  tab.texts(css(".field-error, .form-error, #notices > *")).filter(text => not text.is_empty())
+}
+
+test "one press places an order, or changes it, before its preview has come" with test_tabs {
+  play(() => {
+    (ann, run) = (joined("ann"), open_run(signed_in("admin"), 4, price: 1))
+    _ = add_dog(ann, "A")
+    tab = ann.open_tab("/runs/{run}")
+    tab.set_network(:late_reply(2s), only: `"quantity":100`)
+    tab.type("Cards for A", "100")
+    expect not tab.has_text(css("aside"), "Would get")
+    tab.click("Order for A")
+    wait(3s)
+    expect complaints(tab) == [] and line_of(ann, run) == "25 sheets: A $25.00"
+
+    tab.set_network(:late_reply(2s), only: `"limit":30`)
+    tab.type("Limit ($) for A", "30")
+    expect not tab.has_text(css("aside"), "Would get")
+    tab.click("Update A's order")
+    wait(3s)
+    expect complaints(tab) == [] and ann.send(Server.runs.one(run)).lines[0].limit == Limit(30)
+  })
+}
+
+test "an order that's typed and sent while the server restarts is placed once" with test_tabs {
+  play(() => {
+    (ann, run) = (joined("ann"), open_run(signed_in("admin"), 4, price: 1))
+    _ = add_dog(ann, "A")
+    tab = ann.open_tab("/runs/{run}")
+    kill()
+    tab.type("Cards for A", "100")
+    wait(each(0s, 5s))
+    tab.click("Order for A")
+    wait(2s)
+    start([])
+    wait(45s)
+    expect complaints(tab) == [] and line_of(ann, run) == "25 sheets: A $25.00"
   })
 }
 
