@@ -1,3 +1,4 @@
+import test_server { NetworkMode }
 import test_tabs { BrowserTab, css }
 import server/scenarios { TestClient, anonymous, becomes_true, checkpoint, kill, start, wait }
 import ../share/cards { Card, DogName }
@@ -302,6 +303,36 @@ test "one press places an order, or changes it, before its preview has come" wit
     tab.click("Update A's order")
     wait(3s)
     expect complaints(tab) == [] and ann.send(Server.runs.one(run)).lines[0].limit == Limit(30)
+  })
+}
+
+// Whatever the screen is still asking for, and whichever form that's in.
+test "no query that's late or lost stops a valid order from being saved" with test_tabs {
+  set_time_limit(3m)
+  play(() => {
+    admin = signed_in("admin")
+    run = open_run(admin, 1, price: 1)
+    _ = (order_for(admin, run, "A", 10), order_for(admin, run, "B", 10), add_dog(admin, "C"))
+    tab = admin.open_tab("/dogs")
+    (fault, query) = each(
+      (NetworkMode.late_reply(5s), "orders/preview"),
+      (NetworkMode.lost_request(test_server.every_time), "orders/preview"),
+      (NetworkMode.lost_request(test_server.every_time), "contacts/list"),
+    )
+    tab.set_network(fault, only: query)
+    tab.click("Print runs")
+    tab.click("See your order")
+    tab.type("Cards for A", "7")
+
+    (dog, button) = each(("B", "Update B's order"), ("C", "Order for C"))
+    limit = each(none, some(Limit(30)))
+    tab.type("Cards for {dog}", "25")
+    if limit is some(dollars) { tab.type("Limit ($) for {dog}", "{dollars}") }
+    if limit is none { tab.click(button) } else { tab.press("enter") }
+
+    saved = admin.send(Server.runs.one(run)).waiting.filter(line => line.card.name == dog)
+    expect saved.map(line => terms(line.ordered, line.limit)) == [terms(25, limit)]
+    expect complaints(tab) == []
   })
 }
 
