@@ -14,6 +14,7 @@ The sheet
 - No order's share, shown or charged, is ever above its limit.
 - No order waits that could join the sheet by itself, with a space for it and nobody over their limit.
 - If nobody was waiting, a new order that has to wait takes nobody off the sheet.
+- A late preview never stops a valid order from being saved.
 - A closed run holds only the orders on its sheet.
 - Once a run is closed, nothing changes its orders, its cards, its layout or its costs.
 - The handlers' shares add up to the printer's bill, shipping included, to the cent. Each order's share of the printing is less than a cent from its exact proportion.

@@ -472,6 +472,28 @@ test "a share may equal its limit, and an order whose limit is a cent lower wait
   })
 }
 
+test "a preview is for what's typed now, follows unseen limits, and outlasts a restart"
+    with test_tabs {
+  play(() => {
+    (ann, bo, run) = (joined("ann"), joined("bo"), open_run(signed_in("admin"), 2, price: 1))
+    (pip, _) = (order_for(bo, run, "Pip", 10), add_dog(ann, "Rex"))
+    tab = ann.open_tab("/runs/{run}")
+    tab.type("Cards for Rex", "100")
+    expect tab.has_text(css("aside output"), "for $90.91.")
+
+    // This changes nothing in Ann's copy of the run.
+    _ = bo.send(Server.orders.change(run, pip, Edit.of(terms(10), terms(10, 6))))
+    expect becomes_true(3s, () => tab.has_text(css("aside output"), "for $50.00."))
+
+    kill()
+    tab.type("Cards for Rex", "200")
+    wait(1m)
+    expect not tab.has_text(css("aside"), "Would get")
+    start([])
+    expect becomes_true(15s, () => tab.has_text(css("aside output"), "for $100.00."))
+  })
+}
+
 test "a limit is from $0 to $100,000, and only its handler sets it" with test_tabs {
   play(() => {
     team = team_with_orders()

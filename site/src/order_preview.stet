@@ -1,15 +1,28 @@
 // What an order would come to, as it's typed. The server works that out, since it depends on other
 // people's limits.
+import tab
 import ../../share/planning { Quantity }
 import ../../share/waiting { Terms }
 import ../../src/orders { Preview }
 import ../../src/shown_run { ShownRun }
+import ./asking { keep_asking }
 import ./wording
 
 pub view OrderPreview(run: ShownRun, dog_id: Text, terms: Terms) {
-  live preview = Server.orders.preview(run.id, dog_id, terms)
+  var answer: (Terms, Preview)? = none
 
-  if @preview is some(preview) { "{describe(preview, terms.quantity, run)}" }
+  task ask {
+    run while tab.visible
+    restart on run, terms
+
+    await keep_asking(() => {
+      @answer = (terms, await Server.orders.preview(run.id, dog_id, terms))
+    })
+  }
+
+  if @answer is some((asked, preview)) and asked == terms {
+    "{describe(preview, terms.quantity, run)}"
+  }
 }
 
 fn describe(preview: Preview, quantity: Quantity, run: ShownRun) -> Text {

@@ -1,7 +1,9 @@
 // The coordinator's list of the orders that wait, in line.
+import tab
 import extra/data_table
 import ../../src/contacts { Contact }
 import ../../src/shown_run { ShownRun, WaitingLine }
+import ./asking { keep_asking }
 import ./handouts_table { HandlerCell }
 import ./lines_table { DogCell }
 import ./order_panel { WithdrawButton }
@@ -9,7 +11,7 @@ import ./placed_order
 import ./wording
 
 pub view WaitingTable(run: ShownRun) {
-  live contacts = Server.contacts.list(run.id)
+  var contacts: List<Contact> = []
   live columns = [
     data_table.column("card.name", "Dog", sortable: false, width: 240),
     data_table.column("handler", "Handler", sortable: false, width: 260, cell_class: "wrap"),
@@ -20,10 +22,17 @@ pub view WaitingTable(run: ShownRun) {
   ]
   live table = data_table.table(run.waiting, line => line.dog_id, @columns, is_paged: false)
 
+  task ask {
+    run while tab.visible
+    restart on run
+
+    await keep_asking(() => { @contacts = await Server.contacts.list(run.id) })
+  }
+
   <data_table.Table table={@table} label="Waiting orders" id="waiting">
     view cell(line, field) {
       name = line.handler else ""
-      email = @contacts?.first_where(it => it.dog_id == line.dog_id)?.email
+      email = @contacts.first_where(it => it.dog_id == line.dog_id)?.email
       match field {
         "card.name" => <DogCell card={line.card} is_mine={line.is_mine}/>
         "handler" => <HandlerCell name={name} email={email else ""}/>
