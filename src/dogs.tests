@@ -1,8 +1,9 @@
-import test_tabs { css }
+import test_tabs { BrowserTab, css }
 import server/scenarios { TestClient, anonymous }
 import ../share/cards { DogName }
 import ./account { joined, signed_in }
 import ./main { only_winner, play }
+import ./orders { complaints }
 import ./runs { open_run }
 
 with scenarios
@@ -51,6 +52,39 @@ test "a handler designs a card, edits it, and removes the dog" with test_tabs {
     tab.click("Remove Rex")
     tab.click("Remove")
     expect tab.has_text(css(".empty"), "You haven't added a dog yet.")
+  })
+}
+
+// What the form holds, and then what the card beside it shows.
+fn design_in(tab: BrowserTab) -> Text {
+  typed = ["Name", "Breed", "Motto"].map(field => tab.value(field))
+  chosen = tab.texts(css(".choice:has(:checked)"))
+  (typed + chosen + tab.texts(css(".preview :is(.name, .breed, .motto)"))).join(" | ")
+}
+
+test "a card that's being designed comes back whole, with no notice" with test_tabs {
+  play(() => {
+    tab = joined("ann").open_tab("/dogs")
+    tab.click("Add a dog")
+    tab.type("Name", "Juno")
+    tab.type("Motto", "Loves naps")
+    for choice in ["black", "pointed", "spots", "rose"] { tab.click(choice) }
+    juno = "Juno |  | Loves naps | black | pointed | spots | rose | Juno | Loves naps"
+    screen = tab.screen()
+    tab.reload()
+    expect design_in(tab) == juno and tab.screen() == screen
+    expect tab.count(css(".preview .color-rose .coat-black")) == 1
+    tab.click("Account")
+    tab.back()
+    expect design_in(tab) == juno and tab.screen() == screen
+
+    tab.click("Add dog")
+    tab.click("Edit Juno's card")
+    for choice in ["cream", "curly"] { tab.click(choice) }
+    tab.reload()
+    expect design_in(tab)
+      == "Juno |  | Loves naps | cream | curly | spots | rose | Juno | Loves naps"
+    expect complaints(tab) == []
   })
 }
 
