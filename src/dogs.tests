@@ -1,9 +1,10 @@
+import random
 import test_tabs { BrowserTab, css }
 import server/scenarios { TestClient, anonymous }
 import ../share/cards { DogName }
 import ./account { joined, signed_in }
 import ./main { only_winner, play }
-import ./orders { complaints }
+import ./orders { complaints, order_for }
 import ./runs { open_run }
 
 with scenarios
@@ -85,6 +86,49 @@ test "a card that's being designed comes back whole, with no notice" with test_t
     expect design_in(tab)
       == "Juno |  | Loves naps | cream | curly | spots | rose | Juno | Loves naps"
     expect complaints(tab) == []
+  })
+}
+
+// A tab's `screen` includes what its fields hold, and which of its choices are on.
+test "whatever is entered in an editor is as it was after a reload or Back" with test_tabs {
+  set_time_limit(3m)
+  play(() => {
+    admin = signed_in("admin")
+    (rex, run) = (add_dog(admin, "Rex"), open_run(admin, 4))
+    _ = order_for(admin, run, "Pip", 10, limit: 0)
+    card_fields: List<Text> = ["Name", "Breed", "Motto"]
+    run_fields: List<Text> = ["Name", "Cards per sheet", "Shipping ($, optional)"]
+    editors: List<(Text, List<Text>)> = [
+      ("/dogs/new", card_fields),
+      ("/dogs/{rex}", card_fields),
+      ("/runs/new", run_fields),
+      ("/runs/{run}/edit", run_fields),
+      ("/runs/{run}", ["Cards for Rex", "Limit ($) for Rex", "Cards for Pip", "Limit ($) for Pip"]),
+    ]
+
+    (address, fields) = editors[each(0..editors.size)]
+    var rng = random.new(u64(each(0..4)))
+    tab = admin.open_tab(address)
+    choices = tab.texts(css("label:has([type=radio], [type=checkbox])"))
+    for _ in 0..3 {
+      for _ in 0..=rng.below(6) {
+        if choices.is_empty() or rng.below(3) == 0 {
+          tab.type(fields[rng.below(fields.size)], "{1 + rng.below(99)}")
+        } else {
+          tab.click(choices[rng.below(choices.size)])
+        }
+      }
+
+      entered = tab.screen()
+      if rng.below(2) == 0 {
+        tab.reload()
+      } else {
+        tab.click("Account")
+        tab.back()
+      }
+
+      expect tab.screen() == entered
+    }
   })
 }
 
