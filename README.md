@@ -100,6 +100,7 @@ Only tested:
 - Accounts, roles and invitations, including that two admins can't remove each other at once. Generated games of invitations, role changes and disablings are compared with a plain model, which covers whose an invitation is and when its link ends.
 - The page and the mail. Tests read back their totals, tables and sheet, and how much they say is shipping, and cover stale screens, lost replies, restarts and direct calls by strangers. A closing and its mail are tried under about half of the single faults that the simulator offers.
 - That one press saves a valid order while a preview or any other query is late or lost, or the server is restarting.
+- That what's entered in a card, a run or an order comes back after a reload or Back.
 - Seventeen races, each in over a hundred orders under `--thorough`.
 - That a run from before there was shipping keeps its figures. A test covers a run with no charge. Starting on data that the previous release wrote was checked by hand.
 - The printout has been checked by hand to fit one page of Chromium's PDF, for 25 sizes of sheet from 1 to 200 spaces. It hasn't been tried on paper, or in another browser.

@@ -56,6 +56,7 @@ fn preview_of(card: Draft<Card>) -> Card {
   }
 }
 
+// Each group of radio buttons needs its own name, or Stet can't put its choice back after a reload.
 view CardFields(edit card: Draft<Card>, save_label: Str) {
   live preview = preview_of(@card)
 
@@ -74,7 +75,7 @@ view CardFields(edit card: Draft<Card>, save_label: Str) {
       <Choices legend="Coat">
         for coat in Coat.all {
           <Choice label={coat.name} look={Card { ..@preview, coat }}>
-            <input type="radio" value={coat} checked={edit @card.coat}/>
+            <input type="radio" name="coat" value={coat} checked={edit @card.coat}/>
           </Choice>
         }
       </Choices>
@@ -82,14 +83,14 @@ view CardFields(edit card: Draft<Card>, save_label: Str) {
         <Choices legend="Ears">
           for ears in Ears.all {
             <Choice label={ears.name} look={Card { ..@preview, ears }}>
-              <input type="radio" value={ears} checked={edit @card.ears}/>
+              <input type="radio" name="ears" value={ears} checked={edit @card.ears}/>
             </Choice>
           }
         </Choices>
         <Choices legend="Markings">
           for marking in Marking.all {
             <Choice label={marking.name} look={Card { ..@preview, marking }}>
-              <input type="radio" value={marking} checked={edit @card.marking}/>
+              <input type="radio" name="marking" value={marking} checked={edit @card.marking}/>
             </Choice>
           }
         </Choices>
@@ -97,7 +98,7 @@ view CardFields(edit card: Draft<Card>, save_label: Str) {
       <Choices legend="Card color">
         for color in Color.all {
           <Choice label={color.name} look={Card { ..@preview, color }}>
-            <input type="radio" value={color} checked={edit @card.color}/>
+            <input type="radio" name="color" value={color} checked={edit @card.color}/>
           </Choice>
         }
       </Choices>
