@@ -1,11 +1,12 @@
 // These read back what a run's screen shows, and compare it with answers worked out by hand.
 import test_tabs { BrowserTab, css }
 import server/scenarios { TestClient }
-import ../share/cards { DogName }
+import ../share/cards { Card, DogName }
 import ./account { joined, signed_in }
 import ./main { play }
-import ./orders { order_for }
+import ./orders { order_for, terms }
 import ./runs { close_run, open_run, set_spaces }
+import ./dogs
 
 with scenarios, test_tabs
 
@@ -134,5 +135,60 @@ test "nine orders of one card take an order of 1,000 from $325 to $3,221.01" {
     expect ann.send(Server.runs.one(run)).lines[0].cost == 325
     for _ in 0..9 { _ = order_for(bo, run, "Pip", 1) }
     expect ann.send(Server.runs.one(run)).lines[0].cost == 3221.01
+  })
+}
+
+// ## Names on cards
+
+// How many lines of a short name would be as high as each card's name. Every name has to be inside
+// its card, with nothing cut off.
+fn heights_of_names(tab: BrowserTab) -> List<F64> {
+  expect not tab.overflows_horizontally(css(".dog-card :is(.face, .name)"))
+  names = tab.bounding_boxes(css(".dog-card .name"))
+  var heights = List<F64>()
+  for at, card in tab.bounding_boxes(css(".dog-card .face")) {
+    name = names[at]
+    expect card.x < name.x and name.x + name.width < card.x + card.width
+    expect card.y < name.y and name.y + name.height < card.y + card.height
+    heights.push(name.height / (card.width * 0.14 * 1.12))
+  }
+
+  heights
+}
+
+test "no word of a name is split, on the printout, the run's screen or My dogs, even on a phone" {
+  set_time_limit(2m)
+  play(() => {
+    admin = signed_in("admin")
+    run = open_run(admin, 12)
+    names: List<Text> = [
+      "BUTTERCUP", "MARMADUKE", "MONTGOMERY", "W".repeat(10), "Wolfeschlegelsteinhausen",
+      "W".repeat(24), "PRINCESS BUTTERCUP", "Biscuit",
+    ]
+    for name in names {
+      card = Card { name: DogName(name), breed: "Golden Retriever", motto: "Loves story time" }
+      admin.send(Server.orders.place(run, admin.send(Server.dogs.add(card)), terms(10)))
+    }
+
+    close_run(admin, run)
+    tab = admin.open_tab("/")
+    for (address, width) in [
+      ("/dogs", 1280),
+      ("/dogs", 360),
+      ("/runs/{run}", 1280),
+      ("/runs/{run}", 360),
+      ("/runs/{run}/print", 1056),
+    ] {
+      tab.resize(width, 800)
+      tab.visit(address)
+      tab.set_printing(address.ends_with("/print"))
+      (shown, heights) = (tab.texts(css(".dog-card .name")), heights_of_names(tab))
+      expect Set.of(shown) == Set.of(names)
+      for at, name in shown {
+        // A long name's two lines are as high as 1.36 of a short name's.
+        expect heights[at] < if name.has(' ') { 1.4 } else { 1.05 }
+        if name == "Biscuit" { expect heights[at] > 0.95 }
+      }
+    }
   })
 }
