@@ -1,7 +1,8 @@
 // These read back what a run's screen shows, and compare it with answers worked out by hand.
+import random
 import test_tabs { BrowserTab, css }
 import server/scenarios { TestClient }
-import ../share/cards { Card, DogName }
+import ../share/cards { Breed, Card, DogName, Motto }
 import ./account { joined, signed_in }
 import ./main { play }
 import ./orders { order_for, terms }
@@ -189,6 +190,49 @@ test "no word of a name is split, on the printout, the run's screen or My dogs, 
         expect heights[at] < if name.has(' ') { 1.4 } else { 1.05 }
         if name == "Biscuit" { expect heights[at] > 0.95 }
       }
+    }
+  })
+}
+
+// A browser would start a new line beside many of these, and some are several letters wide.
+const pieces_of_names: List<Text> = [
+  "W", "M", "i", "m", "Q", "9", "@", "/", "?", "…", "—", "⸻", "Ж", "ש", "ポ", "犬", "ก", "🐕", "ë",
+  "\u{AD}", "\u{200B}", "\u{A0}",
+]
+
+test "any name stays inside its card, and only takes a new line at a space or a hyphen" {
+  set_time_limit(2m)
+  play(() => {
+    ann = joined("ann")
+    var rng = random.new(u64(each(0..2))), most_lines = List<Int>()
+    for _ in 0..60 {
+      var name = "W", lines = 1
+      favorite = pieces_of_names[rng.below(pieces_of_names.size)]
+      for _ in 0..rng.below(24) {
+        roll = rng.below(30)
+        if roll < 2 { lines += 1 }
+        name.add(match roll {
+          0 => " "
+          1 => "-"
+          2..=14 => favorite
+          else => pieces_of_names[rng.below(pieces_of_names.size)]
+        })
+      }
+
+      card = Card {
+        name: DogName(name),
+        breed: Breed("W".repeat(32)),
+        motto: Motto("W".repeat(60)),
+      }
+
+      _ = ann.send(Server.dogs.add(card))
+      most_lines.push(lines)
+    }
+
+    tab = ann.open_tab("/dogs")
+    for width in [1280, 320] {
+      tab.resize(width, 800)
+      for at, height in heights_of_names(tab) { expect height < F64(most_lines[at]) * 1.05 }
     }
   })
 }
