@@ -68,6 +68,7 @@ Who may see and do what
 - A cent of the printing that can't be shared evenly falls to the order that lost the most by rounding down, and in a tie to the earlier one.
 - A new name for a dog, a run or a person needs at least one character that shows.
 - Two people can have the same name, and can change it at any time. So the list by handler shows a coordinator each handler's whole email address with their name, in every run, and the labels of the Paid and Has cards boxes have both. So does the question that's asked before a coordinator removes an order.
+- On a card, shown or printed, a name takes a new line only at a space or a hyphen, and shrinks until its widest word fits. In a list or a table, a word that's too long for its column may still be broken or shortened.
 - A card that's being designed or edited comes back whole, with no notice, after a reload or the browser's Back. Cancel drops it.
 - Editing a dog's card changes it in open runs, and not in closed ones.
 - A handler can have up to 250 dogs. Anyone who had more before that limit keeps them.

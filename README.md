@@ -101,6 +101,7 @@ Only tested:
 - The page and the mail. Tests read back their totals, tables and sheet, and how much they say is shipping, and cover stale screens, lost replies, restarts and direct calls by strangers. A closing and its mail are tried under about half of the single faults that the simulator offers.
 - That one press saves a valid order while a preview or any other query is late or lost, or the server is restarting.
 - That what's entered in a card, a run or an order comes back after a reload or Back.
+- That a name is whole and inside its card, with no word split, which is measured in Chromium. The browser fits each name in whatever font it has, so no font limits a word's width. That takes CSS's `@property` and `atan2`, which browsers have had since 2024, and an older one may cut a wide name off. A card has the height for ten lines of a name, so only one of more words than that, each a single character about five letters wide, could be cut off at the bottom.
 - Seventeen races, each in over a hundred orders under `--thorough`.
 - That a run from before there was shipping keeps its figures. A test covers a run with no charge. Starting on data that the previous release wrote was checked by hand.
 - The printout has been checked by hand to fit one page of Chromium's PDF, for 25 sizes of sheet from 1 to 200 spaces. It hasn't been tried on paper, or in another browser.

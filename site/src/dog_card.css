@@ -33,7 +33,37 @@
 /* The portrait gives way to the words, so that none is cut off. */
 .face > :global(.portrait) { flex: 0 1 76cqw; width: 100%; min-height: 0 }
 
-.name { margin-top: 1cqw; font-family: var(--font-heading); font-size: 14cqw }
-.name.long { font-size: 9.5cqw }
+/* These are registered so that each is worked out where it's set, against its own container. */
+@property --room { syntax: "<length>"; inherits: true; initial-value: 0px }
+@property --needed { syntax: "<length>"; inherits: false; initial-value: 0px }
+
+/* The box is as wide as the room on the card, unless an unseen copy of the words needs more. Then
+   it sticks out to the left, and the name is scaled back into the room. */
+.name-box {
+  --room: 85cqw;
+  align-self: end;
+  width: max-content;
+  min-width: var(--room);
+  margin: 1cqw calc((100% - var(--room)) / 2) 0 0;
+  font-family: var(--font-heading);
+  font-size: 14cqw;
+  font-weight: 600;
+}
+
+.name-box.long { font-size: 9.5cqw }
+.name-box::before { content: attr(data-words); display: block; height: 0; overflow: hidden; visibility: hidden; white-space: pre-line }
+.gauge { container-type: inline-size }
+
+/* tan(atan2(a, b)) is a / b, which not every browser can work out for two lengths. */
+.name {
+  --needed: 100cqw;
+  display: block;
+  font-weight: inherit;
+  scale: min(1, tan(atan2(var(--room), var(--needed))));
+  transform-origin: right;
+}
+
+.name > span { white-space: nowrap }
+
 .breed { color: var(--card-color); font-size: 6.2cqw; font-weight: 700 }
 .motto { margin-block: auto; text-wrap: balance; font-size: 6.2cqw }

@@ -7,9 +7,37 @@ pub view DogCard(card: Card) {
     <div class="face">
       <span class="banner">"Therapy dog"</span>
       <Portrait card={card}/>
-      <strong class="name" class.long={card.name.char_count() > 10}>{card.name}</strong>
+      <FittedName name={card.name}/>
       if not card.breed.is_blank() { <span class="breed">{card.breed}</span> }
       if not card.motto.is_blank() { <em class="motto">{card.motto}</em> }
     </div>
   </div>
 }
+
+// A name that takes a new line only between its words, and shrinks until the widest of them fits.
+// dog_card.css does the measuring.
+view FittedName(name: Str) {
+  live words = words_of(name)
+
+  <div class="name-box" class.long={name.char_count() > 10} data-words={@words.join("\n")}>
+    <div class="gauge">
+      <strong class="name">
+        for i, word in @words key i { <span>{word}</span><wbr/> }
+      </strong>
+    </div>
+  </div>
+}
+
+// Each word keeps the space or the hyphen that ends it. An old name's line break shows as a space.
+fn words_of(name: Str) -> List<Text> {
+  var words = List<Text>(), word = ""
+  for c in name.chars {
+    word.push_char(c)
+    if c is ' ' | '\u{3000}' | '\n' | '-' | '\u{2010}' { words.push(replace(edit word, "")) }
+  }
+
+  if not word.is_empty() { words.push(word) }
+  words
+}
+
+expect words_of("Sir Mary-Lou/Bo") == ["Sir ", "Mary-", "Lou/Bo"]
