@@ -1,11 +1,13 @@
 import random
 import test_tabs { BrowserTab, css }
-import server/scenarios { TestClient, anonymous }
+import server/scenarios { TestClient, anonymous, checkpoint, wait }
 import ../share/cards { DogName }
-import ./account { joined, signed_in }
+import ../share/run_details { RunDetails, Title }
+import ./account { UserName, joined, signed_in }
 import ./main { only_winner, play }
 import ./orders { complaints, order_for }
 import ./runs { open_run }
+import ./people
 
 with scenarios
 
@@ -194,5 +196,58 @@ test "a dog, a run or a person can't be given a name that shows nothing" with te
     // Some scripts and emoji need such a character between the others.
     for name in ["🐕\u{200D}🦺", "پشمک\u{200C}ها", "ポチ"] { _ = add_dog(admin, DogName(name)) }
     expect admin.send(Server.dogs.mine()).size == 4
+  })
+}
+
+const cannot_be_seen = "Enter a name that can be seen."
+
+const cannot_be_printed =
+  "Enter a name with no line breaks, tabs, or other characters that can't be printed."
+
+test "a name that's blank or can't be printed is refused everywhere, saying why" {
+  play(() => {
+    (admin, ann) = (signed_in("admin"), joined("ann"))
+    (rex, run, since) = (add_dog(ann, "Rex"), open_run(admin, 4), checkpoint())
+    details = admin.send(Server.runs.one(run)).details
+    for (name, why) in [
+      ("\u{2800}", cannot_be_seen),
+      ("Bis\ncuit", cannot_be_printed),
+      ("Bis\tcuit", cannot_be_printed),
+      ("Bis\u{0}cuit", cannot_be_printed),
+      ("\u{202E}Biscuit", cannot_be_printed),
+    ] {
+      (card, person) = (Card { name: DogName(name) }, UserName(name))
+      titled = RunDetails { ..details, title: Title(name) }
+      for reply in [
+        ann.post_call(Server.dogs.add(card)),
+        ann.post_call(Server.dogs.change(rex, Edit.of(Card { name: "Rex" }, card))),
+        admin.post_call(Server.runs.open(titled)),
+        admin.post_call(Server.runs.change(run, Edit.of(details, titled))),
+        ann.post_call(Server.account.rename(Edit.of("ann", person))),
+        admin.post_call(Server.people.invite(person, "bo@example.com", :handler)),
+        anonymous().post_call(Server.account.join(person, "cy@example.com", "a-password", none)),
+      ] {
+        expect 400 <= reply.status() < 500 and reply.contains(why)
+      }
+    }
+
+    expect ann.send(Server.dogs.mine()).map(dog => dog.card.name) == ["Rex"]
+    expect admin.send(Server.runs.list()).open.map(it => it.details) == [details]
+    expect admin.send(Server.people.list()).map(it => it.name).sorted() == ["Admin", "ann"]
+    wait(1m)
+    expect since.outgoing_calls("MAIL").is_empty()
+  })
+}
+
+test "a dog, a run and a person can be named in any script, and with emoji" {
+  play(() => {
+    admin = signed_in("admin")
+    for name in ["Zoë", "ポチ", "שוקו", "K-9", "Bella ❤️", "Bo 🐕\u{200D}🦺"] {
+      (dog, run) = (add_dog(admin, DogName(name)), open_run(admin, 4, title: Title(name)))
+      was = admin.send(Server.account.my_name())
+      expect admin.send(Server.account.rename(Edit.of(was, UserName(name)))) == name
+      expect admin.send(Server.dogs.one(dog)).card.name == name
+      expect admin.send(Server.runs.one(run)).details.title == name
+    }
   })
 }

@@ -23,8 +23,13 @@ fn verdict(
   before.dogs.insert("pip", dog_of("bo", "Pip"))
   before.runs.insert("spring", run)
   before.inviters.insert("di", "ann")
-  var after = copy before, tx = saved_state.fake_tx(user_id, Moment.epoch(), role.rank())
+  var after = copy before
   make_edit(edit after)
+  verdict_on(before, after, user_id, role)
+}
+
+fn verdict_on(before: State, after: State, user_id: Str, role: Role) -> Text {
+  var tx = saved_state.fake_tx(user_id, Moment.epoch(), role.rank())
   saved_state.run_rules(before, after, edit tx)
   if tx.broken_rule is some(rule) { "{rule.text()}" } else { allowed }
 }
@@ -165,6 +170,26 @@ test "a new name has to show, but a run that was saved with one that doesn't sti
   expect verdict("bo", current => current.dogs.put("pip", dog_of("bo", "\u{200E}"))) == rule
   expect saving("ann", :admin, unnamed) == rule
   expect saving("ann", :handler, Run { ..unnamed, orders: [] }, was: unnamed) == allowed
+}
+
+test "a dog that was saved with a line break in its name can be edited, and its run closed" {
+  card = Card { name: "Bis\ncuit" }
+  var saved = State {}
+  saved.dogs.insert("rex", Dog { handler_id: "ann", card })
+  saved.runs.insert("spring", spring([Order { ..order_of("ann", "rex"), card }]))
+  expect invariants.hold_for_every_run(saved)
+
+  with_motto = Card { ..card, motto: "Loves naps" }
+  run = spring([Order { ..order_of("ann", "rex"), card: with_motto }])
+  var edited = copy saved
+  edited.dogs.put("rex", Dog { handler_id: "ann", card: with_motto })
+  edited.runs.put("spring", run)
+  expect verdict_on(saved, edited, "ann", :handler) == allowed
+
+  closing = Closing { at: Moment.epoch(), plan: Plan { sheets: 5, spaces: [2] }, shares: [15] }
+  var finished = copy edited
+  finished.runs.put("spring", Run { ..run, closing })
+  expect verdict_on(edited, finished, "bo", :coordinator) == allowed
 }
 
 // ## Open runs
