@@ -1,10 +1,11 @@
 // These tests break each rule in `State.rules` and `State.invariants` on purpose. The mutations
 // never do, so nothing else would notice if a rule were weakened or removed. Each test names the
 // rule that it expects to refuse, so that another can't cover for it.
+import random
 import ../share/cards { DogName }
 import ../share/costs { Money }
 import ../share/planning { Capacity, Plan, Quantity }
-import ../share/run_details { RunDetails }
+import ../share/run_details { RunDetails, Title }
 import ../share/waiting { Limit }
 import ./saved_run { Closing, Order }
 
@@ -170,6 +171,43 @@ test "a new name has to show, but a run that was saved with one that doesn't sti
   expect verdict("bo", current => current.dogs.put("pip", dog_of("bo", "\u{200E}"))) == rule
   expect saving("ann", :admin, unnamed) == rule
   expect saving("ann", :handler, Run { ..unnamed, orders: [] }, was: unnamed) == allowed
+}
+
+// What the rules say to this as a new name for a person, a dog and a run.
+fn verdicts_on_name(name: Str) -> List<Text> {
+  var run = spring()
+  run.details.title = Title(name)
+  [
+    verdict("ann", current => current.names.put("ann", UserName(name))),
+    verdict("bo", current => current.dogs.put("pip", dog_of("bo", DogName(name)))),
+    saving("ann", :admin, run),
+  ]
+}
+
+test "any character can be in a name, but a control, a line break or a change of direction" {
+  for code in 0..0x2100 {
+    c = Char.of(u32(code)) else panic("surrogates come later")
+    is_barred = code is 0..=0x1F | 0x7F..=0x9F | 0x2028 | 0x2029 | 0x202A..=0x202E | 0x2066..=0x2069
+    name = ["{c}Rex", "R{c}ex", "Rex{c}"][code % 3]
+    expect verdicts_on_name(name).all(it => (it == allowed) != is_barred)
+  }
+}
+
+// Chromium draws nothing for most of these, and the rest are blank in a font that has them.
+const blanks: List<Text> = [
+  "\u{2800}", "\u{200B}", "\u{200D}", "\u{200E}", "\u{AD}", "\u{34F}", "\u{115F}", "\u{3164}",
+  "\u{FFA0}", "\u{FE0F}", "\u{FFF9}", "\u{FFFB}", "\u{FFFC}", "\u{13430}", "\u{13441}",
+  "\u{16FE4}", "\u{1D159}", "\u{E0041}",
+]
+
+test "a name of any blanks and spaces is refused, until something that shows is added" (seed: u64) {
+  var rng = random.new(seed), name = ""
+  for _ in 0..=rng.below(4) {
+    name.add(blanks[rng.below(blanks.size)] + ["", " ", "\u{A0}", "\u{3000}"][rng.below(4)])
+  }
+
+  expect verdicts_on_name(name).all(it => it == "Enter a name that can be seen.")
+  expect verdicts_on_name(name + each("a", ".", "\u{2801}", "🐕")).all(it => it == allowed)
 }
 
 test "a dog that was saved with a line break in its name can be edited, and its run closed" {
