@@ -84,7 +84,7 @@ Four more are about one function each, and the code around them is only tested:
 Checked at run time:
 - Every rule about a change above is also checked before that change is saved, apart from the one about removing accounts, which the compiler checks.
 - Accepting an invitation is refused if it belongs to someone who could no longer send it.
-- A change that gives a dog, a run or a person a name of only spaces and invisible characters is refused.
+- A change that gives a dog, a run or a person a new name is refused if that has only spaces and invisible characters, or holds a control character, a line break or a character that overrides the text's direction.
 - When a release first starts, it checks all the saved runs against the first two rules under "Every change", and won't start if one is broken.
 
 Only tested:
@@ -104,6 +104,7 @@ Only tested:
 - That a name is whole and inside its card, with no word split, which is measured in Chromium. The browser fits each name in whatever font it has, so no font limits a word's width. That takes CSS's `@property` and `atan2`, which browsers have had since 2024, and an older one may cut a wide name off. A card has the height for ten lines of a name, so only one of more words than that, each a single character about five letters wide, could be cut off at the bottom.
 - Seventeen races, each in over a hundred orders under `--thorough`.
 - That a run from before there was shipping keeps its figures. A test covers a run with no charge. Starting on data that the previous release wrote was checked by hand.
+- That a name which was saved before names were checked stops no other change. A test covers the rules. Starting on such data, editing the card and closing the run were checked by hand.
 - The printout has been checked by hand to fit one page of Chromium's PDF, for 25 sizes of sheet from 1 to 200 spaces. It hasn't been tried on paper, or in another browser.
 
 ## Ready-made parts

@@ -5,6 +5,7 @@ import server/members { Members }
 import ../share/joining { anyone_may_join }
 import ./access
 import ./account_mail
+import ./naming
 import ./roles { Role }
 import ./state { database, State }
 
@@ -46,6 +47,7 @@ export mutation join(
   safe to repeat
 
   if not anyone_may_join { fail calls.forbidden("You need an invitation to join.") }
+  naming.check(name)  // so that nobody is mailed a code only to be refused
   account_mail.check_can_send()
   backend.sign_up_with_code(edit session, email, password, code, database, (draft, user) => {
     draft.state.names.insert(user.id, name)

@@ -1,5 +1,4 @@
 // What each rule in `State.rules` means. Each function says whether one change follows its rule.
-import unicode
 import server/members { Members }
 import ../share/costs { Money }
 import ./invitations
@@ -150,20 +149,11 @@ pub fn is_still_invited(before: State, accounts: Members, user_id: Str) -> Bool 
   invitations.could_send(accounts, sender_id, user_id)
 }
 
-pub fn new_names_are_visible(before: State, after: State) -> Bool {
-  after.names.all_new_values(before.names, name => name, name => is_visible(name))
-    and after.dogs.all_new_values(before.dogs, dog => dog.card.name, name => is_visible(name))
-    and after.runs.all_new_values(before.runs, run => run.details.title, title => is_visible(title))
-}
-
-fn is_visible(name: Str) -> Bool {
-  for c in name.chars {
-    if not (c.is_space() or c.is_unsafe_to_print() or unicode.is_default_ignorable(c)) {
-      return true
-    }
-  }
-
-  false
+// A name that's already saved isn't tested, even if something else in its row changes.
+pub fn all_new_names(before: State, after: State, rule: fn(Str) -> Bool) -> Bool {
+  after.names.all_new_values(before.names, name => name, name => rule(name))
+    and after.dogs.all_new_values(before.dogs, dog => dog.card.name, name => rule(name))
+    and after.runs.all_new_values(before.runs, run => run.details.title, title => rule(title))
 }
 
 fn orders_in(run: Run?) -> List<Order> { run?.orders else [] }

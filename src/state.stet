@@ -6,6 +6,7 @@ import server/saved_state
 import server/store
 import ../share/cards { Card }
 import ./invariants
+import ./naming
 import ./roles { Role }
 import ./rules
 import ./saved_run { Run }
@@ -161,11 +162,16 @@ pub State is saved_state.Stored {
       rules.is_still_invited(before, tx.members, tx.user_id),
     )
 
-    // This isn't in the names' types, since those have to go on reading what's already saved.
     tx.guard_rule(
       "a new name can be seen",
-      rules.new_names_are_visible(before, after),
-      message: "Enter a name that can be seen.",
+      rules.all_new_names(before, after, naming.is_visible),
+      message: naming.cannot_be_seen,
+    )
+
+    tx.guard_rule(
+      "a new name can be printed",
+      rules.all_new_names(before, after, naming.is_printable),
+      message: naming.cannot_be_printed,
     )
 
     // No mutation can break the invariants below.

@@ -177,11 +177,17 @@ test "a new name has to show, but a run that was saved with one that doesn't sti
 fn verdicts_on_name(name: Str) -> List<Text> {
   var run = spring()
   run.details.title = Title(name)
-  [
-    verdict("ann", current => current.names.put("ann", UserName(name))),
+  var verdicts: List<Text> = [
     verdict("bo", current => current.dogs.put("pip", dog_of("bo", DogName(name)))),
     saving("ann", :admin, run),
   ]
+
+  // The type refuses a person's name of only spaces and zero-width ones, so no rule ever sees it.
+  if not name.is_blank() {
+    verdicts.push(verdict("ann", current => current.names.put("ann", UserName(name))))
+  }
+
+  verdicts
 }
 
 test "any character can be in a name, but a control, a line break or a change of direction" {
