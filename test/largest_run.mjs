@@ -137,6 +137,15 @@ async function aChargeSetsEveryoneAside() {
   assert.deepEqual([run.lines.length, run.waiting_count, run.bill], [0, 300, 0]);
 }
 
+// The small orders have the first 100 set aside, who can only afford the shipping all together.
+async function aLargeGroupRejoins() {
+  const id = await fill(await open(200, 1, 1000), n =>
+    n < 100 ? { quantity: 100, limit: 10.5 } : { quantity: 1, limit: 1 });
+  const run = await show(id);
+  assert.deepEqual(idsOf(run.lines), idsOf(dogs.slice(0, 100)));
+  assert.deepEqual([run.sheets, run.bill, run.waiting_count], [50, 1050, 200]);
+}
+
 // All but the first are set aside, one at a time, and then moved to a run that has one order.
 async function theLongestWaitingListMoves() {
   const [id, next] = [await open(200, 0), await open(200, 0.01)];
@@ -170,6 +179,7 @@ try {
   await theLongestWaitingListMoves();
   await theLargestChargeIsShared();
   await aChargeSetsEveryoneAside();
+  await aLargeGroupRejoins();
   if (process.env.TIMES) console.log("The slowest of each call, in ms:", slowest);
 } finally {
   server.kill();
