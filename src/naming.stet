@@ -4,6 +4,7 @@ import calls
 import unicode
 
 pub const cannot_be_seen: Literal = "Enter a name that can be seen."
+
 pub const cannot_be_printed: Literal =
   "Enter a name with no line breaks, tabs, or other characters that can't be printed."
 
@@ -35,8 +36,8 @@ pub fn is_printable(name: Str) -> Bool {
 fn shows_nothing(c: Char) -> Bool {
   match c {
     // Unicode doesn't call these spaces or ignorable, but they're drawn as nothing.
-    '\u{2800}' => true  // An empty Braille cell
-    '\u{FFF9}'..='\u{FFFC}' => true  // Markers for annotations and objects
+    '\u{2800}' => true                 // An empty Braille cell
+    '\u{FFF9}'..='\u{FFFC}' => true    // Markers for annotations and objects
     '\u{13430}'..='\u{13442}' => true  // Joiners and blanks for hieroglyphs
     '\u{16FE4}' | '\u{1D159}' => true  // A Khitan filler, and a musical note with no head
     else => c.is_space() or c.is_unsafe_to_print() or unicode.is_default_ignorable(c)
