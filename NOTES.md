@@ -69,7 +69,7 @@ Who may see and do what
 - A new name for a dog, a run or a person needs at least one character that shows, and can't hold a control character or one of U+202A to U+202E and U+2066 to U+2069. U+2028 and U+2029 are line breaks, so they're refused too. A name that's already saved keeps working, and doesn't stop other edits.
 - Two people can have the same name, and can change it at any time. So the list by handler shows a coordinator each handler's whole email address with their name, in every run, and the labels of the Paid and Has cards boxes have both. So does the question that's asked before a coordinator removes an order.
 - On a card, shown or printed, a name takes a new line only at a space or a hyphen, and shrinks until its widest word fits. In a list or a table, a word that's too long for its column may still be broken or shortened.
-- A card that's being designed or edited comes back whole, with no notice, after a reload or the browser's Back. Cancel drops it.
+- A card that's being designed or edited comes back whole, with no notice, after a reload or the browser's Back. Cancel drops it. If its screen is opened afresh by a link, a new card comes back with a notice, and an edit's text is only quoted.
 - Editing a dog's card changes it in open runs, and not in closed ones.
 - A handler can have up to 250 dogs. Anyone who had more before that limit keeps them.
 - An account can save 5,000 changes in a day. After that it can still read, and its saves are refused until older ones are a day old.

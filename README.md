@@ -45,7 +45,7 @@ Who is on an open run's sheet, for any line of orders (share/waiting.stet and sr
 - Each order is either on the sheet or waiting, and each of those lists keeps the line's order. That the earliest orders get the spaces is only tested.
 - The sheet has no more dogs than spaces. Its layout and shares are those above, for just the orders on it.
 - No share, with its shipping, is above its order's limit.
-- No order waits that could join the sheet by itself, with a space for it and nobody over their limit. Nor do the earliest two that were set aside, or three, and so on, if they could join together.
+- No order waits that could join the sheet by itself, with a space for it and nobody over their limit. Nor do the two set-aside orders that are earliest in line, or the three, and so on, if they could join together.
 - If nobody was waiting, new orders that all have to wait take nobody off the sheet.
 - An order is only said to wait for its limit if it has one, and for a full sheet if the sheet is full. The limit that keeps it off may be someone else's.
 
@@ -99,9 +99,9 @@ Only tested:
 - The limit on an account's saves in a day.
 - Accounts, roles and invitations, including that two admins can't remove each other at once. Generated games of invitations, role changes and disablings are compared with a plain model, which covers whose an invitation is and when its link ends.
 - The page and the mail. Tests read back their totals, tables and sheet, and how much they say is shipping, and cover stale screens, lost replies, restarts and direct calls by strangers. A closing and its mail are tried under about half of the single faults that the simulator offers.
-- That one press saves a valid order while a preview or any other query is late or lost, or the server is restarting.
+- That one press saves a valid order while a preview or a coordinator's list of addresses is late or lost, or the server is restarting.
 - That what's entered in a card, a run or an order comes back after a reload or Back.
-- That a name is whole and inside its card, with no word split, which is measured in Chromium. The browser fits each name in whatever font it has, so no font limits a word's width. That takes CSS's `@property` and `atan2`, which browsers have had since 2024, and an older one may cut a wide name off. A card has the height for ten lines of a name, so only one of more words than that, each a single character about five letters wide, could be cut off at the bottom.
+- That a name is whole and inside its card, with no word split, which is measured in Chromium. The browser fits each name in whatever font it has, so no font limits a word's width. That takes CSS's `@property` and `atan2`, which browsers have had since 2024, and an older one may cut a wide name off. A card has the height for ten lines of a name, so the one limit is a name of more than ten words that each fill a line, which takes single characters as wide as five letters.
 - Seventeen races, each in over a hundred orders under `--thorough`.
 - That a run from before there was shipping keeps its figures. A test covers a run with no charge. Starting on data that the previous release wrote was checked by hand.
 - That a name which was saved before names were checked stops no other change. A test covers the rules. Starting on such data, editing the card and closing the run were checked by hand.
