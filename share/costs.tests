@@ -1,3 +1,5 @@
+import ./models { model_shipping }
+
 expect bill(Rates { price: 3.25, shipping: 0 }, 20, 3) == 65.00
 expect bill(Rates { price: 10_000, shipping: 0 }, 10_000, 200) == 100_000_000
 
@@ -93,14 +95,6 @@ test "shipping that's left out, shared by cards or given to the wrong order isn'
   expect is_fair_split([1.51, 2.50], 3, 1.01, [1, 2])
   unfair: List<List<Money>> = [[1.00, 2.00], [1.34, 2.67], [1.50, 2.51]]
   for shares in unfair { expect not is_fair_split(shares, 3, 1.01, [1, 2]) }
-}
-
-// Deals out the charge like cards, a cent at a time, from the front of the line.
-pub fn model_shipping(charge: Shipping, orders: Size) -> List<Money> {
-  var parts = List.filled(orders, Money(0))
-  if orders == 0 { return parts }
-  for cent in 0..charge.units { parts[cent % orders] += 0.01 }
-  parts
 }
 
 test "any charge is split as if it were dealt out by the cent" (charge: Shipping, orders: u8) {

@@ -1,17 +1,12 @@
 import random
-import ./costs { Price, Shipping, model_shipping }
+import ./costs { Price, Shipping }
+import ./models { letter, model_letters }
 
 fn order(quantity: Quantity, limit: Limit? = none) -> Terms { Terms { quantity, limit } }
 
 // A letter for each order: S is on the sheet, L waits for its limit, and F for a full sheet.
 fn letters(line: [Terms], capacity: Capacity, price: Price, shipping: Shipping = 0) -> Text {
   standings(line, capacity, Rates { price, shipping }).map(letter).join("")
-}
-
-pub table letter(standing: Standing) -> Text {
-  :on_sheet             => "S"
-  :waiting(:limit)      => "L"
-  :waiting(:full_sheet) => "F"
 }
 
 expect letters([], 3, 1) == ""
@@ -69,56 +64,7 @@ test "once a group has joined, a later order may join by itself" {
   expect letters([a, a, c, order(100, 4)], 4, 0, shipping: 12) == "SSLS"
 }
 
-// ## A plain model
-
-// Each of these orders' shares, by its place in line.
-pub fn model_shares(
-  line: [Terms],
-  places: [Int],
-  spaces: Capacity,
-  rates: Rates,
-) -> Map<Int, Money> {
-  in_line = places.sorted()
-  quantities = in_line.map(at => line[at].quantity)
-  printing = costs.split(rates.price * planning.best_plan(quantities, spaces).sheets, 0, quantities)
-  shipping = model_shipping(rates.shipping, in_line.size)
-  Map.of(List.filled_by(in_line.size, i => (in_line[i], printing[i] + shipping[i])), it => it)
-}
-
-fn over_limit(line: [Terms], places: [Int], spaces: Capacity, rates: Rates) -> List<Int> {
-  shares = model_shares(line, places, spaces, rates)
-  places.filter(at => line[at].limit is some(limit) and shares.get(at) is some(it) and it > limit)
-}
-
-// Follows the three steps in NOTES.md word for word, and gives a letter for each order.
-pub fn model_letters(line: [Terms], spaces: Capacity, rates: Rates) -> List<Text> {
-  everyone = List.filled_by(line.size, at => Int(at))
-  var aside = List<Int>(), sheet = List<Int>()
-  loop {
-    sheet = everyone.filter(at => not aside.has(at))
-    sheet.truncate(spaces)
-    over = over_limit(line, sheet, spaces, rates)
-    per_card =
-      over.map(at => ((line[at].limit?.units else 0) * 1_000_000_000 / line[at].quantity, -at))
-    (_, latest) = per_card.min() else break
-    aside.push(-latest)
-  }
-
-  while sheet.size < spaces {
-    aside.sort()
-    var groups: List<List<Int>> = aside.map(at => [at])
-    for size in 2..=aside.size { groups.push(aside[..size]) }
-    joining = groups.first_where(group => {
-      sheet.size + group.size <= spaces
-        and over_limit(line, sheet + group, spaces, rates).is_empty()
-    }) else break
-
-    sheet.extend(joining)
-    aside.retain(at => not joining.has(at))
-  }
-
-  everyone.map(at => if sheet.has(at) { "S" } else if aside.has(at) { "L" } else { "F" })
-}
+// ## Generated lines
 
 test "any line is sorted out as the model does it" (
   line: List<Terms>,

@@ -4,16 +4,17 @@ import server/request_search
 import server/scenarios { Reply, TestClient, anonymous }
 import server/two_worlds
 import ../share/cards { Card, DogName }
-import ../share/waiting { Limit, Terms }
-import ./account { joined, signed_in }
-import ./dogs { OwnDog, add_dog }
-import ./handouts { HandoutId, first_handout }
-import ./shown_run { Team, team_with_orders }
+import ../share/waiting { Terms }
+import ./dogs { OwnDog }
+import ./handouts { HandoutId }
 import ./main { play }
-import ./orders { order_for, terms }
-import ./people { invited, send_invitation }
-import ./runs { close_run, open_run }
+import ./orders
+import ./people
 import ./reset
+import ./runs
+import ./helpers/accounts { invited, joined, send_invitation, signed_in }
+import ./helpers/read_back { first_handout }
+import ./helpers/set_up { Team, add_dog, close_run, open_run, order_for, team_with_orders, terms }
 
 // This fails if a user can see or change what's another's, or use what's only for staff. It finds
 // each export by itself. The list has what the team is meant to share.

@@ -1,18 +1,19 @@
 // Closing a run in which orders wait.
 import calls { Edit, Seen }
 import test_tabs { css }
-import server/scenarios { Checkpoint, TestClient, checkpoint, wait }
+import server/scenarios { TestClient, checkpoint, wait }
 import ../share/cards { Card }
 import ../share/run_details { RunDetails, Title }
-import ./account { joined, signed_in }
-import ./dogs { OwnDog, add_dog }
+import ./dogs { OwnDog }
 import ./handouts { HandoutId }
-import ./main { only_winner, play, race }
-import ./notices { mail_to, news_for }
-import ./orders { line_of, order_for, terms }
-import ./people { invited }
-import ./runs { close_run, open_run, set_price, set_spaces }
-import ./shown_run { rows }
+import ./main { play }
+import ./orders
+import ./runs
+import ./helpers/accounts { invited, joined, signed_in }
+import ./helpers/inbox { closing_news, mail_to, news_for }
+import ./helpers/races { only_winner }
+import ./helpers/read_back { line_of, rows }
+import ./helpers/set_up { close_run, edit_run, open_run, order_for, terms }
 
 with scenarios
 
@@ -43,16 +44,6 @@ fn two_seasons() -> Seasons {
   _ = order_for(joined("ed"), summer, "E", 100)
   di.send(Server.orders.place(summer, d, terms(200)))
   Seasons { admin, cy, cy_id, di, spring, summer, c, d }
-}
-
-// What each mail says about the handler's orders.
-pub fn closing_news(name: Str, since: Checkpoint) -> List<Text> {
-  wait(1m)
-  mail_to(name, since).map(
-    text => text.lines()
-      .filter(line => line.contains(" order ") or line.contains(" gets "))
-      .join(" | ")
-  )
 }
 
 test "a coordinator moves the waiting orders to another run, and each handler is told"
@@ -183,13 +174,13 @@ test "a moved order can take another off the sheet, and is a new order that can 
     _ = (order_for(admin, spring, "Elf", 100), order_for(ann, spring, "Rex", 100, limit: 50))
     _ = order_for(bo, summer, "Pip", 300, limit: 10)
     since = checkpoint()
-    set_price(admin, spring, 2)
+    edit_run(admin, spring, it => { it.price = 2 })
     close_run(admin, spring, summer)
     expect line_of(admin, summer) == "34 sheets: Rex $3.40, Pip waits (limit)"
     expect news_for("bo", since)
       == ["Summer has changed, and Pip's order is now waiting because of its limit."]
 
-    set_price(admin, summer, 2)
+    edit_run(admin, summer, it => { it.price = 2 })
     expect news_for("ann", since).sorted() == [
       "Spring has changed, and Rex's order is now waiting because of its limit.",
       "Spring has closed, and is going to the printer.",

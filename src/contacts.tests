@@ -1,13 +1,11 @@
 // What each person is shown of the waiting list and the limits.
-import calls { Seen }
 import test_tabs { css }
 import server/scenarios { TestClient, checkpoint, wait }
 import ../share/cards { DogName }
-import ./account { joined, signed_in }
 import ./main { play }
-import ./orders { line_of, order_for }
-import ./runs { close_run, open_run }
-import ./shown_run { figures, rows }
+import ./helpers/accounts { joined, signed_in }
+import ./helpers/read_back { figures, rows }
+import ./helpers/set_up { close_run, open_run, order_for }
 
 with scenarios, test_tabs
 

@@ -1,19 +1,18 @@
 import random
 import test_tabs { BrowserTab, css }
-import server/scenarios { TestClient, anonymous, checkpoint, wait }
+import server/scenarios { anonymous, checkpoint, wait }
 import ../share/cards { DogName }
 import ../share/run_details { RunDetails, Title }
-import ./account { UserName, joined, signed_in }
-import ./main { only_winner, play }
-import ./orders { complaints, order_for }
-import ./runs { open_run }
+import ./account { UserName }
+import ./main { play }
 import ./people
+import ./runs
+import ./helpers/accounts { joined, signed_in }
+import ./helpers/races { only_winner }
+import ./helpers/read_back { complaints }
+import ./helpers/set_up { add_dog, open_run, order_for }
 
 with scenarios
-
-pub fn add_dog(handler: TestClient, name: DogName) -> Text {
-  handler.send(Server.dogs.add(Card { name }))
-}
 
 test "a handler's list has only their own dogs" with test_tabs {
   play(() => {

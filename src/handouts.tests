@@ -1,18 +1,14 @@
 import calls { Edit }
 import test_tabs { css }
 import server/scenarios { TestClient, checkpoint, wait }
-import ./account { UserName, joined, signed_in }
-import ./main { play, race }
-import ./orders { order_for }
-import ./people { invited }
-import ./runs { close_run, open_run }
-import ./shown_run { rows, team_with_orders }
+import ./account { UserName }
+import ./main { play }
+import ./helpers/accounts { invited, joined, signed_in }
+import ./helpers/races { race }
+import ./helpers/read_back { first_handout, rows }
+import ./helpers/set_up { close_run, open_run, order_for, team_with_orders }
 
 with scenarios
-
-pub fn first_handout(viewer: TestClient, run_id: Str) -> Handout {
-  copy viewer.send(Server.handouts.list(run_id))[0]
-}
 
 test "a coordinator sees each handler's cards, extras and share" with test_tabs {
   play(() => {

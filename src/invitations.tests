@@ -5,23 +5,16 @@ import server/saved_state
 import server/scenarios {
   Call, TestClient, anonymous, checkpoint, kill, main_host, start, stored_rows, wait,
 }
-import ./account { joined, mailed_code, signed_in }
-import ./main { play, race }
-import ./people { invited, names_on_list, send_invitation }
+import ./account
+import ./main { play }
+import ./people
 import ./reset
 import ./roles { Role }
+import ./helpers/accounts { invited, joined, link_works, names_on_list, send_invitation, signed_in }
+import ./helpers/inbox { mailed_code }
+import ./helpers/races { race }
 
 with scenarios
-
-// Uses a mailed link, and returns whether it worked.
-pub fn link_works(code: Str) -> Bool {
-  anonymous().send(Server.reset.set_password(code, "a-password")) catch e {
-    expect e.code == "bad-link"
-    return false
-  }
-
-  true
-}
 
 test "a disabled admin's invitations end for good, and their addresses are free" with test_tabs {
   play(() => {

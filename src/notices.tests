@@ -1,20 +1,19 @@
 import calls { Edit, Seen }
-import server/scenarios { Checkpoint, checkpoint, kill, start, wait }
+import server/scenarios { checkpoint, kill, start, wait }
 import ../share/cards { DogName }
 import ../share/costs { Money }
 import ../share/run_details { RunDetails }
-import ./account { UserName, joined, signed_in }
-import ./main { play, race }
-import ./orders { line_of, order_for, terms }
-import ./people { invited }
-import ./runs { close_run, open_run, set_price }
-import ./shown_run { team_with_orders }
+import ./account { UserName }
+import ./main { play }
+import ./orders
+import ./people
+import ./runs
+import ./helpers/accounts { invited, joined, signed_in }
+import ./helpers/inbox { mail_to, news_for }
+import ./helpers/races { race }
+import ./helpers/set_up { close_run, edit_run, open_run, order_for, team_with_orders, terms }
 
 with scenarios
-
-pub fn mail_to(name: Str, since: Checkpoint) -> List<Text> {
-  since.outgoing_calls("MAIL {name}@example.com").map(sent => sent.body)
-}
 
 test "closing mails each handler their own cards and share, even after a crash" {
   play(() => {
@@ -80,12 +79,6 @@ test "someone who has been disabled isn't mailed" {
 
 // ## Leaving the sheet
 
-// The first line of each mail.
-pub fn news_for(name: Str, since: Checkpoint) -> List<Text> {
-  wait(1m)
-  mail_to(name, since).map(text => Text(text.lines()[0]))
-}
-
 test "those whom a large order takes off the sheet are mailed, but only the first time" {
   play(() => {
     admin = signed_in("admin")
@@ -126,7 +119,7 @@ test "a new price mails whoever it takes off the sheet, but not someone who alre
     _ = order_for(cy, run, "C", 200)
     wait(1m)
     since = checkpoint()
-    set_price(admin, run, 1.50)
+    edit_run(admin, run, it => { it.price = 1.50 })
     wait(1m)
     expect mail_to("bo", since).map(text => text.lines()) == [
       [

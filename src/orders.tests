@@ -1,39 +1,21 @@
 import test_server { NetworkMode }
-import test_tabs { BrowserTab, css }
-import server/scenarios { TestClient, anonymous, becomes_true, checkpoint, kill, start, wait }
-import ../share/cards { Card, DogName }
+import test_tabs { css }
+import server/scenarios { anonymous, becomes_true, checkpoint, kill, start, wait }
+import ../share/cards { Card }
 import ../share/run_details { RunDetails }
 import ../share/waiting { Limit }
-import ./account { joined, signed_in }
-import ./dogs { OwnDog, add_dog }
-import ./main { only_winner, play, race }
-import ./runs { close_run, open_run, set_price, set_spaces }
-import ./shown_run { Team, cards_on_sheet, rows, team_with_orders }
+import ./dogs { OwnDog }
 import ./handouts
+import ./main { play }
+import ./runs
+import ./helpers/accounts { joined, signed_in }
+import ./helpers/races { only_winner, race }
+import ./helpers/read_back { cards_on_sheet, complaints, layout_of, line_of, rows }
+import ./helpers/set_up {
+  Team, add_dog, close_run, edit_run, open_run, order_for, team_with_orders, terms,
+}
 
 with scenarios
-
-pub fn terms(quantity: Quantity, limit: Limit? = none) -> Terms { Terms { quantity, limit } }
-
-// Adds a dog, orders its cards, and returns its id.
-pub fn order_for(
-  handler: TestClient,
-  run_id: Str,
-  name: DogName,
-  quantity: Quantity,
-  limit: Limit? = none,
-) -> Text {
-  dog_id = add_dog(handler, name)
-  handler.send(Server.orders.place(run_id, dog_id, terms(quantity, limit)))
-  dog_id
-}
-
-// The sheet count, and each dog's spaces and extra cards.
-pub fn layout_of(viewer: TestClient, run_id: Str) -> Text {
-  run = viewer.send(Server.runs.one(run_id))
-  dogs = run.lines.map(line => "{line.card.name} {line.spaces} +{line.extra}")
-  "{run.sheets} sheets: {dogs.join(", ")}"
-}
 
 test "the layout follows each order, change and withdrawal" {
   play(() => {
@@ -280,11 +262,6 @@ test "an order is placed once, with no complaint, whatever the network does" wit
   })
 }
 
-// Stet shows a failure in a field, at a form's end, or at the foot of the window.
-pub fn complaints(tab: BrowserTab) -> List<Text> {
-  tab.texts(css(".field-error, .form-error, #notices > *")).filter(text => not text.is_empty())
-}
-
 test "one press places an order, or changes it, before its preview has come" with test_tabs {
   play(() => {
     (ann, run) = (joined("ann"), open_run(signed_in("admin"), 4, price: 1))
@@ -368,14 +345,6 @@ test "an edit that arrives just after the closing is refused, and says why" with
 
 // ## Waiting
 
-// Who is on the sheet and what they pay, and then the waiting orders that the viewer may see.
-pub fn line_of(viewer: TestClient, run_id: Str) -> Text {
-  run = viewer.send(Server.runs.one(run_id))
-  on_sheet = run.lines.map(line => "{line.card.name} ${line.cost}")
-  others = run.waiting.map(line => "{line.card.name} waits ({line.reason.name})")
-  "{run.sheets} sheets: {(on_sheet + others).join(", ")}"
-}
-
 test "a dog waits while the sheet is full, and gets on when there's a space" {
   play(() => {
     (admin, ann, bo, cy) = (signed_in("admin"), joined("ann"), joined("bo"), joined("cy"))
@@ -387,9 +356,9 @@ test "a dog waits while the sheet is full, and gets on when there's a space" {
     expect line_of(admin, run) == "100 sheets: B $66.67, C $33.33"
     ann.send(Server.orders.place(run, a, terms(100)))
     expect line_of(admin, run) == "100 sheets: B $66.67, C $33.33, A waits (full_sheet)"
-    set_spaces(admin, run, 3)
+    edit_run(admin, run, it => { it.capacity = 3 })
     expect line_of(admin, run) == "100 sheets: B $40.00, C $20.00, A $40.00"
-    expect set_spaces(admin, run, 2) fails e
+    expect edit_run(admin, run, it => { it.capacity = 2 }) fails e
       and e.message == "3 dogs are on the sheet, and each needs a space."
   })
 }
@@ -535,7 +504,7 @@ test "a run whose orders all wait can be neither closed nor deleted" {
     (a, _) = (order_for(ann, run, "A", 100, limit: 40), order_for(bo, run, "B", 100, limit: 45))
     c = order_for(cy, run, "C", 200)
     expect line_of(admin, run) == "100 sheets: B $33.33, C $66.67, A waits (limit)"
-    set_price(admin, run, 1.50)
+    edit_run(admin, run, it => { it.price = 1.50 })
     expect line_of(admin, run) == "67 sheets: C $100.50, A waits (limit), B waits (limit)"
     expect ann.send(Server.dogs.remove(Seen.of(OwnDog { id: a, card: Card { name: "A" } }))) fails e
       and e.message == "Withdraw A's order from Spring first."

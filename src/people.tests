@@ -1,29 +1,10 @@
-import test_tabs { open_tab }
-import server/scenarios { TestClient, anonymous, checkpoint, stored_rows }
-import ./account { joined, mailed_code, signed_in }
-import ./main { only_winner, play }
-import ./people
+import test_tabs
+import server/scenarios { anonymous, checkpoint, stored_rows }
+import ./main { play }
 import ./reset
-import ./roles { Role }
-
-// Returns someone whom the admin has invited, and their account's id.
-pub fn invited(name: Str, role: Role = :handler) -> (TestClient, Text) {
-  (id, code) = send_invitation(signed_in("admin"), name, role)
-  anonymous().send(Server.reset.set_password(code, "a-password"))
-  (signed_in(name), id)
-}
-
-// Returns the id of someone who hasn't accepted yet, and the code in their link.
-pub fn send_invitation(staff: TestClient, name: Str, role: Role = :handler) -> (Text, Text) {
-  since = checkpoint()
-  staff.send(Server.people.invite(name, "{name}@example.com", role))
-  (id_of(staff, name), mailed_code(name, since))
-}
-
-pub fn id_of(staff: TestClient, name: Str) -> Text {
-  everyone = staff.send(Server.people.list())
-  copy (everyone.first_where(it => it.email == "{name}@example.com") else panic("not listed")).id
-}
+import ./helpers/accounts { id_of, invited, joined, names_on_list, send_invitation, signed_in }
+import ./helpers/inbox { mailed_code }
+import ./helpers/races { only_winner }
 
 test "an admin invites a coordinator, demotes them, and disables them" with scenarios, test_tabs {
   play(() => {
@@ -90,10 +71,6 @@ test "of two admins who disable or demote each other at once, one is left" with 
 }
 
 // ## Invitations
-
-pub fn names_on_list(staff: TestClient) -> List<Text> {
-  staff.send(Server.people.list()).map(person => person.name).sorted()
-}
 
 test "withdrawing an invitation ends its link, forgets the name and frees the address"
     with scenarios, test_tabs {

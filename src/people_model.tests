@@ -1,11 +1,11 @@
 // Plays generated changes to people's accounts on the server and on a plain model of NOTES.md.
 import server/scenarios { Reply, TestClient, anonymous, checkpoint, kill, start, wait }
-import ./account { mailed_code, signed_in }
-import ./invitations { link_works }
 import ./main { play }
-import ./people { id_of }
+import ./people
 import ./reset
 import ./roles { Role }
+import ./helpers/accounts { id_of, link_works, signed_in }
+import ./helpers/inbox { mailed_code }
 
 type Who = admin | ann | bo | cy | di | ed
 type Action = invite(Role) | set_role(Role) | disable | enable | withdraw | accept

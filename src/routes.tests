@@ -1,19 +1,20 @@
 // Plays generated steps on the server and on a plain model of NOTES.md. The saved rules would all
 // hold if a fair request were refused, or the wrong amount were saved, and this would notice.
 import calls { Edit, Seen }
-import server/scenarios { Reply, TestClient, checkpoint, kill, start, wait }
+import server/scenarios { Reply, TestClient, checkpoint, kill, start }
 import ../share/cards { Card, DogName }
-import ../share/costs { Money, Price, Rates, Shipping, model_shipping }
+import ../share/costs { Money, Price, Rates, Shipping }
+import ../share/models { letter, model_letters, model_shares, model_shipping }
 import ../share/planning { Quantity }
 import ../share/run_details { RunDetails }
-import ../share/waiting { Limit, Terms, letter, model_letters, model_shares }
-import ./account { joined, signed_in }
-import ./dogs { OwnDog, add_dog }
+import ../share/waiting { Limit, Terms }
+import ./dogs { OwnDog }
 import ./main { play }
-import ./notices { news_for }
-import ./orders { Preview, terms }
-import ./runs { open_run }
+import ./orders { Preview }
 import ./shown_run { ShownRun }
+import ./helpers/accounts { joined, signed_in }
+import ./helpers/inbox { news_for }
+import ./helpers/set_up { add_dog, open_run, terms }
 
 type Person = ann | bo | admin
 

@@ -1,48 +1,16 @@
 import test_tabs { css }
 import time
-import server/scenarios { TestClient, becomes_true, power_loss, start, wait }
+import server/scenarios { becomes_true, power_loss, start, wait }
 import ../share/cards { Card }
-import ../share/costs { Price, Shipping }
-import ../share/planning { Capacity }
-import ../share/run_details { Title }
-import ./account { joined, signed_in }
-import ./dogs { OwnDog, add_dog }
-import ./main { only_winner, play, race }
-import ./orders { layout_of, order_for, terms }
-import ./people { invited }
-import ./shown_run { Team, rows, team_with_orders }
+import ./dogs { OwnDog }
+import ./main { play }
+import ./orders
+import ./helpers/accounts { invited, joined, signed_in }
+import ./helpers/races { only_winner, race }
+import ./helpers/read_back { layout_of, rows }
+import ./helpers/set_up { Team, add_dog, close_run, open_run, order_for, team_with_orders, terms }
 
 with scenarios
-
-// Returns the id of a new run.
-pub fn open_run(
-  coordinator: TestClient,
-  capacity: Capacity,
-  price: Price = 3.25,
-  title: Title = "Spring",
-  shipping: Shipping? = none,
-) -> Text {
-  coordinator.send(Server.runs.open(RunDetails { title, capacity, price, shipping }))
-}
-
-pub fn close_run(coordinator: TestClient, id: Str, next_id: Text? = none) {
-  coordinator.send(Server.runs.close(Seen.of(coordinator.send(Server.runs.one(id))), next_id))
-}
-
-pub fn set_spaces(coordinator: TestClient, id: Str, capacity: Capacity) {
-  was = coordinator.send(Server.runs.one(id)).details
-  _ = coordinator.send(Server.runs.change(id, Edit.of(was, RunDetails { ..was, capacity })))
-}
-
-pub fn set_price(coordinator: TestClient, id: Str, price: Price) {
-  was = coordinator.send(Server.runs.one(id)).details
-  _ = coordinator.send(Server.runs.change(id, Edit.of(was, RunDetails { ..was, price })))
-}
-
-pub fn set_shipping(coordinator: TestClient, id: Str, shipping: Shipping?) {
-  was = coordinator.send(Server.runs.one(id)).details
-  _ = coordinator.send(Server.runs.change(id, Edit.of(was, RunDetails { ..was, shipping })))
-}
 
 test "a coordinator opens a run, edits it and deletes it" with test_tabs {
   play(() => {

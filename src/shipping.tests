@@ -6,16 +6,15 @@ import ../share/cards { Card }
 import ../share/costs { Shipping }
 import ../share/planning { Plan }
 import ../share/run_details { RunDetails }
-import ./account { joined, signed_in }
-import ./closing { closing_news }
-import ./dogs { add_dog }
-import ./main { only_winner, play }
-import ./notices { news_for }
-import ./orders { line_of, order_for, terms }
-import ./people { invited }
-import ./runs { close_run, open_run, set_shipping }
+import ./main { play }
+import ./orders
+import ./runs
 import ./saved_run { Closing, Order, Run }
-import ./shown_run { figures, rows }
+import ./helpers/accounts { invited, joined, signed_in }
+import ./helpers/inbox { closing_news, news_for }
+import ./helpers/races { only_winner }
+import ./helpers/read_back { figures, line_of, rows }
+import ./helpers/set_up { add_dog, close_run, edit_run, open_run, order_for, terms }
 
 with scenarios, test_tabs
 
@@ -170,10 +169,10 @@ test "a charge that takes an order past its limit sets it aside, and its handler
     (run, since) = (open_run(admin, 2, price: 1), checkpoint())
     _ = order_for(ann, run, "A", 100, limit: 55)
     b = order_for(bo, run, "B", 100)
-    set_shipping(admin, run, 10)
+    edit_run(admin, run, it => { it.shipping = 10 })
     expect line_of(admin, run) == "100 sheets: A $55.00, B $55.00"
 
-    set_shipping(admin, run, 10.01)
+    edit_run(admin, run, it => { it.shipping = 10.01 })
     expect line_of(admin, run) == "50 sheets: B $60.01, A waits (limit)"
     expect news_for("ann", since)
       == ["Spring has changed, and A's order is now waiting because of its limit."]
@@ -242,7 +241,7 @@ test "a closing is refused if the charge has changed, and the next one outlasts 
     run = run_of_three(admin, joined("ann"))
     office = admin.open_tab("/runs/{run}")
     office.click("Close run")
-    set_shipping(cora, run, 15)
+    edit_run(cora, run, it => { it.shipping = 15 })
     wait(15s)
     office.click("Close for good")
     expect office.has_text(css("body"), "The run has just changed, so it's still open.")
@@ -252,7 +251,8 @@ test "a closing is refused if the charge has changed, and the next one outlasts 
     office.click("Close for good")
     as_closed = "$187.80: A $143.24 [5.00], B $32.65 [5.00], C $11.91 [5.00]"
     expect bill_of(admin, run) == as_closed
-    expect set_shipping(cora, run, 12) fails e and e.message.contains("has been closed")
+    expect edit_run(cora, run, it => { it.shipping = 12 }) fails e
+      and e.message.contains("has been closed")
     kill()
     start([])
     expect bill_of(admin, run) == as_closed
@@ -277,7 +277,8 @@ test "of a closing and a new charge at the same moment, just one goes through" {
 test "a handler can't change the charge" {
   play(() => {
     Spring { admin, ann, run, .. } = full_spring()
-    expect set_shipping(ann, run, each(none, some(Shipping(1)))) fails e and e.kind is :forbidden
+    expect edit_run(ann, run, it => { it.shipping = each(none, some(Shipping(1))) }) fails e
+      and e.kind is :forbidden
     expect admin.send(Server.runs.one(run)).details.shipping == 9
   })
 }

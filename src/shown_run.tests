@@ -1,42 +1,17 @@
 // These read back what a run's screen shows, and compare it with answers worked out by hand.
 import random
 import test_tabs { BrowserTab, css }
-import server/scenarios { TestClient }
-import ../share/cards { Breed, Card, DogName, Motto }
-import ./account { joined, signed_in }
-import ./main { play }
-import ./orders { order_for, terms }
-import ./runs { close_run, open_run, set_spaces }
+import server/scenarios
+import ../share/cards { Breed, DogName, Motto }
 import ./dogs
+import ./main { play }
+import ./orders
+import ./runs
+import ./helpers/accounts { joined, signed_in }
+import ./helpers/read_back { cards_on_sheet, figures, rows }
+import ./helpers/set_up { close_run, edit_run, open_run, order_for, team_with_orders, terms }
 
 with scenarios, test_tabs
-
-pub data Team {
-  admin: TestClient,
-  ann: TestClient,
-  bo: TestClient,
-  run: Text,
-  rex: Text,
-  pip: Text,
-}
-
-// Ten spaces at $3.25 a sheet. Ann orders 100 for Rex and 30 for Ada, and Bo 50 for Pip.
-pub fn team_with_orders() -> Team {
-  (admin, ann, bo) = (signed_in("admin"), joined("ann"), joined("bo"))
-  run = open_run(admin, 10)
-  (rex, pip) = (order_for(ann, run, "Rex", 100), order_for(bo, run, "Pip", 50))
-  _ = order_for(ann, run, "Ada", 30)
-  Team { admin, ann, bo, run, rex, pip }
-}
-
-pub fn figures(tab: BrowserTab) -> Text { tab.texts(css(".stats dd")).join(" | ") }
-
-pub fn rows(tab: BrowserTab, table_id: Str) -> List<Text> {
-  cells = tab.texts(css("#{table_id} tbody td"))
-  cells.chunks(tab.count(css("#{table_id} thead th"))).map(row => row.join(" | "))
-}
-
-pub fn cards_on_sheet(tab: BrowserTab) -> Text { tab.texts(css(".sheet .name")).join(" ") }
 
 test "the totals, the sheet and each dog's row are right" {
   play(() => {
@@ -69,7 +44,7 @@ test "a run with no orders shows its empty spaces" {
 test "a full sheet says that it's full" {
   play(() => {
     team = team_with_orders()
-    set_spaces(team.admin, team.run, 3)
+    edit_run(team.admin, team.run, it => { it.capacity = 3 })
     expect figures(team.bo.open_tab("/runs/{team.run}")).contains("| 3 | the sheet is full |")
   })
 }
