@@ -1,203 +1,70 @@
-// Closing a run in which orders wait.
+// Closing a run. moving.tests has what becomes of its waiting orders, and notices.tests its mail.
 import calls { Edit, Seen }
 import test_tabs { css }
-import server/scenarios { TestClient, checkpoint, wait }
+import server/scenarios { becomes_true, power_loss, start, wait }
 import ../share/cards { Card }
 import ../share/run_details { RunDetails, Title }
 import ./dogs { OwnDog }
-import ./handouts { HandoutId }
 import ./main { play }
 import ./orders
 import ./runs
-import ./helpers/accounts { invited, joined, signed_in }
-import ./helpers/inbox { closing_news, mail_to, news_for }
-import ./helpers/races { only_winner }
-import ./helpers/read_back { line_of, rows }
-import ./helpers/set_up { close_run, edit_run, open_run, order_for, terms }
+import ./helpers/accounts { signed_in }
+import ./helpers/races { only_winner, race }
+import ./helpers/read_back { layout_of }
+import ./helpers/set_up { Team, add_dog, close_run, open_run, order_for, team_with_orders, terms }
 
 with scenarios
 
-data Seasons {
-  admin: TestClient,
-  cy: TestClient,
-  cy_id: Text,
-  di: TestClient,
-  spring: Text,
-  summer: Text,
-  c: Text,
-  d: Text,
-}
-
-const spring_as_it_was =
-  "100 sheets: A $50.00, B $50.00, C waits (full_sheet), D waits (full_sheet)"
-
-const summer_as_it_was = "100 sheets: E $66.67, D $133.33"
-const summer_with_c = "100 sheets: E $57.14, D $114.29, C $28.57"
-const to_summer = "Summer (4 cards to a sheet, at $2.00 a sheet)"
-
-// C and D wait in Spring, and D has an order in Summer too.
-fn two_seasons() -> Seasons {
-  (admin, (cy, cy_id), di) = (signed_in("admin"), invited("cy"), joined("di"))
-  (spring, summer) = (open_run(admin, 2, price: 1), open_run(admin, 4, price: 2, title: "Summer"))
-  _ = (order_for(joined("ann"), spring, "A", 100), order_for(joined("bo"), spring, "B", 100))
-  (c, d) = (order_for(cy, spring, "C", 50, limit: 30), order_for(di, spring, "D", 100))
-  _ = order_for(joined("ed"), summer, "E", 100)
-  di.send(Server.orders.place(summer, d, terms(200)))
-  Seasons { admin, cy, cy_id, di, spring, summer, c, d }
-}
-
-test "a coordinator moves the waiting orders to another run, and each handler is told"
-    with test_tabs {
+test "a coordinator closes a run, and a handler's form turns into their receipt" with test_tabs {
   play(() => {
-    (Seasons { admin, cy, cy_id, spring, summer, .. }, since) = (two_seasons(), checkpoint())
-    office = admin.open_tab("/runs/{spring}")
+    team = team_with_orders()
+    (office, ann) = (team.admin.open_tab("/runs/{team.run}"), team.ann.open_tab("/runs/{team.run}"))
+    expect not ann.is_visible("Close run")
     office.click("Close run")
-    expect office.has_text(css("dialog"), "2 orders are waiting, and won't be printed.")
-    expect office.texts(css("dialog option")) == ["No run (they end)", to_summer]
-    office.type("Move waiting orders to", to_summer)
+    expect office.has_text(css("dialog"), "That's 20 sheets for 3 dogs, at $65.00.")
     office.click("Close for good")
+    expect ["Close run", "Edit run", "Remove Rex's order"].all(it => not office.is_visible(it))
 
-    expect line_of(admin, spring) == "100 sheets: A $50.00, B $50.00"
-    expect rows(office, "handouts").map(row => row.words().list()[0]) == ["ann", "bo"]
-    expect not office.is_visible("Waiting list")
-    expect line_of(admin, summer) == summer_with_c
-    expect admin.send(Server.runs.one(summer)).lines.map(line => terms(line.ordered, line.limit))
-      == [terms(100), terms(200), terms(50, 30)]
-    expect closing_news("ann", since) == ["A gets 100 (0 extra) for $50.00."]
-    expect closing_news("cy", since) == [
-      "C's order was waiting, and wasn't printed. It has moved to Summer, at the end of the line.",
-    ]
-    expect closing_news("di", since) == [
-      "D's order was waiting, and wasn't printed. You owe nothing for it, and the order that's already in Summer was kept.",
-    ]
-    expect closing_news("ed", since).is_empty()
-
-    // Someone who only waited has nothing to pay or collect.
-    expect cy.open_tab("/runs/{spring}")
-      .is_visible("You have no cards in this run, and nothing to pay.")
-    expect admin.send(
-      Server.handouts.set_paid(HandoutId { run_id: spring, handler_id: cy_id }, true)
-    ) fails e and e.kind is :not_found
+    expect becomes_true(15s, () => ann.is_visible("Closed Mar 1, 2027"))
+    expect ann.texts(css("aside li")) == ["Rex 100 cards (no extra)", "Ada 40 cards (10 extra)"]
+    expect ann.is_visible("You get 140 cards (10 extra) for $46.94.")
+    expect not ann.is_visible("Update Rex's order")
+    expect office.is_visible("You didn't order in this run.")
   })
 }
 
-test "a closing is refused if a limit changes or the chosen run closes, and with no run the orders end"
-    with test_tabs {
+test "a handler can't close a run, and nobody can close an empty one" {
   play(() => {
-    (Seasons { admin, cy, spring, summer, c, .. }, (cora, _)) =
-      (two_seasons(), invited("cora", :coordinator))
-    (office, since) = (admin.open_tab("/runs/{spring}"), checkpoint())
-    office.click("Close run")
-    _ = cy.send(Server.orders.change(spring, c, Edit.of(terms(50, 30), terms(50, 35))))
-    wait(15s)
-    office.click("Close for good")
-    expect office.has_text(css("body"), "The run has just changed, so it's still open.")
-
-    office.click("Close run")
-    office.type("Move waiting orders to", to_summer)
-    close_run(cora, summer)
-    wait(15s)
-    office.click("Close for good")
-    expect office.has_text(css("body"), "The run that you chose is no longer open")
-    expect line_of(admin, spring) == spring_as_it_was and line_of(admin, summer) == summer_as_it_was
-    wait(1m)
-    expect not since.outgoing_calls("MAIL").any(sent => sent.body.contains("Spring"))
-
-    since_refusals = checkpoint()
-    office.click("Close run")
-    expect office.has_text(css("dialog"), "No other run is open, so waiting orders will end.")
-    office.click("Close for good")
-    for (name, dog) in [("cy", "C"), ("di", "D")] {
-      expect closing_news(name, since_refusals)
-        == ["{dog}'s order was waiting, and wasn't printed. You owe nothing for it."]
-    }
-
-    cy.send(Server.dogs.remove(Seen.of(OwnDog { id: c, card: Card { name: "C" } })))
+    team = team_with_orders()
+    expect close_run(team.ann, team.run) fails e and e.kind is :forbidden
+    expect close_run(team.admin, open_run(team.admin, 4)) fails e
+      and e.message == "There's nothing to print yet."
   })
 }
 
-test "a closing is refused if a waiting order has changed, come or gone" {
+test "once a run is closed, no edit or power cut changes it" {
   play(() => {
-    Seasons { admin, di, spring, d, .. } = two_seasons()
-    closing = Server.runs.close(Seen.of(admin.send(Server.runs.one(spring))))
-    match each(0..4) {
-      0 => _ = di.send(Server.orders.change(spring, d, Edit.of(terms(100), terms(101))))
-      1 => _ = di.send(Server.dogs.change(d, Edit.of(Card { name: "D" }, Card { name: "Dot" })))
-      2 => _ = order_for(di, spring, "F", 1)
-      else => di.send(Server.orders.withdraw(spring, d, Seen.of(100)))
-    }
-
-    expect admin.send(closing) fails e and e.message.starts_with("The run has just changed")
-  })
-}
-
-test "waiting orders can't move to the run that's closing, or to one that has been deleted" {
-  play(() => {
-    Seasons { admin, spring, .. } = two_seasons()
-    fall = admin.send(Server.runs.one(open_run(admin, 4)))
-    admin.send(Server.runs.delete(fall.id, Seen.of(fall.details)))
-    expect close_run(admin, spring, each(spring, fall.id)) fails e
-      and e.message.contains("no longer open")
-    expect line_of(admin, spring) == spring_as_it_was
-  })
-}
-
-test "one closing mail covers all of a handler's orders, and only those with cards get the note" {
-  play(() => {
-    (admin, ann, bo) = (signed_in("admin"), joined("ann"), joined("bo"))
-    run = admin.send(Server.runs.open(RunDetails {
-      title: "Spring",
-      capacity: 1,
-      price: 1,
-      note: "Pay Cora.",
-    }))
-
-    _ = (
-      order_for(ann, run, "Rex", 10),
-      order_for(ann, run, "Ada", 5),
-      order_for(bo, run, "Pip", 5),
-    )
-    since = checkpoint()
+    Team { admin, ann, run, rex, .. } = team_with_orders()
     close_run(admin, run)
-    expect closing_news("ann", since) == [
-      "Rex gets 10 (0 extra) for $10.00. | Ada's order was waiting, and wasn't printed. You owe nothing for it.",
+    as_closed = ann.send(Server.runs.one(run))
+    was = as_closed.details
+    refusals = [
+      ann.post_call(Server.orders.place(run, add_dog(ann, "Moss"), terms(5))),
+      ann.post_call(Server.orders.change(run, rex, Edit.of(terms(100), terms(500)))),
+      ann.post_call(Server.orders.withdraw(run, rex, Seen.of(100))),
+      admin.post_call(Server.orders.withdraw(run, rex, Seen.of(100))),
+      admin.post_call(Server.runs.change(run, Edit.of(was, RunDetails { ..was, capacity: 20 }))),
+      admin.post_call(Server.runs.close(Seen.of(as_closed))),
+      admin.post_call(Server.runs.delete(run, Seen.of(was))),
     ]
-    expect ["ann", "bo"].map(name => mail_to(name, since)[0].contains("Pay Cora.")) == [true, false]
-  })
-}
+    expect refusals.all(reply => reply.contains("Spring has been closed"))
 
-test "a moved order can take another off the sheet, and is a new order that can be mailed about again" {
-  play(() => {
-    (admin, ann, bo) = (signed_in("admin"), joined("ann"), joined("bo"))
-    (spring, summer) =
-      (open_run(admin, 2, price: 1), open_run(admin, 3, price: 0.10, title: "Summer"))
-    _ = (order_for(admin, spring, "Elf", 100), order_for(ann, spring, "Rex", 100, limit: 50))
-    _ = order_for(bo, summer, "Pip", 300, limit: 10)
-    since = checkpoint()
-    edit_run(admin, spring, it => { it.price = 2 })
-    close_run(admin, spring, summer)
-    expect line_of(admin, summer) == "34 sheets: Rex $3.40, Pip waits (limit)"
-    expect news_for("bo", since)
-      == ["Summer has changed, and Pip's order is now waiting because of its limit."]
-
-    edit_run(admin, summer, it => { it.price = 2 })
-    expect news_for("ann", since).sorted() == [
-      "Spring has changed, and Rex's order is now waiting because of its limit.",
-      "Spring has closed, and is going to the printer.",
-      "Summer has changed, and Rex's order is now waiting because of its limit.",
-    ]
-  })
-}
-
-test "of two closings that race, the one that moves orders into the other never loses them" {
-  play(() => {
-    Seasons { admin, spring, summer, .. } = two_seasons()
-    winner = only_winner([
-      admin.new_call(Server.runs.close(Seen.of(admin.send(Server.runs.one(spring))), summer)),
-      admin.new_call(Server.runs.close(Seen.of(admin.send(Server.runs.one(summer))))),
-    ])
-    expect line_of(admin, summer) == [summer_with_c, summer_as_it_was][winner]
-    expect (line_of(admin, spring) == spring_as_it_was) == (winner == 1)
+    card = ann.send(Server.dogs.change(rex, Edit.of(Card { name: "Rex" }, Card { name: "Mud" })))
+    ann.send(Server.dogs.remove(Seen.of(OwnDog { id: rex, card })))
+    power_loss()
+    start([])
+    expect ann.send(Server.runs.one(run)) == as_closed
+    expect layout_of(ann, run) == "20 sheets: Rex 5 +0, Pip 3 +10, Ada 2 +10"
   })
 }
 
@@ -210,5 +77,45 @@ test "the question before closing fits a phone, even with the longest titles" wi
     office.resize(320, 700)
     office.click("Close run")
     expect not office.overflows_horizontally(css("dialog"))
+  })
+}
+
+// ## Nothing is printed unseen
+
+test "an order that arrives while the coordinator is being asked stops the closing" with test_tabs {
+  play(() => {
+    team = team_with_orders()
+    office = team.admin.open_tab("/runs/{team.run}")
+    office.click("Close run")
+    _ = order_for(team.bo, team.run, "Moss", 5_000)
+    wait(15s)
+    office.click("Close for good")
+    expect office.has_text(css("body"), "The run has just changed, so it's still open.")
+    expect team.bo.send(Server.runs.one(team.run)).closed_at is none
+  })
+}
+
+test "of a closing and an edit at the same moment, just one goes through" {
+  play(() => {
+    Team { admin, ann, run, rex, .. } = team_with_orders()
+    closing = admin.new_call(Server.runs.close(Seen.of(admin.send(Server.runs.one(run)))))
+    editing = ann.new_call(Server.orders.change(run, rex, Edit.of(terms(100), terms(80))))
+    is_closed = only_winner([closing, editing]) == 0
+    after = ann.send(Server.runs.one(run))
+    expect is_closed == (after.closed_at is not none)
+    expect after.sheets == (if is_closed { 20 } else { 17 })
+  })
+}
+
+test "a card that's edited as its run closes is never printed unseen" {
+  play(() => {
+    Team { admin, ann, run, rex, .. } = team_with_orders()
+    closing = admin.new_call(Server.runs.close(Seen.of(admin.send(Server.runs.one(run)))))
+    renaming = Server.dogs.change(rex, Edit.of(Card { name: "Rex" }, Card { name: "Mud" }))
+    replies = race([closing, ann.new_call(renaming)])
+    (is_closed, after) = (replies[0].status() == 200, ann.send(Server.runs.one(run)))
+    expect replies[1].status() == 200 and (is_closed or replies[0].contains("has just changed"))
+    expect is_closed == (after.closed_at is not none)
+    expect after.lines[0].card.name == (if is_closed { "Rex" } else { "Mud" })
   })
 }

@@ -1,3 +1,4 @@
+// The mail that tells a handler about a closing, a removed order, or an order that has to wait.
 import calls { Edit, Seen }
 import server/scenarios { checkpoint, kill, start, wait }
 import ../share/cards { DogName }
@@ -9,7 +10,7 @@ import ./orders
 import ./people
 import ./runs
 import ./helpers/accounts { invited, joined, signed_in }
-import ./helpers/inbox { mail_to, news_for }
+import ./helpers/inbox { closing_news, mail_to, news_for }
 import ./helpers/races { race }
 import ./helpers/set_up { close_run, edit_run, open_run, order_for, team_with_orders, terms }
 
@@ -32,6 +33,30 @@ test "closing mails each handler their own cards and share, even after a crash" 
     ]
     expect mail_to("bo", since)[0].contains("Pip gets 60 (10 extra) for $18.06.")
     expect mail_to("admin", since).is_empty()
+  })
+}
+
+test "one closing mail covers all of a handler's orders, and only those with cards get the note" {
+  play(() => {
+    (admin, ann, bo) = (signed_in("admin"), joined("ann"), joined("bo"))
+    run = admin.send(Server.runs.open(RunDetails {
+      title: "Spring",
+      capacity: 1,
+      price: 1,
+      note: "Pay Cora.",
+    }))
+
+    _ = (
+      order_for(ann, run, "Rex", 10),
+      order_for(ann, run, "Ada", 5),
+      order_for(bo, run, "Pip", 5),
+    )
+    since = checkpoint()
+    close_run(admin, run)
+    expect closing_news("ann", since) == [
+      "Rex gets 10 (0 extra) for $10.00. | Ada's order was waiting, and wasn't printed. You owe nothing for it.",
+    ]
+    expect ["ann", "bo"].map(name => mail_to(name, since)[0].contains("Pay Cora.")) == [true, false]
   })
 }
 
