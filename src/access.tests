@@ -1,3 +1,4 @@
+// Searches of every route for a leak, a broken rule or a panic.
 import calls { Edit, Seen }
 import server/access_test { Customer }
 import server/request_search

@@ -1,3 +1,4 @@
+// Joining, signing in, and a user's own account.
 import test_tabs { open_tab }
 import server/scenarios { anonymous, checkpoint, wait }
 import ./main { play }

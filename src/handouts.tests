@@ -1,3 +1,4 @@
+// The list by handler, and its ticks for who has paid and who has their cards.
 import calls { Edit }
 import test_tabs { css }
 import server/scenarios { TestClient, checkpoint, wait }

@@ -1,4 +1,4 @@
-// What becomes of someone's invitations when they're disabled or demoted.
+// Withdrawing an invitation, and what becomes of it when its owner is disabled or demoted.
 import test_tabs { css }
 import server/rules
 import server/saved_state
@@ -12,9 +12,67 @@ import ./reset
 import ./roles { Role }
 import ./helpers/accounts { invited, joined, link_works, names_on_list, send_invitation, signed_in }
 import ./helpers/inbox { mailed_code }
-import ./helpers/races { race }
+import ./helpers/races { only_winner, race }
 
 with scenarios
+
+// ## Withdrawing
+
+test "withdrawing an invitation ends its link, forgets the name and frees the address"
+    with test_tabs {
+  play(() => {
+    (cora, _) = invited("cora", :coordinator)
+    (_, code) = send_invitation(cora, "ann")
+    office = cora.open_tab("/people")
+    office.click("Change ann@example.com")
+    office.click("Withdraw the invitation")
+    expect not office.is_visible("ann@example.com")
+    expect names_on_list(cora) == ["Admin", "cora"] and stored_rows("names").size == 2
+    expect anonymous().send(Server.reset.set_password(code, "a-password")) fails e
+      and e.kind is :invalid
+    expect joined("ann").send(Server.account.my_name()) == "ann"
+  })
+}
+
+test "an invitation that has been accepted can't be withdrawn, or sent again under another name" {
+  play(() => {
+    (admin, (ann, id)) = (signed_in("admin"), invited("ann"))
+    expect admin.send(Server.people.withdraw(id)) fails e and e.code == "in_use"
+    expect admin.send(Server.people.invite("Mud", "ann@example.com", :admin)) fails e
+      and e.code == "taken"
+    expect ann.send(Server.account.my_name()) == "ann"
+      and not ann.send(Server.account.is_coordinator())
+  })
+}
+
+test "nobody withdraws or replaces an invitation unless they outrank it" {
+  play(() => {
+    (admin, ann, (cora, _)) = (signed_in("admin"), joined("ann"), invited("cora", :coordinator))
+    ((bo_id, _), (cy_id, cys_code)) =
+      (send_invitation(admin, "bo"), send_invitation(admin, "cy", :coordinator))
+    expect ann.send(Server.people.withdraw(bo_id)) fails e and e.kind is :forbidden
+    expect cora.send(Server.people.withdraw(cy_id)) fails e and e.kind is :forbidden
+    expect cora.send(Server.people.invite("Mud", "cy@example.com", :handler)) fails e
+      and e.kind is :forbidden
+
+    expect names_on_list(admin) == ["Admin", "ann", "bo", "cora", "cy"]
+    anonymous().send(Server.reset.set_password(cys_code, "a-password"))
+    expect signed_in("cy").send(Server.account.is_coordinator())
+  })
+}
+
+test "an admin can withdraw an invitation to any role" {
+  play(() => {
+    admin = signed_in("admin")
+    for role in Role.all {
+      admin.send(Server.people.withdraw(send_invitation(admin, "new-{role.name}", role).0))
+    }
+
+    expect names_on_list(admin) == ["Admin"]
+  })
+}
+
+// ## When its owner is disabled or demoted
 
 test "a disabled admin's invitations end for good, and their addresses are free" with test_tabs {
   play(() => {
@@ -147,6 +205,19 @@ test "an invitation with no known sender is nobody's, until it's resent or its r
 }
 
 // ## Races and faults
+
+test "an invitation that's accepted as it's withdrawn leaves a whole account, or none" {
+  play(() => {
+    admin = signed_in("admin")
+    (id, code) = send_invitation(admin, "ann")
+    accepting = anonymous().new_call(Server.reset.set_password(code, "a-password"))
+    if only_winner([accepting, admin.new_call(Server.people.withdraw(id))]) == 0 {
+      expect signed_in("ann").send(Server.account.my_name()) == "ann"
+    } else {
+      expect names_on_list(admin) == ["Admin"] and stored_rows("names").size == 1
+    }
+  })
+}
 
 fn removal_of(id: Str, admin: TestClient) -> Call {
   if each(false, true) {

@@ -1,3 +1,4 @@
+// Replacing a forgotten password.
 import test_tabs { open_tab }
 import server/scenarios { anonymous, checkpoint }
 import ./account

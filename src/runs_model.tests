@@ -11,6 +11,7 @@ import ../share/waiting { Limit, Terms }
 import ./dogs { OwnDog }
 import ./main { play }
 import ./orders { Preview }
+import ./runs
 import ./shown_run { ShownRun }
 import ./helpers/accounts { joined, signed_in }
 import ./helpers/inbox { news_for }
