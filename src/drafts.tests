@@ -42,6 +42,21 @@ test "a card that's being designed comes back whole, with no notice" {
   })
 }
 
+test "Cancel drops a new card, and leaving by links brings it back with a notice" {
+  play(() => {
+    tab = joined("ann").open_tab("/dogs")
+    tab.click("Add a dog")
+    tab.type("Name", "Juno")
+    for target in ["black", "Cancel", "Add a dog"] { tab.click(target) }
+    expect design_in(tab) == " |  |  | golden | floppy | plain | teal | Your dog"
+
+    tab.type("Name", "Juno")
+    for target in ["black", "spots", "Account", "My dogs", "Add a dog"] { tab.click(target) }
+    expect design_in(tab) == "Juno |  |  | black | floppy | spots | teal | Juno"
+    expect tab.has_text(css("body"), "What you had typed here has been put back.")
+  })
+}
+
 // A tab's `screen` includes what its fields hold, and which of its choices are on.
 test "whatever is entered in an editor is as it was after a reload or Back" {
   set_time_limit(3m)

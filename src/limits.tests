@@ -126,6 +126,21 @@ test "a coordinator sees every limit, and the waiting orders in line, and can re
   })
 }
 
+test "a closed run still shows its limits to a coordinator, and not to a handler" with test_tabs {
+  play(() => {
+    (admin, bo) = (signed_in("admin"), joined("bo"))
+    run = open_run(admin, 2, price: 1)
+    _ = (order_for(joined("ann"), run, "Rex", 100, limit: 60), order_for(bo, run, "Pip", 100))
+    close_run(admin, run)
+    (office, tab) = (admin.open_tab("/runs/{run}"), bo.open_tab("/runs/{run}"))
+    expect office.texts(css("#lines thead th"))
+      == ["Dog", "Handler", "Ordered", "Spaces", "Gets", "Extra", "Share", "Limit"]
+    expect office.texts(css("#lines tbody td:last-child")) == ["$60.00", "None"]
+    expect tab.texts(css("#lines thead th"))
+      == ["Dog", "Ordered", "Spaces", "Gets", "Extra", "Share"]
+  })
+}
+
 test "a handler sees how many wait, and nothing of anyone else's limit or waiting order"
     with test_tabs {
   play(() => {

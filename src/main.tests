@@ -4,12 +4,14 @@ import server/scenarios
 import ./helpers/accounts { joined }  // so that stet eval has it
 
 // Starts the server and runs a scene.
-pub fn play(scene: fn()) {
+pub fn play(scene: fn()) { play_with(mail_from: "app@example.com", scene) }
+
+pub fn play_with(mail_from: Str, scene: fn()) {
   settings: [Str] = [
     "ADMIN_EMAIL=admin@example.com",
     "ADMIN_PASSWORD=a-password",
     "SMTP={scenarios.mail_relay_address("smtp")}",
-    "MAIL_FROM=app@example.com",
+    "MAIL_FROM={mail_from}",
     "SITE_URL=https://app.example",
   ]
 

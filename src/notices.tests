@@ -10,8 +10,9 @@ import ./orders
 import ./people
 import ./runs
 import ./helpers/accounts { invited, joined, signed_in }
-import ./helpers/inbox { closing_news, mail_to, news_for }
+import ./helpers/inbox { closing_news, mail_to, news_for, subjects_for }
 import ./helpers/races { race }
+import ./helpers/read_back { line_of }
 import ./helpers/set_up { close_run, edit_run, open_run, order_for, team_with_orders, terms }
 
 with scenarios
@@ -87,6 +88,23 @@ test "a handler is told when a coordinator removes their order, but not when the
     expect mail_to("bo", since).map(text => text.lines()[0])
       == ["A coordinator has removed Pip's order from Spring."]
     expect mail_to("ann", since).is_empty()
+  })
+}
+
+test "each kind of mail has its own subject" {
+  play(() => {
+    (admin, ann, bo, cy) = (signed_in("admin"), joined("ann"), joined("bo"), joined("cy"))
+    (run, since) = (open_run(admin, 3, price: 1), checkpoint())
+    (_, moss) = (order_for(ann, run, "Rex", 100), order_for(cy, run, "Moss", 100))
+    _ = order_for(bo, run, "Pip", 100, limit: 40)
+    admin.send(Server.orders.withdraw(run, moss, Seen.of(100)))
+    expect line_of(admin, run) == "34 sheets: Rex $34.00, Pip waits (limit)"
+    close_run(admin, run)
+    wait(1m)
+    expect since.outgoing_calls("MAIL").size == 4
+    expect subjects_for("cy", since) == ["An order of yours was removed"]
+    expect subjects_for("ann", since) == ["Your cards from Spring"]
+    expect subjects_for("bo", since) == ["An order of yours is waiting", "Spring has closed"]
   })
 }
 

@@ -3,9 +3,10 @@ import test_tabs { css }
 import time
 import server/scenarios { wait }
 import ./main { play }
+import ./orders
 import ./helpers/accounts { invited, joined, signed_in }
 import ./helpers/read_back { rows }
-import ./helpers/set_up { close_run, open_run, order_for, team_with_orders }
+import ./helpers/set_up { add_dog, close_run, open_run, order_for, team_with_orders, terms }
 
 with scenarios
 
@@ -116,6 +117,23 @@ test "the first screen sums up each run, and the handler's own part in it" with 
     expect ann.is_visible("So far: 1 dog, 3 sheets, and room for 3 more.")
     expect ann.is_visible("Order cards") and ann.count(css(".small-card")) == 4
     expect bo.is_visible("You get 12 cards (2 extra) for $9.75.")
+  })
+}
+
+test "the closed runs are listed 25 to a page" with test_tabs {
+  play(() => {
+    admin = signed_in("admin")
+    rex = add_dog(admin, "Rex")
+    for _ in 0..30 {
+      run = open_run(admin, 1)
+      admin.send(Server.orders.place(run, rex, terms(1)))
+      close_run(admin, run)
+    }
+
+    tab = admin.open_tab("/")
+    expect rows(tab, "closed").size == 25 and tab.is_visible("1–25 of 30")
+    tab.click("Next page")
+    expect rows(tab, "closed").size == 5 and tab.is_visible("26–30 of 30")
   })
 }
 

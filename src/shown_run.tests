@@ -38,6 +38,20 @@ test "a run with no orders shows its empty spaces" {
   })
 }
 
+test "the words under the sheet follow it from no orders to one sheet" {
+  play(() => {
+    (ann, run) = (joined("ann"), open_run(signed_in("admin"), 10))
+    tab = ann.open_tab("/runs/{run}")
+    expect tab.texts(css("figcaption")) == ["The sheet fills up as orders come in."]
+
+    _ = (order_for(ann, run, "Rex", 1), order_for(joined("bo"), run, "Pip", 4))
+    tab.reload()
+    expect tab.texts(css("figcaption")) == ["One sheet fills every order."]
+    expect rows(tab, "lines")
+      == ["Rex Yours | 1 | 2 | 2 | 1 | $0.65", "Pip | 4 | 8 | 8 | 4 | $2.60"]
+  })
+}
+
 test "a full sheet says that it's full" {
   play(() => {
     team = team_with_orders()

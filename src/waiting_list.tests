@@ -115,6 +115,31 @@ test "of two handlers who both see the last space, the slower is told that they'
   })
 }
 
+test "the question before withdrawing or removing an order goes by whether it waits"
+    with test_tabs {
+  play(() => {
+    (admin, ann) = (signed_in("admin"), joined("ann"))
+    run = open_run(admin, 1, price: 1)
+    _ = (order_for(ann, run, "Rex", 10), order_for(ann, run, "Ada", 5))
+    (tab, office) = (ann.open_tab("/runs/{run}"), admin.open_tab("/runs/{run}"))
+    for (dog, question) in [
+      ("Rex", "The other dogs will share Rex's spaces."),
+      ("Ada", "Ada won't be in line any more."),
+    ] {
+      tab.click("Withdraw {dog}'s order")
+      expect tab.texts(css("dialog p")) == [question]
+      tab.click("Cancel")
+    }
+
+    expect line_of(admin, run) == "10 sheets: Rex $10.00, Ada waits (full_sheet)"
+    office.click("Remove Ada's order")
+    expect office.texts(css("dialog p"))
+      == ["It was placed by ann (ann@example.com). Ada won't be in line any more."]
+    expect office.texts(css("section > h2"))
+      == ["Waiting list", "By handler", "Orders on the sheet"]
+  })
+}
+
 test "the first screen says that a handler's order waits, and offers others a place in line"
     with test_tabs {
   play(() => {
@@ -129,6 +154,28 @@ test "the first screen says that a handler's order waits, and offers others a pl
       "Ada's order is waiting because the sheet is full.",
     ]
     expect tab.is_visible("See your order") and joined("di").open_tab("/").is_visible("Order cards")
+  })
+}
+
+test "a line of 300 orders is offered to nobody else, until one is withdrawn" with test_tabs {
+  set_time_limit(3m)
+  play(() => {
+    (admin, ann, cy) = (signed_in("admin"), joined("ann"), joined("cy"))
+    (run, _) = (open_run(admin, 200), add_dog(cy, "Moss"))
+
+    // Nobody can have 300 dogs.
+    for _ in 0..150 { _ = order_for(admin, run, "Elf", 10) }
+    anns = List.filled_by(150, _ => order_for(ann, run, "Rex", 10))
+    tab = cy.open_tab("/")
+    expect tab.is_visible("100 orders are waiting.") and not tab.is_visible("Order cards")
+    tab.click("Spring")
+    expect tab.is_visible("There's no room for Moss, unless someone withdraws.")
+    expect tab.count(css("aside input")) == 0
+
+    ann.send(Server.orders.withdraw(run, anns[149], Seen.of(10)))
+    tab.visit("/")
+    tab.click("Order cards")
+    expect tab.is_visible("Cards for Moss")
   })
 }
 

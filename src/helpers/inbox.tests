@@ -5,6 +5,10 @@ pub fn mail_to(name: Str, since: Checkpoint) -> List<Text> {
   since.outgoing_calls("MAIL {name}@example.com").map(sent => sent.body)
 }
 
+pub fn subjects_for(name: Str, since: Checkpoint) -> List<Text> {
+  since.outgoing_calls("MAIL {name}@example.com").map(sent => sent.header("subject"))
+}
+
 // The first line of each mail.
 pub fn news_for(name: Str, since: Checkpoint) -> List<Text> {
   wait(1m)
