@@ -77,8 +77,8 @@ test "a limit that's set on one device isn't lost to an edit from another" {
     winner = only_winner(
       edits.map(now => ann.new_call(Server.orders.change(run, rex, Edit.of(terms(100), now))))
     )
-    line = copy ann.send(Server.runs.one(run)).lines[0]
-    expect terms(line.ordered, line.limit) == edits[winner]
+    order = copy ann.send(Server.runs.one(run)).lines[0]
+    expect terms(order.ordered, order.limit) == edits[winner]
   })
 }
 

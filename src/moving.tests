@@ -60,7 +60,7 @@ test "a coordinator moves the waiting orders to another run, and each handler is
     expect rows(office, "handouts").map(row => row.words().list()[0]) == ["ann", "bo"]
     expect not office.is_visible("Waiting list")
     expect line_of(admin, summer) == summer_with_c
-    expect admin.send(Server.runs.one(summer)).lines.map(line => terms(line.ordered, line.limit))
+    expect admin.send(Server.runs.one(summer)).lines.map(order => terms(order.ordered, order.limit))
       == [terms(100), terms(200), terms(50, 30)]
     expect closing_news("ann", since) == ["A gets 100 (0 extra) for $50.00."]
     expect closing_news("cy", since) == [

@@ -33,14 +33,14 @@ fn Fate.news(self) -> Text {
   }
 }
 
-// Each handler gets one mail, about their orders on the sheet and those that were left waiting.
-pub fn run_closed(edit tx: Tx, run_id: Str, run: Run, left: [(Order, Fate)]) {
+// Each handler gets one mail, about their orders on the sheet and those that were waiting.
+pub fn run_closed(edit tx: Tx, run_id: Str, run: Run, fates: [(Order, Fate)]) {
   (title, outcome) = (run.details.title, run.outcome())
-  for handler_id in handlers_of(run.orders + left.map(it => it.0)) {
+  for handler_id in handlers_of(run.orders + fates.map(it => it.0)) {
     gets_cards = run.orders.any(order => order.handler_id == handler_id)
     var text = "{title} has closed, and is going to the printer.\n\n"
     text.add(receipt(outcome, handler_id, run.details.has_shipping()))
-    for (order, fate) in left {
+    for (order, fate) in fates {
       if order.handler_id != handler_id { continue }
       text.add("{order.card.name}'s order was waiting, and wasn't printed. {fate.news()}\n")
     }

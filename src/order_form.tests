@@ -144,8 +144,8 @@ test "no query that's late or lost stops a valid order from being saved" {
     if limit is some(dollars) { tab.type("Limit ($) for {dog}", "{dollars}") }
     if limit is none { tab.click(button) } else { tab.press("enter") }
 
-    saved = admin.send(Server.runs.one(run)).waiting.filter(line => line.card.name == dog)
-    expect saved.map(line => terms(line.ordered, line.limit)) == [terms(25, limit)]
+    saved = admin.send(Server.runs.one(run)).waiting.filter(order => order.card.name == dog)
+    expect saved.map(order => terms(order.ordered, order.limit)) == [terms(25, limit)]
     expect complaints(tab) == []
   })
 }

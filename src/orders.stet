@@ -76,7 +76,7 @@ export mutation withdraw(
 }
 
 pub type Preview =
-  | gets(printed: Int, cost: Money, shipping: Money, sheets: SheetCount)
+  | gets(printed: Int, share: Money, shipping: Money, sheets: SheetCount)
   | waits(Reason)
 
 // What the dog would get if its order were placed, or changed, just now.

@@ -127,7 +127,7 @@ test "five handlers race for three spaces, and exactly three get one while the o
     expect replies.all(reply => reply.status() == 200)
     views = handlers.map(handler => handler.send(Server.runs.one(run)))
     expect views.all(it => it.lines.size == 3 and it.waiting_count == 2)
-    expect views.count(it => it.lines.any(line => line.is_mine)) == 3
+    expect views.count(it => it.lines.any(order => order.is_mine)) == 3
     expect views.count(it => it.waiting.size == 1) == 2
   })
 }

@@ -261,20 +261,20 @@ fn ModelRun.check_orders(self, viewer: Person, shown: ShownRun) {
     }
   }
 
-  expect on_sheet == shown.lines.map(line => {
-    (Text(line.card.name), terms(line.ordered, line.limit), line.is_mine, some(line.cost))
+  expect on_sheet == shown.lines.map(order => {
+    (Text(order.card.name), terms(order.ordered, order.limit), order.is_mine, some(order.cost))
   })
 
-  expect others == shown.waiting.map(line => {
+  expect others == shown.waiting.map(order => {
     (
-      Text(line.card.name),
-      terms(line.ordered, line.limit),
-      line.is_mine,
-      letter(:waiting(line.reason)),
+      Text(order.card.name),
+      terms(order.ordered, order.limit),
+      order.is_mine,
+      letter(:waiting(order.reason)),
     )
   })
 
-  expect shown.lines.map(line => line.shipping) == model_shipping(@shipping else 0, places.size)
+  expect shown.lines.map(order => order.shipping) == model_shipping(@shipping else 0, places.size)
   expect shown.bill == shares.values().sum()
   expect shown.waiting_count == @orders.size - places.size
 }
@@ -289,8 +289,8 @@ fn Model.preview(self, client: TestClient, step: Step) -> Preview? {
 fn Model.check_preview(self, client: TestClient, step: Step, preview: Preview?) {
   (:place(n, pet, _, _) | :change(n, pet, _, _)) = step else return
   (shown, dog_id) = (client.send(Server.runs.one(@runs[n].id)), @dogs[Int(pet)].id)
-  if shown.lines.first_where(it => it.dog_id == dog_id) is some(line) {
-    expect preview == Preview.gets(line.printed, line.cost, line.shipping, shown.sheets)
+  if shown.lines.first_where(it => it.dog_id == dog_id) is some(order) {
+    expect preview == Preview.gets(order.printed, order.cost, order.shipping, shown.sheets)
   } else {
     expect preview == Preview.waits(shown.waiting.filter(it => it.dog_id == dog_id)[0].reason)
   }

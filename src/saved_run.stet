@@ -21,7 +21,8 @@ pub data Order {
 pub data Closing { at: Moment, plan: Plan, shares: List<Money>, had_waiting_list: Bool = false }
   where shares.size == plan.spaces.size
 
-// The orders are in line, as they were placed. An open run's include those that wait.
+// `orders` is the run's line, which has them as they were placed. An open run's includes those that
+// wait, and a closed run's is just its sheet.
 pub data Run { details: RunDetails, orders: List<Order> = [], closing: Closing? = none }
   where (closing?.shares.size else orders.size) == orders.size
 
@@ -78,6 +79,7 @@ pub data Outcome {
   waiting: List<WaitingOrder> = [],
 }
 
+// The line, with only what decides who is on the sheet.
 pub fn Run.line(self) -> List<Terms> {
   claim result.size == @orders.size
   claim every i in 0..@orders.size {

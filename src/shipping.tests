@@ -21,7 +21,7 @@ with scenarios, test_tabs
 // The bill, and then what each order on the sheet pays, with its shipping in brackets.
 fn bill_of(viewer: TestClient, run_id: Str) -> Text {
   run = viewer.send(Server.runs.one(run_id))
-  shares = run.lines.map(line => "{line.card.name} ${line.cost} [{line.shipping}]")
+  shares = run.lines.map(order => "{order.card.name} ${order.cost} [{order.shipping}]")
   "${run.bill}: {shares.join(", ")}"
 }
 

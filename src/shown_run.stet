@@ -1,4 +1,9 @@
-// A run as one person sees it, with its plan and its costs worked out.
+// A run as one person sees it, with its plan and its shares worked out.
+//
+// These records are the routes' replies, so their fields can't be renamed. Three of them differ
+// from the words that are used elsewhere. `lines` is the orders on the sheet, and not the run's
+// line, which includes those that wait. An order's `cost` is its share, and `ordered` is its
+// quantity.
 import fields
 import server/backend { User }
 import ../share/cards { Card }
@@ -11,8 +16,8 @@ import ./roles { Role }
 import ./saved_run { Outcome, Run }
 import ./state { State }
 
-// One dog's part in a sheet.
-pub data Line {
+// An order that's on the sheet.
+pub data ShownOrder {
   key dog_id: Text,
   card: Card,
   handler: Text?,
@@ -23,12 +28,12 @@ pub data Line {
   printed: Int,
   extra: Int,
   cost: Money,
-  shipping: Money,  // How much of the cost is shipping.
+  shipping: Money,  // How much of the share is shipping.
 }
 
-pub Line is fields.Fields
+pub ShownOrder is fields.Fields
 
-pub data WaitingLine {
+pub data ShownWaitingOrder {
   key dog_id: Text,
   card: Card,
   handler: Text?,
@@ -38,7 +43,7 @@ pub data WaitingLine {
   reason: Reason,
 }
 
-pub WaitingLine is fields.Fields
+pub ShownWaitingOrder is fields.Fields
 
 pub data ShownRun {
   key id: Text,
@@ -46,8 +51,8 @@ pub data ShownRun {
   closed_at: Moment?,
   sheets: SheetCount,
   bill: Money,
-  lines: List<Line>,
-  waiting: List<WaitingLine>,  // Just those that this person may see.
+  lines: List<ShownOrder>,
+  waiting: List<ShownWaitingOrder>,  // Just those that this person may see.
   waiting_count: Int,
   had_waiting_list: Bool,  // Whether it closed with orders waiting.
 }
@@ -63,15 +68,15 @@ pub spec fn ShownRun.has_figures_of(self, run: Run) -> Bool {
         + if on_sheet.is_empty() { 0 } else { run.details.shipping?.units else 0 }
     and @lines.size == on_sheet.size
     and every i in 0..@lines.size {
-      (line, order) = (@lines[i], on_sheet[i])
-      line.dog_id == order.dog_id
-        and line.card == order.card
-        and line.ordered == order.quantity
-        and line.spaces == plan.spaces[i]
-        and line.printed == plan.spaces[i] * plan.sheets
-        and line.extra == line.printed - order.quantity
-        and line.cost == shares[i]
-        and line.shipping == shipping[i]
+      (shown, order) = (@lines[i], on_sheet[i])
+      shown.dog_id == order.dog_id
+        and shown.card == order.card
+        and shown.ordered == order.quantity
+        and shown.spaces == plan.spaces[i]
+        and shown.printed == plan.spaces[i] * plan.sheets
+        and shown.extra == shown.printed - order.quantity
+        and shown.cost == shares[i]
+        and shown.shipping == shipping[i]
     }
 }
 
@@ -81,23 +86,23 @@ pub spec fn ShownRun.shows(self, run: Run, user: User) -> Bool {
   visible = outcome.waiting.filter(it => is_coordinator or it.order.handler_id == user.id)
   @has_figures_of(run)
     and every i in 0..@lines.size {
-      (line, order) = (@lines[i], outcome.on_sheet[i])
-      line.is_mine == (order.handler_id == user.id)
-        and (line.handler is none or is_coordinator)
-        and line.limit == if line.is_mine or is_coordinator { order.limit } else { none }
+      (shown, order) = (@lines[i], outcome.on_sheet[i])
+      shown.is_mine == (order.handler_id == user.id)
+        and (shown.handler is none or is_coordinator)
+        and shown.limit == if shown.is_mine or is_coordinator { order.limit } else { none }
     }
     and @had_waiting_list == (run.closing?.had_waiting_list else false)
     and @waiting_count == outcome.waiting.size
     and @waiting.size == visible.size
     and every i in 0..@waiting.size {
-      (line, order) = (@waiting[i], visible[i].order)
-      line.dog_id == order.dog_id
-        and line.card == order.card
-        and line.ordered == order.quantity
-        and line.limit == order.limit
-        and line.reason == visible[i].reason
-        and line.is_mine == (order.handler_id == user.id)
-        and (line.handler is none or is_coordinator)
+      (shown, order) = (@waiting[i], visible[i].order)
+      shown.dog_id == order.dog_id
+        and shown.card == order.card
+        and shown.ordered == order.quantity
+        and shown.limit == order.limit
+        and shown.reason == visible[i].reason
+        and shown.is_mine == (order.handler_id == user.id)
+        and (shown.handler is none or is_coordinator)
     }
 }
 
@@ -107,13 +112,13 @@ pub fn ShownRun.new(db: State, user: User, id: Str, run: Run) -> ShownRun {
   // While a run is open, nobody is promised too few cards, and the shares that are shown cover the
   // bill that's shown.
   claim if run.closing is none {
-    every line in result.lines { line.printed >= line.ordered and line.cost >= 0 }
-      and result.lines.sum(line => line.cost.units) == result.bill.units
+    every shown in result.lines { shown.printed >= shown.ordered and shown.cost >= 0 }
+      and result.lines.sum(shown => shown.cost.units) == result.bill.units
   }
 
   claim if run.closing is none {
-    every line in result.lines {
-      if line.limit is some(limit) { line.cost <= limit }
+    every shown in result.lines {
+      if shown.limit is some(limit) { shown.cost <= limit }
     }
   }
 
@@ -121,16 +126,16 @@ pub fn ShownRun.new(db: State, user: User, id: Str, run: Run) -> ShownRun {
   // nobody pays over a cent more of it than anyone else.
   claim if run.closing is none and result.lines.is_empty() { result.bill == 0 }
   claim result.lines.is_empty()
-    or result.lines.sum(line => line.shipping.units) == (run.details.shipping?.units else 0)
+    or result.lines.sum(shown => shown.shipping.units) == (run.details.shipping?.units else 0)
   claim every a in result.lines {
     every b in result.lines { a.shipping.units - b.shipping.units <= 1 }
   }
 
   outcome = run.outcome()
-  var lines = List<Line>()
+  var on_sheet = List<ShownOrder>()
   for i, order in outcome.on_sheet {
     printed = outcome.printed(i)
-    lines.push(Line {
+    on_sheet.push(ShownOrder {
       dog_id: order.dog_id,
       card: order.card,
       handler: access.handler_name(db, user, order),
@@ -146,7 +151,7 @@ pub fn ShownRun.new(db: State, user: User, id: Str, run: Run) -> ShownRun {
   }
 
   visible = outcome.waiting.filter(it => access.may_see_in_full(user, it.order))
-  waiting_lines = visible.map(it => WaitingLine {
+  shown_waiting = visible.map(it => ShownWaitingOrder {
     dog_id: it.order.dog_id,
     card: it.order.card,
     handler: access.handler_name(db, user, it.order),
@@ -162,8 +167,8 @@ pub fn ShownRun.new(db: State, user: User, id: Str, run: Run) -> ShownRun {
     closed_at: run.closing?.at,
     sheets: outcome.plan.sheets,
     bill: costs.bill(run.details.rates(), outcome.plan.sheets, outcome.on_sheet.size),
-    lines,
-    waiting: waiting_lines,
+    lines: on_sheet,
+    waiting: shown_waiting,
     waiting_count: outcome.waiting.size,
     had_waiting_list: run.closing?.had_waiting_list else false,
   }

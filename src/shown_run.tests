@@ -63,7 +63,7 @@ test "a full sheet says that it's full" {
 test "only a coordinator is told whose dog is whose" {
   play(() => {
     team = team_with_orders()
-    expect team.bo.send(Server.runs.one(team.run)).lines.all(line => line.handler is none)
+    expect team.bo.send(Server.runs.one(team.run)).lines.all(order => order.handler is none)
     tab = team.admin.open_tab("/runs/{team.run}")
     expect tab.texts(css("#lines tbody tr > :nth-child(2)")) == ["ann", "bo", "ann"]
   })

@@ -67,7 +67,7 @@ view CloseDialog(question: Question, on.accept: Text?, on.cancel) {
           <option value="">"No run (they end)"</option>
           for other in question.other_runs {
             <option value={other.id}>
-              "{other.details.title} ({wording.terms(other.details)})"
+              "{other.details.title} ({wording.spaces_and_rates(other.details)})"
             </option>
           }
         </select>

@@ -12,7 +12,7 @@ import ./portrait { DogName }
 import ./wording
 
 pub view OrderPanel(run: ShownRun, my_dogs: List<OwnDog>) {
-  live my_lines = run.lines.filter(line => line.is_mine)
+  live my_orders = run.lines.filter(order => order.is_mine)
 
   <h2>"Your order"</h2>
   if my_dogs.is_empty() {
@@ -34,9 +34,9 @@ pub view OrderPanel(run: ShownRun, my_dogs: List<OwnDog>) {
       }
     </div>
   }
-  if not @my_lines.is_empty() {
+  if not @my_orders.is_empty() {
     <div>
-      <p><strong>{wording.total(@my_lines, run.details)}</strong></p>
+      <p><strong>{wording.total(@my_orders, run.details)}</strong></p>
       <p class="muted">"Your extras and your share can change until the run closes."</p>
     </div>
   }

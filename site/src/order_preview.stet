@@ -28,9 +28,9 @@ pub view OrderPreview(run: ShownRun, dog_id: Text, terms: Terms) {
 fn describe(preview: Preview, quantity: Quantity, run: ShownRun) -> Text {
   match preview {
     :waits(reason) => "This order would wait, {reason.explanation()}."
-    :gets(printed, cost, shipping, sheets) => {
+    :gets(printed, share, shipping, sheets) => {
       effect = if sheets == run.sheets { "stay at" } else { "take" }
-      "Would get {wording.outcome(printed, printed - quantity)} for {wording.cost(cost, shipping, run.details)}. The run would {effect} {wording.sheets(sheets)}."
+      "Would get {wording.cards_and_extra(printed, printed - quantity)} for {wording.share(share, shipping, run.details)}. The run would {effect} {wording.sheets(sheets)}."
     }
   }
 }

@@ -5,19 +5,19 @@ import ./portrait { DogName }
 import ./wording
 
 pub view Receipt(run: ShownRun, handout: Handout?) {
-  live my_lines = run.lines.filter(line => line.is_mine)
+  live my_orders = run.lines.filter(order => order.is_mine)
 
   <h2>"Your cards"</h2>
   if handout is some(mine) {
     <ul class="list">
-      for line in @my_lines {
+      for order in @my_orders {
         <li style.align-items="center">
-          <div><DogName card={line.card}/></div>
-          {wording.outcome(line.printed, line.extra)}
+          <div><DogName card={order.card}/></div>
+          {wording.cards_and_extra(order.printed, order.extra)}
         </li>
       }
     </ul>
-    <p><strong>{wording.total(@my_lines, run.details)}</strong></p>
+    <p><strong>{wording.total(@my_orders, run.details)}</strong></p>
     <div class="row">
       <span class="badge" class.success={mine.is_paid} class.warning={not mine.is_paid}>
         if mine.is_paid { "Paid" } else { "Not paid yet" }

@@ -4,8 +4,8 @@ import ../../src/shown_run { ShownRun }
 import ./wording
 
 pub view RunFigures(run: ShownRun) {
-  live ordered = run.lines.sum(line => line.ordered)
-  live extra = run.lines.sum(line => line.extra)
+  live ordered = run.lines.sum(order => order.ordered)
+  live extra = run.lines.sum(order => order.extra)
 
   <dl class="stats">
     <div>
@@ -47,6 +47,6 @@ pub fn why_this_many(run: ShownRun) -> Text {
   if run.sheets == 0 { return "The sheet fills up as orders come in." }
   if run.sheets == 1 { return "One sheet fills every order." }
   fewer = run.sheets - 1
-  needed = planning.spaces_needed(run.lines.map(line => line.ordered), fewer)
+  needed = planning.spaces_needed(run.lines.map(order => order.ordered), fewer)
   "Why {wording.sheets(run.sheets)}? With {fewer.with_commas()}, the orders would need {needed} spaces, and a sheet has {run.details.capacity}."
 }

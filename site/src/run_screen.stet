@@ -6,7 +6,7 @@ import ../../src/handouts
 import ../../src/runs
 import ./handouts_table { HandoutsTable }
 import ./layout { Shell }
-import ./lines_table { LinesTable }
+import ./on_sheet_table { OnSheetTable }
 import ./order_panel { OrderPanel }
 import ./receipt { Receipt }
 import ./run_buttons { RunButtons }
@@ -28,7 +28,7 @@ view RunScreen(id: Text) at "/runs/{id}" in Shell {
     <hgroup>
       <h1>{@run.details.title}</h1>
       <p class="row">
-        <RunStatus run={@run}/> <span>{wording.terms(@run.details)}</span>
+        <RunStatus run={@run}/> <span>{wording.spaces_and_rates(@run.details)}</span>
       </p>
     </hgroup>
     if @is_coordinator { <RunButtons run={@run}/> }
@@ -67,6 +67,6 @@ view RunScreen(id: Text) at "/runs/{id}" in Shell {
     <h2>
       if @run.waiting_count == 0 { "Every dog's order" } else { "Orders on the sheet" }
     </h2>
-    <LinesTable run={@run} handouts={@handouts} is_coordinator={@is_coordinator}/>
+    <OnSheetTable run={@run} handouts={@handouts} is_coordinator={@is_coordinator}/>
   </section>
 }

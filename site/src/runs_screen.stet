@@ -39,8 +39,8 @@ view RunsScreen() at "/" in Shell {
 }
 
 view OpenRun(run: ShownRun) {
-  live my_lines = run.lines.filter(line => line.is_mine)
-  live my_waiting = run.waiting.filter(line => line.is_mine)
+  live my_orders = run.lines.filter(order => order.is_mine)
+  live my_waiting = run.waiting.filter(order => order.is_mine)
   live room = run.details.capacity - run.lines.size
 
   <article class="card open-run">
@@ -48,21 +48,21 @@ view OpenRun(run: ShownRun) {
       <RunStatus run={run}/>
       <hgroup>
         <h2><a href="/runs/{run.id}">{run.details.title}</a></h2>
-        <p>{wording.terms(run.details)}</p>
+        <p>{wording.spaces_and_rates(run.details)}</p>
       </hgroup>
       <p>
         "So far: {wording.dogs(run.lines.size)}, {wording.sheets(run.sheets)}, and {wording.room(@room)}."
       </p>
       if run.waiting_count > 0 { <p>"{wording.how_many_wait(run.waiting_count)}."</p> }
-      if not @my_lines.is_empty() {
-        <p><strong>{wording.total(@my_lines, run.details)}</strong></p>
+      if not @my_orders.is_empty() {
+        <p><strong>{wording.total(@my_orders, run.details)}</strong></p>
       }
-      for line in @my_waiting {
+      for order in @my_waiting {
         <p class="waiting">
-          <strong>"{line.card.name}'s order is waiting {line.reason.explanation()}."</strong>
+          <strong>"{order.card.name}'s order is waiting {order.reason.explanation()}."</strong>
         </p>
       }
-      if not (@my_lines.is_empty() and @my_waiting.is_empty()) {
+      if not (@my_orders.is_empty() and @my_waiting.is_empty()) {
         <a class="button" href="/runs/{run.id}">"See your order"</a>
       } else if run.lines.size + run.waiting_count < max_orders {
         <a class="button primary" href="/runs/{run.id}">"Order cards"</a>

@@ -24,8 +24,8 @@ view Spaces(run: ShownRun, space: view(Card), ...div) {
   live columns = columns_for(run.details.capacity)
 
   <div style.--columns="{@columns}" style.--rows="{run.details.capacity.ceil_div(@columns)}" ...>
-    for line in run.lines {
-      for _ in 0..line.spaces { space(line.card) }
+    for order in run.lines {
+      for _ in 0..order.spaces { space(order.card) }
     }
     if run.lines.is_empty() {
       for _ in 0..run.details.capacity { <div class="free-space"></div> }

@@ -2,10 +2,10 @@
 import tab
 import extra/data_table
 import ../../src/contacts { Contact }
-import ../../src/shown_run { ShownRun, WaitingLine }
+import ../../src/shown_run { ShownRun, ShownWaitingOrder }
 import ./asking { keep_asking }
 import ./handouts_table { HandlerCell }
-import ./lines_table { DogCell }
+import ./on_sheet_table { DogCell }
 import ./order_panel { WithdrawButton }
 import ./placed_order
 import ./wording
@@ -20,7 +20,7 @@ pub view WaitingTable(run: ShownRun) {
     data_table.column("reason", "Reason", sortable: false),
     data_table.actions_column("Remove", width: 110),
   ]
-  live table = data_table.table(run.waiting, line => line.dog_id, @columns, is_paged: false)
+  live table = data_table.table(run.waiting, order => order.dog_id, @columns, is_paged: false)
 
   task ask {
     run while tab.visible
@@ -30,24 +30,24 @@ pub view WaitingTable(run: ShownRun) {
   }
 
   <data_table.Table table={@table} label="Waiting orders" id="waiting">
-    view cell(line, field) {
-      name = line.handler else ""
-      email = @contacts.first_where(it => it.dog_id == line.dog_id)?.email
+    view cell(order, field) {
+      name = order.handler else ""
+      email = @contacts.first_where(it => it.dog_id == order.dog_id)?.email
       match field {
-        "card.name" => <DogCell card={line.card} is_mine={line.is_mine}/>
+        "card.name" => <DogCell card={order.card} is_mine={order.is_mine}/>
         "handler" => <HandlerCell name={name} email={email else ""}/>
-        "limit" => "{wording.limit(line.limit)}"
-        "reason" => "{if line.reason is :limit { "Its limit" } else { "Full sheet" }}"
+        "limit" => "{wording.limit(order.limit)}"
+        "reason" => "{if order.reason is :limit { "Its limit" } else { "Full sheet" }}"
         // Nobody is asked about removing an order without being told whose it is.
         "actions" => if email is some(address) {
           <WithdrawButton
             run_id={run.id}
-            order={placed_order.waiting(line)}
+            order={placed_order.waiting(order)}
             verb="Remove"
             placed_by="{name} ({address})"
           />
         }
-        else => "{@table.cell_text(line, field)}"
+        else => "{@table.cell_text(order, field)}"
       }
     }
   </data_table.Table>

@@ -9,15 +9,15 @@ import ../runs
 // The sheet count, and each dog's spaces and extra cards.
 pub fn layout_of(viewer: TestClient, run_id: Str) -> Text {
   run = viewer.send(Server.runs.one(run_id))
-  dogs = run.lines.map(line => "{line.card.name} {line.spaces} +{line.extra}")
+  dogs = run.lines.map(order => "{order.card.name} {order.spaces} +{order.extra}")
   "{run.sheets} sheets: {dogs.join(", ")}"
 }
 
 // Who is on the sheet and what they pay, and then the waiting orders that the viewer may see.
 pub fn line_of(viewer: TestClient, run_id: Str) -> Text {
   run = viewer.send(Server.runs.one(run_id))
-  on_sheet = run.lines.map(line => "{line.card.name} ${line.cost}")
-  others = run.waiting.map(line => "{line.card.name} waits ({line.reason.name})")
+  on_sheet = run.lines.map(order => "{order.card.name} ${order.cost}")
+  others = run.waiting.map(order => "{order.card.name} waits ({order.reason.name})")
   "{run.sheets} sheets: {(on_sheet + others).join(", ")}"
 }
 

@@ -1,16 +1,16 @@
-// Each dog's order, spaces, extras and cost.
+// Each order on the sheet, with its spaces, its extras and its share.
 import extra/data_table { Column, Width }
 import ../../share/cards { Card }
 import ../../src/handouts { Handout }
-import ../../src/shown_run { Line, ShownRun }
+import ../../src/shown_run { ShownOrder, ShownRun }
 import ./handouts_table { who }
 import ./order_panel { WithdrawButton }
 import ./placed_order
 import ./portrait { DogName }
 import ./wording
 
-pub view LinesTable(run: ShownRun, handouts: List<Handout>, is_coordinator: Bool) {
-  live shows_limits = is_coordinator and run.lines.any(line => line.limit is not none)
+pub view OnSheetTable(run: ShownRun, handouts: List<Handout>, is_coordinator: Bool) {
+  live shows_limits = is_coordinator and run.lines.any(order => order.limit is not none)
 
   // The other columns make room for a coordinator's, or the table would be wider than the screen.
   live count_width = if is_coordinator { some(Width(96)) } else { none }
@@ -28,7 +28,7 @@ pub view LinesTable(run: ShownRun, handouts: List<Handout>, is_coordinator: Bool
       hidden: not is_coordinator or run.closed_at is not none,
     },
   ]
-  live table = data_table.table(run.lines, line => line.dog_id, @columns, is_paged: false)
+  live table = data_table.table(run.lines, order => order.dog_id, @columns, is_paged: false)
 
   <data_table.Table
     table={@table}
@@ -36,25 +36,25 @@ pub view LinesTable(run: ShownRun, handouts: List<Handout>, is_coordinator: Bool
     id="lines"
     empty={if run.waiting_count == 0 { "No orders yet." } else { "Nobody is on the sheet." }}
   >
-    view cell(line, field) {
+    view cell(order, field) {
       match field {
-        "card.name" => <DogCell card={line.card} is_mine={line.is_mine}/>
-        "cost" => "{wording.money(line.cost)}"
-        "limit" => "{wording.limit(line.limit)}"
+        "card.name" => <DogCell card={order.card} is_mine={order.is_mine}/>
+        "cost" => "{wording.money(order.cost)}"
+        "limit" => "{wording.limit(order.limit)}"
         "actions" => <WithdrawButton
           run_id={run.id}
-          order={placed_order.on_sheet(line, run.details)}
+          order={placed_order.on_sheet(order, run.details)}
           verb="Remove"
-          placed_by={handler_of(line, handouts)}
+          placed_by={handler_of(order, handouts)}
         />
-        else => "{@table.cell_text(line, field)}"
+        else => "{@table.cell_text(order, field)}"
       }
     }
   </data_table.Table>
 }
 
-fn handler_of(line: Line, handouts: [Handout]) -> Text? {
-  who(try handouts.first_where(it => it.dog_ids.has(line.dog_id)))
+fn handler_of(order: ShownOrder, handouts: [Handout]) -> Text? {
+  who(try handouts.first_where(it => it.dog_ids.has(order.dog_id)))
 }
 
 pub view DogCell(card: Card, is_mine: Bool) {
