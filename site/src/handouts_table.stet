@@ -2,6 +2,7 @@
 // and who has their cards.
 import extra/data_table
 import ../../src/handouts { Handout }
+import ./table_cells { HandlerCell }
 import ./wording
 
 pub view HandoutsTable(handouts: List<Handout>, is_closed: Bool) {
@@ -30,10 +31,6 @@ pub view HandoutsTable(handouts: List<Handout>, is_closed: Bool) {
   </data_table.Table>
 }
 
-pub view HandlerCell(name: Str, email: Str) {
-  <div class="handler">"{name} " <small class="muted">{email}</small></div>
-}
-
 fn summary(handouts: [Handout]) -> Text {
   paid = handouts.filter(it => it.is_paid).sum(it => it.share)
   owed = handouts.filter(it => not it.is_paid).sum(it => it.share)
@@ -41,14 +38,11 @@ fn summary(handouts: [Handout]) -> Text {
   "{wording.money(paid)} paid, and {wording.money(owed)} still owed. Cards handed to {collected} of {handouts.size}."
 }
 
-// Names a handler so that they can't be taken for another.
-pub fn who(handout: Handout) -> Text { "{handout.handler} ({handout.email})" }
-
 // A tick shows at once, and goes back if it can't be saved.
 view PaidBox(handout: Handout) {
   <input
     type="checkbox"
-    aria-label="{who(handout)} has paid"
+    aria-label="{wording.who(handout.handler, handout.email)} has paid"
     checked={Server.handouts.set_paid.pending_for(handout.id)?.is_paid else handout.is_paid}
     on.change={Server.handouts.set_paid(handout.id, checked)}
   />
@@ -59,7 +53,7 @@ view CollectedBox(handout: Handout) {
 
   <input
     type="checkbox"
-    aria-label="{who(handout)} has their cards"
+    aria-label="{wording.who(handout.handler, handout.email)} has their cards"
     checked={@pending?.is_collected else handout.is_collected}
     on.change={Server.handouts.set_collected(handout.id, checked)}
   />

@@ -1,12 +1,10 @@
 // Each order on the sheet, with its spaces, its extras and its share.
 import extra/data_table { Column, Width }
-import ../../share/cards { Card }
 import ../../src/handouts { Handout }
-import ../../src/shown_run { ShownOrder, ShownRun }
-import ./handouts_table { who }
-import ./order_panel { WithdrawButton }
+import ../../src/shown_run { ShownRun }
 import ./placed_order
-import ./portrait { DogName }
+import ./table_cells { DogCell }
+import ./withdraw_button { WithdrawButton }
 import ./wording
 
 pub view OnSheetTable(run: ShownRun, handouts: List<Handout>, is_coordinator: Bool) {
@@ -41,25 +39,17 @@ pub view OnSheetTable(run: ShownRun, handouts: List<Handout>, is_coordinator: Bo
         "card.name" => <DogCell card={order.card} is_mine={order.is_mine}/>
         "cost" => "{wording.money(order.cost)}"
         "limit" => "{wording.limit(order.limit)}"
-        "actions" => <WithdrawButton
-          run_id={run.id}
-          order={placed_order.on_sheet(order, run.details)}
-          verb="Remove"
-          placed_by={handler_of(order, handouts)}
-        />
+        "actions" => {
+          handout = handouts.first_where(it => it.dog_ids.has(order.dog_id))
+          <WithdrawButton
+            run_id={run.id}
+            order={placed_order.on_sheet(order, run.details)}
+            verb="Remove"
+            placed_by={handout.map(it => wording.who(it.handler, it.email))}
+          />
+        }
         else => "{@table.cell_text(order, field)}"
       }
     }
   </data_table.Table>
-}
-
-fn handler_of(order: ShownOrder, handouts: [Handout]) -> Text? {
-  who(try handouts.first_where(it => it.dog_ids.has(order.dog_id)))
-}
-
-pub view DogCell(card: Card, is_mine: Bool) {
-  <span class="dog-name">
-    <DogName card={card}/>
-    if is_mine { <span class="badge">"Yours"</span> }
-  </span>
 }

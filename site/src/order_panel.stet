@@ -1,18 +1,18 @@
 // Where a handler orders cards for each of their dogs, while a run is open.
-import calls
 import editing { Draft }
-import widgets/dialog
-import ../../share/waiting { Terms, max_orders }
+import ../../share/waiting { Terms }
 import ../../src/dogs { OwnDog }
 import ../../src/orders
 import ../../src/shown_run { ShownRun }
 import ./order_preview { OrderPreview }
 import ./placed_order { PlacedOrder }
 import ./portrait { DogName }
+import ./run_facts
+import ./withdraw_button { WithdrawButton }
 import ./wording
 
 pub view OrderPanel(run: ShownRun, my_dogs: List<OwnDog>) {
-  live my_orders = run.lines.filter(order => order.is_mine)
+  live my_orders = run_facts.mine_on_sheet(run)
 
   <h2>"Your order"</h2>
   if my_dogs.is_empty() {
@@ -44,7 +44,6 @@ pub view OrderPanel(run: ShownRun, my_dogs: List<OwnDog>) {
 
 view NewOrder(run: ShownRun, dog: OwnDog) {
   var draft = Draft<Terms>.blank()
-  live is_full = run.lines.size + run.waiting_count >= max_orders
 
   <form
     edits={edit @draft}
@@ -52,7 +51,7 @@ view NewOrder(run: ShownRun, dog: OwnDog) {
     on.submit={await Server.orders.place(run.id, dog.id, form)}
   >
     <DogName card={dog.card}/>
-    if @is_full {
+    if run_facts.is_line_full(run) {
       <p class="muted">"There's no room for {dog.card.name}, unless someone withdraws."</p>
     } else {
       <TermsFields name={dog.card.name} terms={edit @draft}/>
@@ -127,29 +126,4 @@ view TermsFields(name: Str, edit terms: Draft<Terms>) {
       </label>
     </div>
   </div>
-}
-
-pub view WithdrawButton(run_id: Text, order: PlacedOrder, verb: Str, placed_by: Text? = none) {
-  live decision = calls.deciding_on(order.terms.quantity)
-  live what = "{verb} {order.card.name}'s order"
-
-  <button
-    type="button"
-    class="ghost"
-    aria-label={@what}
-    on.click={
-      whose = if placed_by is some(handler) { "It was placed by {handler}. " } else { "" }
-      detail = if order.is_waiting {
-        "{whose}{order.card.name} won't be in line any more."
-      } else {
-        "{whose}The other dogs will share {order.card.name}'s spaces."
-      }
-
-      if await dialog.confirm("{@what}?", detail: detail, accept: verb, is_destructive: true) {
-        await Server.orders.withdraw(run_id, order.dog_id, @decision.seen)
-      }
-    }
-  >
-    {verb}
-  </button>
 }

@@ -2,10 +2,11 @@
 import ../../src/handouts { Handout }
 import ../../src/shown_run { ShownRun }
 import ./portrait { DogName }
+import ./run_facts
 import ./wording
 
 pub view Receipt(run: ShownRun, handout: Handout?) {
-  live my_orders = run.lines.filter(order => order.is_mine)
+  live my_orders = run_facts.mine_on_sheet(run)
 
   <h2>"Your cards"</h2>
   if handout is some(mine) {

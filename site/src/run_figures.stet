@@ -1,6 +1,7 @@
 // A run's totals, and the reason for its sheet count.
 import ../../share/planning
 import ../../src/shown_run { ShownRun }
+import ./run_facts
 import ./wording
 
 pub view RunFigures(run: ShownRun) {
@@ -22,7 +23,7 @@ pub view RunFigures(run: ShownRun) {
       <dt>"Dogs"</dt>
       <dd>"{run.lines.size}"</dd>
       if run.closed_at is none {
-        <dd>{wording.room(run.details.capacity - run.lines.size)}</dd>
+        <dd>{wording.room(run_facts.room_on_sheet(run))}</dd>
       } else {
         <dd>"sharing the sheet"</dd>
       }

@@ -2,11 +2,11 @@
 import icons { Icon }
 import locale
 import extra/data_table
-import ../../share/waiting { max_orders }
 import ../../src/account
 import ../../src/runs { ClosedRun }
 import ../../src/shown_run { ShownRun }
 import ./layout { Shell }
+import ./run_facts
 import ./run_status { RunStatus }
 import ./sheet { SheetThumbnail }
 import ./wording
@@ -39,9 +39,9 @@ view RunsScreen() at "/" in Shell {
 }
 
 view OpenRun(run: ShownRun) {
-  live my_orders = run.lines.filter(order => order.is_mine)
+  live my_orders = run_facts.mine_on_sheet(run)
   live my_waiting = run.waiting.filter(order => order.is_mine)
-  live room = run.details.capacity - run.lines.size
+  live room = run_facts.room_on_sheet(run)
 
   <article class="card open-run">
     <div class="stack">
@@ -64,7 +64,7 @@ view OpenRun(run: ShownRun) {
       }
       if not (@my_orders.is_empty() and @my_waiting.is_empty()) {
         <a class="button" href="/runs/{run.id}">"See your order"</a>
-      } else if run.lines.size + run.waiting_count < max_orders {
+      } else if not run_facts.is_line_full(run) {
         <a class="button primary" href="/runs/{run.id}">"Order cards"</a>
       }
     </div>

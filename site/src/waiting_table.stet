@@ -2,12 +2,11 @@
 import tab
 import extra/data_table
 import ../../src/contacts { Contact }
-import ../../src/shown_run { ShownRun, ShownWaitingOrder }
+import ../../src/shown_run { ShownRun }
 import ./asking { keep_asking }
-import ./handouts_table { HandlerCell }
-import ./on_sheet_table { DogCell }
-import ./order_panel { WithdrawButton }
 import ./placed_order
+import ./table_cells { DogCell, HandlerCell }
+import ./withdraw_button { WithdrawButton }
 import ./wording
 
 pub view WaitingTable(run: ShownRun) {
@@ -44,7 +43,7 @@ pub view WaitingTable(run: ShownRun) {
             run_id={run.id}
             order={placed_order.waiting(order)}
             verb="Remove"
-            placed_by="{name} ({address})"
+            placed_by={wording.who(name, address)}
           />
         }
         else => "{@table.cell_text(order, field)}"

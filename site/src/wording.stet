@@ -41,6 +41,9 @@ pub fn share(amount: Money, shipping: Money, details: RunDetails) -> Text {
   "{money(amount)}, of which {money(shipping)} is shipping"
 }
 
+// Names a handler so that they can't be taken for another who has the same name.
+pub fn who(name: Str, email: Str) -> Text { "{name} ({email})" }
+
 pub fn how_many_wait(count: Int) -> Text { "{counted(count, "order is", "orders are")} waiting" }
 
 // What one handler's orders add up to.
