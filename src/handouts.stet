@@ -111,16 +111,14 @@ fn visible_to(user: User, db: State, accounts: Members, run_id: Text) -> List<Ha
 }
 
 export mutation set_paid(staff: Staff, edit db: State, id: HandoutId, is_paid: Bool) {
-  progress = Progress { ..progress_to_change(db, staff, id), is_paid }
-  db.progress.put((id.run_id, id.handler_id), Private(id.handler_id, progress))
+  change_progress(edit db, staff, id, progress => { progress.is_paid = is_paid })
 }
 
 export mutation set_collected(staff: Staff, edit db: State, id: HandoutId, is_collected: Bool) {
-  progress = Progress { ..progress_to_change(db, staff, id), is_collected }
-  db.progress.put((id.run_id, id.handler_id), Private(id.handler_id, progress))
+  change_progress(edit db, staff, id, progress => { progress.is_collected = is_collected })
 }
 
-fn progress_to_change(db: State, staff: Staff, id: HandoutId) -> Progress {
+fn change_progress(edit db: State, staff: Staff, id: HandoutId, change: fn(edit Progress)) {
   run = access.run(db, id.run_id)
   if run.closing is none {
     fail calls.invalid("Close the run first, since shares can still change.")
@@ -130,6 +128,8 @@ fn progress_to_change(db: State, staff: Staff, id: HandoutId) -> Progress {
     fail calls.not_found("They didn't order in this run.")
   }
 
-  access.progress(db, User.of_staff(staff), id.run_id, id.handler_id)
+  var progress = access.progress(db, User.of_staff(staff), id.run_id, id.handler_id)
     else fail calls.forbidden("Only a coordinator can record that.")
+  change(edit progress)
+  db.progress.put((id.run_id, id.handler_id), Private(id.handler_id, progress))
 }

@@ -41,6 +41,21 @@ test "a coordinator ticks off payments and pickups, and each handler sees their 
   })
 }
 
+test "a tick shows at once in its own box alone, and goes back if it can't be saved"
+    with test_tabs {
+  play(() => {
+    team = team_with_orders()
+    close_run(team.admin, team.run)
+    office = team.admin.open_tab("/runs/{team.run}")
+    box = each("bo (bo@example.com) has paid", "bo (bo@example.com) has their cards")
+    office.set_network(:offline)
+    office.click(box)
+    expect office.is_checked(box) and office.count(css("#handouts input:checked")) == 1
+    wait(1m)
+    expect office.count(css("#handouts input:checked")) == 0
+  })
+}
+
 test "a handler gets only their own handout, and can't tick it" {
   play(() => {
     team = team_with_orders()

@@ -23,8 +23,23 @@ pub view HandoutsTable(handouts: List<Handout>, is_closed: Bool) {
       match field {
         "handler" => <HandlerCell name={handout.handler} email={handout.email}/>
         "share" => "{wording.money(handout.share)}"
-        "is_paid" => <PaidBox handout={handout}/>
-        "is_collected" => <CollectedBox handout={handout}/>
+        // A box follows any save that's under way. So a tick shows at once, and goes back if it
+        // can't be saved.
+        "is_paid" => <TickBox
+          handout={handout}
+          what="has paid"
+          is_ticked={Server.handouts.set_paid.pending_for(handout.id)?.is_paid else handout.is_paid}
+          on.tick={Server.handouts.set_paid(handout.id, value)}
+        />
+        "is_collected" => <TickBox
+          handout={handout}
+          what="has their cards"
+          is_ticked={
+            Server.handouts.set_collected.pending_for(handout.id)?.is_collected
+              else handout.is_collected
+          }
+          on.tick={Server.handouts.set_collected(handout.id, value)}
+        />
         else => "{@table.cell_text(handout, field)}"
       }
     }
@@ -38,23 +53,11 @@ fn summary(handouts: [Handout]) -> Text {
   "{wording.money(paid)} paid, and {wording.money(owed)} still owed. Cards handed to {collected} of {handouts.size}."
 }
 
-// A tick shows at once, and goes back if it can't be saved.
-view PaidBox(handout: Handout) {
+view TickBox(handout: Handout, what: Str, is_ticked: Bool, on.tick: Bool) {
   <input
     type="checkbox"
-    aria-label="{wording.who(handout.handler, handout.email)} has paid"
-    checked={Server.handouts.set_paid.pending_for(handout.id)?.is_paid else handout.is_paid}
-    on.change={Server.handouts.set_paid(handout.id, checked)}
-  />
-}
-
-view CollectedBox(handout: Handout) {
-  live pending = Server.handouts.set_collected.pending_for(handout.id)
-
-  <input
-    type="checkbox"
-    aria-label="{wording.who(handout.handler, handout.email)} has their cards"
-    checked={@pending?.is_collected else handout.is_collected}
-    on.change={Server.handouts.set_collected(handout.id, checked)}
+    aria-label="{wording.who(handout.handler, handout.email)} {what}"
+    checked={is_ticked}
+    on.change={on.tick(checked)}
   />
 }

@@ -39,17 +39,19 @@ pub view OnSheetTable(run: ShownRun, handouts: List<Handout>, is_coordinator: Bo
         "card.name" => <DogCell card={order.card} is_mine={order.is_mine}/>
         "cost" => "{wording.money(order.cost)}"
         "limit" => "{wording.limit(order.limit)}"
-        "actions" => {
-          handout = handouts.first_where(it => it.dog_ids.has(order.dog_id))
-          <WithdrawButton
-            run_id={run.id}
-            order={placed_order.on_sheet(order, run.details)}
-            verb="Remove"
-            placed_by={handout.map(it => wording.who(it.handler, it.email))}
-          />
-        }
+        "actions" => <WithdrawButton
+          run_id={run.id}
+          order={placed_order.on_sheet(order, run.details)}
+          verb="Remove"
+          placed_by={placed_by(order.dog_id, handouts)}
+        />
         else => "{@table.cell_text(order, field)}"
       }
     }
   </data_table.Table>
+}
+
+fn placed_by(dog_id: Str, handouts: [Handout]) -> Text? {
+  handout = try handouts.first_where(it => it.dog_ids.has(dog_id))
+  wording.who(handout.handler, handout.email)
 }
