@@ -6,7 +6,6 @@ import server/saved_state
 import server/store
 import ../share/cards { Card }
 import ./invariants
-import ./naming
 import ./roles { Role }
 import ./rules
 import ./saved_run { Run }
@@ -74,110 +73,25 @@ pub State is saved_state.Stored {
   staff_role = Role.coordinator.rank()  // The lowest rank for an export that takes `Staff`.
 
   // This runs after every change, whichever mutation, job or sign-up made it. If a rule is broken,
-  // nothing is saved. A `proved require` also shows that no mutation can break its rule, even one
-  // that's added later. state.tests breaks each rule on purpose.
+  // nothing is saved. rules.stet has the rules, and state.tests breaks each one on purpose.
   fn rules(before: State, after: State, edit tx: saved_state.Tx) {
     // A new table won't compile until it's listed here, as a reminder to give it rules.
     State { names: _, dogs: _, runs: _, progress: _, inviters: _ } = after
-    is_coordinator = tx.role >= Role.coordinator.rank()
 
-    kept_names = tx.keeps_rule(
-      "only a coordinator can set someone else's name",
-      is_coordinator or rules.only_own_name(before, after, tx.user_id),
-    )
-    proved require kept_names
+    // These are proved too: no mutation can break one, even a mutation that's added later.
+    rules.keep_people(before, after, edit tx)
+    rules.keep_dogs(before, after, edit tx)
+    rules.keep_runs(before, after, edit tx)
+    rules.keep_closings(before, after, edit tx)
+    rules.keep_orders(before, after, edit tx)
+    rules.keep_progress(before, after, edit tx)
 
-    kept_dogs = tx.keeps_rule(
-      "only its handler can add, edit or remove a dog",
-      rules.only_own_dogs(before, after, tx.user_id),
-    )
-    proved require kept_dogs
-
-    kept_dog_limit =
-      tx.keeps_rule("nobody adds a dog past their limit", rules.dogs_within_limit(before, after))
-    proved require kept_dog_limit
-
-    kept_runs = tx.keeps_rule(
-      "only a coordinator can open, edit, close or delete a run",
-      is_coordinator or rules.same_runs(before, after),
-    )
-    proved require kept_runs
-
-    kept_closed = tx.keeps_rule("a closed run never changes", rules.only_open_runs(before, after))
-    proved require kept_closed
-
-    kept_ordered =
-      tx.keeps_rule("a run with orders is never deleted", rules.only_empty_runs_go(before, after))
-    proved require kept_ordered
-
-    kept_plan = tx.keeps_rule("a run closes with the best plan", rules.closes_well(before, after))
-    proved require kept_plan
-
-    kept_shares = tx.keeps_rule("a run closes with fair shares", rules.closes_fairly(before, after))
-    proved require kept_shares
-
-    kept_limits = tx.keeps_rule(
-      "nobody is charged more than their limit",
-      rules.closes_within_limits(before, after),
-    )
-    proved require kept_limits
-
-    // Telling a waiting order from one on the sheet rests on each dog having just one.
-    kept_own_orders = rules.only_own_orders(before, after, tx.user_id)
-    tx.guard_rule(
-      "only a dog's handler can place or change its order, unless a closing moves it",
-      kept_own_orders,
-    )
-    if not tx.skips_proof {
-      proved require if invariants.hold(before) { kept_own_orders }
-    }
-
-    kept_others_orders = tx.keeps_rule(
-      "only a coordinator can remove someone else's order",
-      is_coordinator or rules.others_orders_stay(before, after, tx.user_id),
-    )
-    proved require kept_others_orders
-
-    kept_progress = tx.keeps_rule(
-      "only a coordinator records payments and pickups, and only for a closed run",
-      rules.settles_properly(before, after, is_coordinator),
-    )
-    proved require kept_progress
-
-    kept_payers = tx.keeps_rule(
-      "a payment or a pickup belongs to a handler who ordered",
-      rules.settles_with_handlers(before, after),
-    )
-    proved require kept_payers
-
-    kept_inviters = tx.keeps_rule(
-      "an invitation only passes to the coordinator who is changing it",
-      rules.only_takes_invitations(before, after, tx.user_id, is_coordinator),
-    )
-    proved require kept_inviters
-
-    // Such an invitation should have been withdrawn already. This is for code that forgets to.
-    tx.guard_rule(
-      "nobody gets in by an invitation that its owner could no longer send",
-      rules.is_still_invited(before, tx.members, tx.user_id),
-    )
-
-    tx.guard_rule(
-      "a new name can be seen",
-      rules.all_new_names(before, after, naming.is_visible),
-      message: naming.cannot_be_seen,
-    )
-
-    tx.guard_rule(
-      "a new name can be printed",
-      rules.all_new_names(before, after, naming.is_printable),
-      message: naming.cannot_be_printed,
-    )
+    // These are only checked as the change is saved.
+    rules.guard_acceptance(before, edit tx)
+    rules.guard_new_names(before, after, edit tx)
 
     // No mutation can break the invariants below.
-    if not tx.skips_proof {
-      proved require if invariants.hold(before) { invariants.hold(after) }
-    }
+    proved require if invariants.hold(before) { invariants.hold(after) }
   }
 
   // These are true of all the rows. They're checked after every change, and when a new release
