@@ -24,6 +24,11 @@ test "a card shows the dog's name, breed and motto, in its own colors" {
 
 // ## Fitting the name, which is measured in Chromium
 
+// These are from site/src/dog_card.css: `.name-box` has a font size of 14cqw, which is this much of
+// the card's width, and `.face` has this line height.
+const short_name_font_size = 0.14
+const line_height = 1.12
+
 // How many lines of a short name would be as high as each card's name. Every name has to be inside
 // its card, with nothing cut off.
 fn heights_of_names(tab: BrowserTab) -> List<F64> {
@@ -34,7 +39,7 @@ fn heights_of_names(tab: BrowserTab) -> List<F64> {
     name = names[at]
     expect card.x < name.x and name.x + name.width < card.x + card.width
     expect card.y < name.y and name.y + name.height < card.y + card.height
-    heights.push(name.height / (card.width * 0.14 * 1.12))
+    heights.push(name.height / (card.width * short_name_font_size * line_height))
   }
 
   heights
@@ -69,7 +74,7 @@ test "no word of a name is split, on the printout, the run's screen or My dogs, 
       (shown, heights) = (tab.texts(css(".dog-card .name")), heights_of_names(tab))
       expect Set.of(shown) == Set.of(names)
       for at, name in shown {
-        // A long name's two lines are as high as 1.36 of a short name's.
+        // A long name's font is 9.5cqw, so its two lines are as high as 1.36 of a short name's.
         expect heights[at] < if name.has(' ') { 1.4 } else { 1.05 }
         if name == "Biscuit" { expect heights[at] > 0.95 }
       }

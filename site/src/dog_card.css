@@ -38,7 +38,8 @@
 @property --needed { syntax: "<length>"; inherits: false; initial-value: 0px }
 
 /* The box is as wide as the room on the card, unless an unseen copy of the words needs more. Then
-   it sticks out to the left, and the name is scaled back into the room. */
+   it sticks out to the left, and the name is scaled back into the room. src/dog_card.tests has
+   copies of its font size and of the face's line height. */
 .name-box {
   --room: 85cqw;
   align-self: end;

@@ -14,12 +14,21 @@ pub view DogCard(card: Card) {
   </div>
 }
 
-// A name that takes a new line only between its words, and shrinks until the widest of them fits.
-// dog_card.css does the measuring.
+const longest_short_name = 10
+
+// A name that takes a new line only between its words. It's made smaller in two ways:
+// - For its height, a long name gets a smaller font, so that it takes fewer and lower lines.
+// - For its width, dog_card.css measures the widest word, and scales the name until that fits.
+// Neither can do the other's job. Ten wide letters can be too wide for a card, and scaling neither
+// frees any height nor touches a name of many short words.
 view FittedName(name: Str) {
   live words = words_of(name)
 
-  <div class="name-box" class.long={name.char_count() > 10} data-words={@words.join("\n")}>
+  <div
+    class="name-box"
+    class.long={name.char_count() > longest_short_name}
+    data-words={@words.join("\n")}
+  >
     <div class="gauge">
       <strong class="name">
         for i, word in @words key i { <span>{word}</span><wbr/> }
