@@ -1,4 +1,4 @@
-// Slow, plain models of how a sheet is chosen and paid for, written from NOTES.md. Tests here and
+// Slow, plain models of how a sheet is chosen and paid for, written from the rules. Tests here and
 // in src/ compare the real code with them, so don't merge one with the code that it checks.
 import ./costs { Money, Rates, Shipping }
 import ./planning { Capacity }
