@@ -34,7 +34,7 @@ A handler can give an order a **limit**, which is the most that they'll pay for 
 A run's orders stand in a **line**, in the order that they were placed. An order **waits** if it has been set aside, or if the sheet already has a dog in every space. It keeps its place in line, and goes on the sheet when it can. When the run closes, the orders that are still waiting end, or else the coordinator moves them to another open run.
 
 ## What's proved
-Stet's prover has shown that each statement here is true for every input.
+A proof covers every input, and not just those that a test tries. "Where the proofs stop", below, says what they leave out.
 
 These are true of the sheet and the bill, for any orders that fit (share/planning.stet and share/costs.stet):
 - Every dog gets at least the cards ordered, and the dogs' spaces add up to exactly the sheet's.
